@@ -1,0 +1,114 @@
+// What a single sum, such as "county = north + south", says about each of its cells.
+
+// The position of a cell in a list that has one item for every cell.
+pub type Cell = Size
+
+// The whole numbers that a count could be. With no `high`, there's no upper limit.
+pub data Range { low: Int, high: Int? }
+
+pub const any_count = Range { low: 0, high: none }
+
+pub fn Range.exactly(count: Int) -> Range { Range { low: count, high: count } }
+
+pub fn Range.has(self, count: Int) -> Bool {
+  @low <= count and (if @high is some(high) { count <= high } else { true })
+}
+
+pub fn Range.is_exact(self) -> Bool { @high == @low }
+
+pub fn Range.is_empty(self) -> Bool { @high is some(high) and high < @low }
+
+// The count of `whole` is the total of the counts of `parts`.
+pub data Sum { whole: Cell, parts: List<Cell> }
+
+pub type Relation = at_least | at_most | exactly
+
+// A statement about one cell, such as "it's at most 4".
+pub data Bound { cell: Cell, relation: Relation, value: Int }
+
+pub fn Bound.allows(self, count: Int) -> Bool {
+  match @relation {
+    :at_least => count >= @value
+    :at_most => count <= @value
+    :exactly => count == @value
+  }
+}
+
+// Returns the part of this range that the bound allows.
+pub fn Range.within(self, bound: Bound) -> Range {
+  claim every count: Int { result.has(count) == (@has(count) and bound.allows(count)) }
+
+  Range {
+    low: if bound.relation is :at_most { @low } else { max(@low, bound.value) },
+    high: if bound.relation is :at_least {
+      @high
+    } else {
+      min(@high else bound.value, bound.value)
+    },
+  }
+}
+
+// The failure for a total that doesn't fit in 64 bits.
+pub data TooLarge {}
+
+// The total of some cells' ranges. `high` leaves out the cells that have no upper limit, and
+// `unlimited` counts them, so that one cell can be taken out again without a second pass.
+type Total { low: Int, high: Int, unlimited: Int }
+
+fn total_of(cells: [Cell], ranges: [Range]) -> Total {
+  var low = 0, high = 0, unlimited = 0
+  for cell in cells {
+    low = low.checked_add(ranges[cell].low) else fail TooLarge {}
+    match ranges[cell].high {
+      some(limit) => high = high.checked_add(limit) else fail TooLarge {}
+      none => unlimited += 1
+    }
+  }
+
+  Total { low, high, unlimited }
+}
+
+fn Total.range(self) -> Range {
+  Range { low: @low, high: if @unlimited == 0 { @high } else { none } }
+}
+
+fn Total.without(self, part: Range) -> Total {
+  match part.high {
+    some(high) => Total { low: @low - part.low, high: @high - high, unlimited: @unlimited }
+    none => Total { low: @low - part.low, high: @high, unlimited: @unlimited - 1 }
+  }
+}
+
+// Adds whichever of these limits tell us something new about a cell that's known to be in `known`.
+fn add_new_bounds(edit bounds: List<Bound>, cell: Cell, known: Range, low: Int?, high: Int?) {
+  if low is some(value) and high == value {
+    if known != Range.exactly(value) { bounds.push(Bound { cell, relation: :exactly, value }) }
+    return
+  }
+
+  if low is some(value) and value > known.low {
+    bounds.push(Bound { cell, relation: :at_least, value })
+  }
+
+  if high is some(value) and (if known.high is some(limit) { value < limit } else { true }) {
+    bounds.push(Bound { cell, relation: :at_most, value })
+  }
+}
+
+// Returns the bounds that this sum adds to `ranges`, with those for the whole first. Each follows
+// from the ranges of the sum's other cells, and not from another bound in the list.
+pub fn Sum.deduce(self, ranges: [Range]) -> List<Bound> {
+  whole = ranges[@whole]
+  total = total_of(@parts, ranges)
+  var bounds = List<Bound>()
+  add_new_bounds(edit bounds, @whole, whole, total.low, total.range().high)
+
+  for part in @parts {
+    others = total.without(ranges[part]).range()
+    low: Int? = if others.high is some(most) { whole.low - most } else { none }
+    high: Int? = if whole.high is some(most) { most - others.low } else { none }
+    add_new_bounds(edit bounds, part, ranges[part], low, high)
+  }
+
+  bounds
+}
