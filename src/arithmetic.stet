@@ -21,6 +21,8 @@ pub fn Range.is_empty(self) -> Bool { @high is some(high) and high < @low }
 // The count of `whole` is the total of the counts of `parts`.
 pub data Sum { whole: Cell, parts: List<Cell> }
 
+pub fn Sum.cells(self) -> List<Cell> { [@whole] + @parts }
+
 pub type Relation = at_least | at_most | exactly
 
 // A statement about one cell, such as "it's at most 4".

@@ -1,0 +1,35 @@
+// Narrows the range of every cell, one sum at a time, until no sum adds anything.
+import ./agenda { Agenda }
+import ./arithmetic { Cell, Range, Sum }
+
+pub type Outcome =
+  | settled
+  | conflict(Cell)  // no value is left for this cell
+
+pub data Narrowing { outcome: Outcome, ranges: List<Range> }
+
+pub fn narrow(given: [Range], sums: [Sum]) -> Narrowing {
+  var ranges = copy given
+  if ranges.find_where(range => range.is_empty()) is some(cell) {
+    return Narrowing { outcome: :conflict(cell), ranges }
+  }
+
+  var agenda = Agenda(given, sums)
+  while not agenda.is_empty() {
+    for sum in agenda.start_round() {
+      for bound in sums[sum].deduce(ranges) {
+        ranges[bound.cell] = ranges[bound.cell].within(bound)
+        if ranges[bound.cell].is_empty() {
+          return Narrowing { outcome: :conflict(bound.cell), ranges }
+        }
+
+        agenda.mark_changed(bound.cell)
+      }
+
+      // A sum's own bounds never let it find more, so they needn't make it due again.
+      agenda.mark_done(sum)
+    }
+  }
+
+  Narrowing { outcome: :settled, ranges }
+}
