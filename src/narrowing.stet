@@ -1,26 +1,29 @@
 // Narrows the range of every cell, one sum at a time, until no sum adds anything.
 import ./agenda { Agenda }
 import ./arithmetic { Cell, Range, Sum }
+import ./trail { Step, Trail }
 
 pub type Outcome =
   | settled
   | conflict(Cell)  // no value is left for this cell
 
-pub data Narrowing { outcome: Outcome, ranges: List<Range> }
+pub data Narrowing { outcome: Outcome, ranges: List<Range>, trail: Trail }
 
 pub fn narrow(given: [Range], sums: [Sum]) -> Narrowing {
-  var ranges = copy given
+  var ranges = copy given, trail = Trail(given, sums)
   if ranges.find_where(range => range.is_empty()) is some(cell) {
-    return Narrowing { outcome: :conflict(cell), ranges }
+    return Narrowing { outcome: :conflict(cell), ranges, trail }
   }
 
   var agenda = Agenda(given, sums)
   while not agenda.is_empty() {
     for sum in agenda.start_round() {
+      basis = trail.steps.size
       for bound in sums[sum].deduce(ranges) {
+        trail.record(Step { sum, bound, basis })
         ranges[bound.cell] = ranges[bound.cell].within(bound)
         if ranges[bound.cell].is_empty() {
-          return Narrowing { outcome: :conflict(bound.cell), ranges }
+          return Narrowing { outcome: :conflict(bound.cell), ranges, trail }
         }
 
         agenda.mark_changed(bound.cell)
@@ -31,5 +34,5 @@ pub fn narrow(given: [Range], sums: [Sum]) -> Narrowing {
     }
   }
 
-  Narrowing { outcome: :settled, ranges }
+  Narrowing { outcome: :settled, ranges, trail }
 }

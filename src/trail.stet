@@ -1,0 +1,103 @@
+// The record of every step that narrowed a range, and of what each step relied on.
+import ./arithmetic { Bound, Cell, Range, Relation, Sum }
+
+// The position of a step in `Trail.steps`.
+pub type StepId = Size
+
+// A bound that was deduced from a sum. It relied only on the steps before `basis`.
+pub data Step { sum: Size, bound: Bound, basis: StepId }
+
+pub type Side = low | high
+
+fn Side.opposite(self) -> Side {
+  match self {
+    :low => :high
+    :high => :low
+  }
+}
+
+// The ends of a range that a relation is about.
+pub fn sides_of(relation: Relation) -> List<Side> {
+  match relation {
+    :at_least => [:low]
+    :at_most => [:high]
+    :exactly => [:low, :high]
+  }
+}
+
+// One end of a cell's range, and the step that put it there. With no step, it was given.
+pub data Limit { cell: Cell, side: Side, value: Int, step: StepId? }
+
+// A number in a step's arithmetic. It has two limits, with one value, if the step is exact.
+pub data Term { is_subtracted: Bool, limits: List<Limit> }
+
+pub type Trail {
+  pub readonly given: List<Range>,
+  pub readonly sums: List<Sum>,
+  pub readonly steps: List<Step>,
+  steps_of: List<List<StepId>>,
+}
+
+pub fn Trail.new(given: [Range], sums: [Sum]) -> Trail {
+  Trail { given, sums, steps: [], steps_of: List.filled(given.size, List<StepId>()) }
+}
+
+pub fn Trail.record(edit self, step: Step) {
+  @steps_of[step.bound.cell].push(@steps.size)
+  @steps.push(step)
+}
+
+// Returns one end of a cell's range as it stood before a step, or none if it had no upper limit.
+fn Trail.limit_before(self, cell: Cell, side: Side, before: StepId) -> Limit? {
+  for step in reverse @steps_of[cell] {
+    bound = @steps[step].bound
+    if step < before and sides_of(bound.relation).has(side) {
+      return Limit { cell, side, value: bound.value, step }
+    }
+  }
+
+  value = match side {
+    :low => @given[cell].low
+    :high => try @given[cell].high
+  }
+
+  Limit { cell, side, value, step: none }
+}
+
+// Returns the ends of a cell's range after the last step. The low end is first.
+pub fn Trail.limits_of(self, cell: Cell) -> List<Limit> {
+  Side.all.filter_map(side => @limit_before(cell, side, @steps.size))
+}
+
+// Returns the terms that add up to one side of a step's bound. The whole is first, if it's there.
+fn Trail.terms_for(self, id: StepId, sides: [Side]) -> List<Term> {
+  step = @steps[id]
+  sum = @sums[step.sum]
+  sum.cells().filter(cell => cell != step.bound.cell).map(cell => {
+    is_subtracted = cell != sum.whole and step.bound.cell != sum.whole
+    limits = sides.map(side => {
+      @limit_before(cell, if is_subtracted { side.opposite() } else { side }, step.basis)
+        else panic("a step uses only the limits that exist")
+    })
+
+    Term { is_subtracted, limits }
+  })
+}
+
+// Returns the terms that add up to a step's bound.
+pub fn Trail.terms(self, id: StepId) -> List<Term> {
+  @terms_for(id, sides_of(@steps[id].bound.relation))
+}
+
+// Returns the steps that these limits rest on, in order, apart from those that are `known` already.
+// They're all known afterward.
+pub fn Trail.steps_behind(self, limits: [Limit], edit known: Set<StepId>) -> List<StepId> {
+  var found = List<StepId>(), waiting = limits.filter_map(limit => limit.step)
+  while waiting.pop() is some(id) {
+    if not known.add(id) { continue }
+    found.push(id)
+    for term in @terms(id) { waiting.append(term.limits.filter_map(limit => limit.step)) }
+  }
+
+  found.sorted()
+}
