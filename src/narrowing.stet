@@ -1,11 +1,12 @@
 // Narrows the range of every cell, one sum at a time, until no sum adds anything.
 import ./agenda { Agenda }
 import ./arithmetic { Cell, Range, Sum }
-import ./trail { Step, Trail }
+import ./trail { Circle, Step, Trail }
 
 pub type Outcome =
   | settled
-  | conflict(Cell)  // no value is left for this cell
+  | conflict(Cell)    // no value is left for this cell
+  | circular(Circle)  // the ranges would never stop moving, so no counts fit them
 
 pub data Narrowing { outcome: Outcome, ranges: List<Range>, trail: Trail }
 
@@ -15,7 +16,7 @@ pub fn narrow(given: [Range], sums: [Sum]) -> Narrowing {
     return Narrowing { outcome: :conflict(cell), ranges, trail }
   }
 
-  var agenda = Agenda(given, sums)
+  var agenda = Agenda(given, sums), rounds = 0, next_circle_search = 1
   while not agenda.is_empty() {
     for sum in agenda.start_round() {
       basis = trail.steps.size
@@ -31,6 +32,15 @@ pub fn narrow(given: [Range], sums: [Sum]) -> Narrowing {
 
       // A sum's own bounds never let it find more, so they needn't make it due again.
       agenda.mark_done(sum)
+    }
+
+    // A search takes longer with each round, so they're spaced further and further apart.
+    rounds += 1
+    if rounds == next_circle_search {
+      next_circle_search *= 2
+      if trail.find_circle() is some(circle) {
+        return Narrowing { outcome: :circular(circle), ranges, trail }
+      }
     }
   }
 

@@ -101,3 +101,27 @@ pub fn Trail.steps_behind(self, limits: [Limit], edit known: Set<StepId>) -> Lis
 
   found.sorted()
 }
+
+// A limit that was used, through other steps, to move that same end of that same range further.
+pub data Circle { earlier: Limit, later: Limit }
+
+// Looks for a circle behind the last step. Consistent tables have none: a step's bound is as far
+// from the true count as all of its terms together are from theirs, so it's never closer than a
+// limit that it rests on. Inconsistent ones can go around a circle forever.
+pub fn Trail.find_circle(self) -> Circle? {
+  last = (try @steps.last()).bound
+  var limit = try @limit_before(last.cell, sides_of(last.relation)[0], @steps.size)
+  var passed = Map<(Cell, Side), Limit>()
+  loop {
+    if passed.get((limit.cell, limit.side)) is some(later) and later.value != limit.value {
+      return Circle { earlier: limit, later }
+    }
+
+    passed[(limit.cell, limit.side)] = limit
+
+    // The newest term is from the same round or the one before, so this path is as long as the
+    // number of rounds, and has to meet itself if they go on.
+    terms = @terms_for(try limit.step, [limit.side])
+    limit = try terms.map(term => term.limits[0]).max_by(used => used.step else -1)
+  }
+}
