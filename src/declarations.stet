@@ -1,0 +1,65 @@
+// Reads the rows of a draft that hold for all of its tables: the nests and the marks.
+import ./arithmetic { Range }
+import ./nesting { Dimension, Nest }
+import ./release { Mark }
+import ./rows { Row, looks_like_keyword }
+
+// Returns none unless the text is only digits.
+pub fn read_count(text: Str, row: Row) -> Int? {
+  if text.is_empty() or not text.bytes.all(byte => byte.is_digit()) { return none }
+  count = text.to_int() else fail row.mistake("{text} is too large to be a count")
+  count
+}
+
+// Reads each row like `nest:,district,County,North,South`.
+pub fn read_dimensions(rows: [Row]) -> List<Dimension> {
+  var nests = Map<Text, List<Nest>>()
+  for row in rows {
+    if row.keyword != :nest { continue }
+    if row.cells.size < 3 or row.cells.has("") {
+      fail row.mistake("nest: needs a dimension, a total and its parts, with no blank among them")
+    }
+
+    if row.cells.first_where(cell => looks_like_keyword(cell)) is some(name) {
+      fail row.mistake("\"{name}\" ends in a colon, which only a keyword may do")
+    }
+
+    nest = Nest { line: row.line, whole: row.cells[1], parts: row.cells[2..] }
+    nests.get_or_insert(row.cells[0], []).push(nest)
+  }
+
+  nests.map((name, its_nests) => Dimension(name, its_nests))
+}
+
+fn read_mark(row: Row) -> Mark {
+  usage = row.mistake("mark: needs a symbol, its lowest count and, if it has one, its highest")
+  if row.cells.size is not 2..=3 or row.cells[0].is_empty() { fail usage }
+  symbol = row.cells[0]
+  if read_count(symbol, row) is not none or looks_like_keyword(symbol) {
+    fail row.mistake("the mark \"{symbol}\" would be taken for a count or a keyword")
+  }
+
+  ends = row.cells[1..].map(cell => read_count(cell, row) else fail usage)
+  range = Range { low: ends[0], high: ends.get(1) }
+  if range.is_empty() {
+    fail row.mistake("this mark's highest count is below its lowest")
+  }
+
+  Mark { symbol, range }
+}
+
+// Reads each row like `mark:,<5,1,4`.
+pub fn read_marks(rows: [Row]) -> List<Mark> {
+  var marks = List<Mark>()
+  for row in rows {
+    if row.keyword != :mark { continue }
+    mark = read_mark(row)
+    if marks.any(other => other.symbol == mark.symbol) {
+      fail row.mistake("the mark \"{mark.symbol}\" is declared twice")
+    }
+
+    marks.push(mark)
+  }
+
+  marks
+}

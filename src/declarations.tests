@@ -1,0 +1,33 @@
+import ./mistake { Mistake }
+import ./rows { read_rows }
+
+test "nests are gathered by dimension" {
+  text = "nest:,age,All,Child,Adult\nnest:,area,County,North,South\nnest:,age,Child,0-4,5-17"
+  dimensions = read_dimensions(read_rows(text))
+  expect dimensions.map(dimension => dimension.name) == ["age", "area"]
+  expect dimensions[0].labels == ["All", "Child", "Adult", "0-4", "5-17"]
+}
+
+test "a bad nest is refused" {
+  text = each("nest:", "nest:,age,All", "nest:,age,All,,Adult", "nest:,age,All,note:")
+  expect read_dimensions(read_rows(text)) fails Mistake { line: 1, .. }
+}
+
+test "a mark has a lowest count, and may have a highest" {
+  expect read_marks(read_rows("mark:,<5,1,4\nmark:,[c],0")) == [
+    Mark { symbol: "<5", range: Range { low: 1, high: 4 } },
+    Mark { symbol: "[c]", range: Range { low: 0, high: none } },
+  ]
+}
+
+test "a bad mark is refused" {
+  rest = each("x", ",1", "x,-1", "x,1.5", "x,,4", "x,5,4", "x,1,2,3", "9,1", "x:,1", "*,1")
+  expect read_marks(read_rows("mark:,*,0\nmark:,{rest}")) fails Mistake { line: 2, .. }
+}
+
+test "a count has to fit in 64 bits" {
+  expect read_marks(read_rows("mark:,*,9223372036854775808")) fails Mistake {
+    line: 1,
+    message: "9223372036854775808 is too large to be a count",
+  }
+}

@@ -1,0 +1,49 @@
+// Splits a draft's CSV into rows, and tidies away what a spreadsheet adds.
+import csv
+import printf
+import unicode
+import ./mistake { Mistake }
+
+pub table Keyword | label: Str {
+  note            | "note:"
+  nest            | "nest:"
+  mark            | "mark:"
+  title           | "table:"
+  filter          | "for:"
+  columns         | "columns:"
+}
+
+// `cells` leaves out the keyword. A row with no keyword is a table's heading or its figures.
+pub data Row { line: Size, keyword: Keyword?, cells: List<Text> }
+
+pub fn Row.mistake(self, take message: Text) -> Mistake { Mistake { line: @line, message } }
+
+pub fn looks_like_keyword(cell: Str) -> Bool { cell.ends_with(":") }
+
+fn tidy_row(line: Size, raw: [Text]) -> Row {
+  var cells = raw.map(cell => printf.replace_control_chars(unicode.trim(cell)))
+  while cells.last() is some(last) and last.is_empty() { cells.truncate(cells.size - 1) }
+  if cells.is_empty() or not looks_like_keyword(cells[0]) {
+    return Row { line, keyword: none, cells }
+  }
+
+  word = cells.remove(0)
+  keyword = Keyword.all.first_where(known => known.label == word.lower_ascii()) else {
+    known = Keyword.all.map(keyword => keyword.label).join(" ")
+    fail Mistake { line, message: "\"{word}\" isn't one of the keywords, which are {known}" }
+  }
+
+  Row { line, keyword, cells }
+}
+
+// Returns the rows of a draft, apart from blank ones and notes.
+pub fn read_rows(text: Str) -> List<Row> {
+  var reader = csv.reader(text, ','), rows = List<Row>()
+  loop {
+    has_row = reader.next() catch e { fail Mistake { line: e.line, message: "{e.kind.message()}" } }
+    if not has_row { return rows }
+    row = tidy_row(reader.line, reader.row)
+    is_blank = row.keyword is none and row.cells.is_empty()
+    if not is_blank and row.keyword != :note { rows.push(row) }
+  }
+}
