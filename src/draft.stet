@@ -1,0 +1,133 @@
+// Reads a draft: its declarations, and then each of its tables.
+import ./declarations { read_count, read_dimensions, read_marks }
+import ./mistake { Mistake }
+import ./nesting { Category, Dimension }
+import ./release { Entry, Figure, Mark, Place, Release }
+import ./rows { Row, read_rows }
+
+// The rows of one table. `settings` has its for: and columns: rows, and `grid` starts with its
+// headings.
+type Section { title: Text, line: Size, settings: List<Row> = [], grid: List<Row> = [] }
+
+fn split_into_sections(take rows: List<Row>) -> List<Section> {
+  var sections = List<Section>()
+  for row in take rows {
+    match row.keyword {
+      some(:note) | some(:nest) | some(:mark) => {}
+      some(:title) => {
+        [title] = row.cells else fail row.mistake("table: needs a title, in one cell")
+        sections.push(Section { title, line: row.line })
+      }
+      some(:filter) | some(:columns) | none => {
+        edit section = sections.last() else fail row.mistake("expected table: before this row")
+        if row.keyword is none {
+          section.grid.push(row)
+        } else if section.grid.is_empty() {
+          section.settings.push(row)
+        } else {
+          fail row.mistake("for: and columns: have to come before the table's headings")
+        }
+      }
+    }
+  }
+
+  sections
+}
+
+fn find_category(dimension: Dimension, label: Str, row: Row) -> Category {
+  dimension.find(label) else fail row.mistake("no nest: of {dimension.name} has \"{label}\"")
+}
+
+// Finds a dimension by name, and takes it for a table, which may use each only once.
+fn use_dimension(dimensions: [Dimension], name: Str, row: Row, edit used: Set<Size>) -> Size {
+  index = dimensions.find_where(dimension => dimension.name == name)
+    else fail row.mistake("no nest: declares a dimension called \"{name}\"")
+  if not used.add(index) { fail row.mistake("this table uses {name} twice") }
+  index
+}
+
+// Where a table's figures go. Each column has a place, which a row's labels then complete.
+type Layout { row_dimensions: List<Size>, columns: List<Place> }
+
+fn read_layout(settings: [Row], headings: Row, dimensions: [Dimension]) -> Layout {
+  // A table covers the whole of any dimension that it doesn't mention.
+  var place = dimensions.map(dimension => dimension.top)
+  var used = Set<Size>(), across: Size? = none
+  for row in settings {
+    if row.keyword == :filter {
+      [name, label] = row.cells else fail row.mistake("for: needs a dimension and a category")
+      index = use_dimension(dimensions, name, row, edit used)
+      place[index] = find_category(dimensions[index], label, row)
+    } else {
+      [name] = row.cells else fail row.mistake("columns: needs one dimension")
+      if across is not none { fail row.mistake("this table already has columns:") }
+      across = use_dimension(dimensions, name, row, edit used)
+    }
+  }
+
+  var row_dimensions = List<Size>()
+  for heading in headings.cells {
+    if not dimensions.any(dimension => dimension.name == heading) { break }
+    row_dimensions.push(use_dimension(dimensions, heading, headings, edit used))
+  }
+
+  labels = headings.cells[row_dimensions.size..]
+  index = across else {
+    if labels is [only] and only.lower_ascii() == "count" {
+      return Layout { row_dimensions, columns: [place] }
+    }
+
+    fail headings.mistake("with no columns:, the headings are dimensions and then \"count\"")
+  }
+
+  if labels.is_empty() {
+    fail headings.mistake("expected a heading for each column of figures")
+  }
+
+  var columns = List<Place>()
+  for label in labels {
+    place[index] = find_category(dimensions[index], label, headings)
+    columns.push(place)
+  }
+
+  Layout { row_dimensions, columns }
+}
+
+fn read_figure(text: Str, marks: [Mark], row: Row) -> Figure {
+  if read_count(text, row) is some(count) { return :published(count) }
+  mark = marks.first_where(mark => mark.symbol == text)
+    else fail row.mistake("\"{text}\" is neither a count, in plain digits, nor a declared mark")
+  :hidden(mark)
+}
+
+fn add_table(edit release: Release, section: Section) {
+  if section.grid.size < 2 {
+    fail Mistake { line: section.line, message: "this table needs headings and a row of figures" }
+  }
+
+  layout = read_layout(section.settings, section.grid[0], release.dimensions)
+  width = section.grid[0].cells.size
+  for row in section.grid[1..] {
+    if row.cells.size != width {
+      fail row.mistake("expected {width.with_noun("cell", "cells")}, but found {row.cells.size}")
+    }
+
+    for column, column_place in layout.columns {
+      var place = column_place
+      for at, index in layout.row_dimensions {
+        place[index] = find_category(release.dimensions[index], row.cells[at], row)
+      }
+
+      figure = read_figure(row.cells[layout.row_dimensions.size + column], release.marks, row)
+      release.entries.push(Entry { place, figure, title: section.title, line: row.line })
+    }
+  }
+}
+
+pub fn read_draft(text: Str) -> Release {
+  rows = read_rows(text)
+  var release = Release { dimensions: read_dimensions(rows), marks: read_marks(rows), entries: [] }
+  for section in split_into_sections(rows) { add_table(edit release, section) }
+  if release.entries.is_empty() { fail Mistake { line: 1, message: "the draft has no table:" } }
+  release
+}

@@ -1,0 +1,68 @@
+// Three lines, so a table that follows begins on line 4.
+const declared = "nest:,area,County,North,South\nnest:,age,All,Child,Adult\nmark:,<5,1,4\n"
+
+fn entries_of(tables: Str) -> List<Text> {
+  release = read_draft(declared + tables)
+  release.entries.map(entry => {
+    area = release.dimensions[0].labels[entry.place[0]]
+    age = release.dimensions[1].labels[entry.place[1]]
+    match entry.figure {
+      :published(count) => "{area} {age} {count}"
+      :hidden(mark) => "{area} {age} {mark.symbol}"
+    }
+  })
+}
+
+test "a table with columns" {
+  expect entries_of("table:,T\ncolumns:,age\narea,Child,All\nNorth,<5,9\nCounty,7,20")
+    == ["North Child <5", "North All 9", "County Child 7", "County All 20"]
+}
+
+test "a table with a row for each count" {
+  expect entries_of("table:,T\nage,area,Count\nAdult,South,0") == ["South Adult 0"]
+}
+
+test "a table covers all of a dimension, unless it's for one category" {
+  expect entries_of("table:,T\narea,count\nNorth,9\ntable:,U\nfor:,age,Child\narea,count\nNorth,6")
+    == ["North All 9", "North Child 6"]
+  expect entries_of("table:,T\ncount\n20") == ["County All 20"]
+}
+
+test "an entry knows its table and its line" {
+  entry = read_draft(declared + "table:,T\n\ncount\n20").entries[0]
+  expect entry.title == "T" and entry.line == 7
+}
+
+fn complaint(tables: Str) -> Text {
+  _ = read_draft(declared + tables) catch e { return "{e.line}: {e.message}" }
+  "none"
+}
+
+test "a mistake in a table's layout" {
+  expect complaint("") == "1: the draft has no table:"
+  expect complaint("North,5") == "4: expected table: before this row"
+  expect complaint("table:") == "4: table: needs a title, in one cell"
+  expect complaint("table:,T\narea,count") == "4: this table needs headings and a row of figures"
+  expect complaint("table:,T\nfor:,age\ncount\n1") == "5: for: needs a dimension and a category"
+  expect complaint("table:,T\ncolumns:\ncount\n1") == "5: columns: needs one dimension"
+  expect complaint("table:,T\ncolumns:,sex\nF\n1")
+    == `5: no nest: declares a dimension called "sex"`
+  expect complaint("table:,T\nfor:,age,Child\nage,count\nAll,1") == "6: this table uses age twice"
+  expect complaint("table:,T\ncolumns:,age\ncolumns:,area\nNorth\n1")
+    == "6: this table already has columns:"
+  expect complaint("table:,T\ncolumns:,age\narea\nNorth")
+    == "6: expected a heading for each column of figures"
+  expect complaint("table:,T\narea,Child\nNorth,1")
+    == `5: with no columns:, the headings are dimensions and then "count"`
+  expect complaint("table:,T\ncount\n1\nfor:,age,Child")
+    == "7: for: and columns: have to come before the table's headings"
+}
+
+test "a mistake in a row of figures" {
+  expect complaint("table:,T\narea,count\nEast,1") == `6: no nest: of area has "East"`
+  expect complaint("table:,T\narea,count\nNorth,") == "6: expected 2 cells, but found 1"
+  expect complaint("table:,T\narea,count\nNorth,1,200") == "6: expected 2 cells, but found 3"
+  figure = each("-1", "+1", "2.5", "<6", "1 200")
+  expect complaint("table:,T\narea,count\nNorth,{figure}")
+    == "6: \"{figure}\" is neither a count, in plain digits, nor a declared mark"
+}
