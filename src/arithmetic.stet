@@ -18,6 +18,15 @@ pub fn Range.is_exact(self) -> Bool { @high == @low }
 
 pub fn Range.is_empty(self) -> Bool { @high is some(high) and high < @low }
 
+pub fn Range.overlap(self, other: Range) -> Range {
+  claim every count: Int { result.has(count) == (@has(count) and other.has(count)) }
+
+  Range {
+    low: max(@low, other.low),
+    high: if @high is some(high) { min(high, other.high else high) } else { other.high },
+  }
+}
+
 // The count of `whole` is the total of the counts of `parts`.
 pub data Sum { whole: Cell, parts: List<Cell> }
 
