@@ -50,9 +50,10 @@ fn every_combination(release: Release) -> List<Place> {
   places
 }
 
-fn moved(take place: Place, dimension: Size, category: Size) -> Place {
-  place[dimension] = category
-  place
+fn moved(place: Place, dimension: Size, category: Size) -> Place {
+  var other = place
+  other[dimension] = category
+  other
 }
 
 pub fn Grid.new(release: Release, max_combinations: Int) -> Grid {

@@ -4,7 +4,7 @@ import unicode
 import ./arithmetic { Bound, Cell, Range }
 import ./grid { Grid }
 import ./release { Entry, Release }
-import ./trail { Limit, Side, StepId, Term, Trail }
+import ./trail { Circle, Limit, Side, StepId, Term, Trail }
 
 pub fn describe_range(range: Range) -> Text {
   high = range.high else return "at least {range.low}"
@@ -29,8 +29,8 @@ pub fn indented(text: Str, by_spaces: Size) -> Text {
 }
 
 pub type Narrator {
-  pub readonly release: read Release,
-  pub readonly grid: read Grid,
+  release: read Release,
+  grid: read Grid,
   trail: read Trail,
   told: Set<StepId> = Set(),
   numbers: Map<StepId, Int> = Map(),
@@ -42,6 +42,7 @@ pub fn Narrator.new(release: Release, grid: Grid, trail: Trail) -> Narrator {
 
 pub fn Narrator.name(self, cell: Cell) -> Text {
   place = @grid.places[cell]
+  if place.is_empty() { return "the total" }
   List.filled_by(place.size, index => @release.dimensions[index].labels[place[index]]).join(" / ")
 }
 
@@ -49,7 +50,7 @@ pub fn Narrator.entries(self, cell: Cell) -> List<Entry> {
   @grid.entries_of[cell].map(index => @release.entries[index])
 }
 
-pub fn Narrator.step_number(self, id: StepId) -> Int {
+fn Narrator.step_number(self, id: StepId) -> Int {
   @numbers.get(id) else panic("a step is told before it's cited")
 }
 
@@ -97,15 +98,14 @@ fn Narrator.tell_step(edit self, id: StepId) -> Text {
 }
 
 // Returns the steps behind these limits that haven't been told yet.
-pub fn Narrator.tell_steps(edit self, limits: [Limit]) -> Text {
+fn Narrator.tell_steps(edit self, limits: [Limit]) -> Text {
   var text = ""
   for id in @trail.steps_behind(limits, edit @told) { text.add(@tell_step(id)) }
   text
 }
 
-// Returns the steps behind a cell's range, and a sentence that says where each end came from.
-pub fn Narrator.explain(edit self, cell: Cell) -> Text {
-  limits = @trail.limits_of(cell)
+// Returns the steps behind one cell's limits, and a sentence that says where each came from.
+pub fn Narrator.explain(edit self, limits: [Limit]) -> Text {
   steps = @tell_steps(limits)
   if limits is [low, high] and low.value == high.value and @source(low) == @source(high) {
     return "{steps}So it is exactly {low.value} ({@source(low)}).\n"
@@ -113,4 +113,11 @@ pub fn Narrator.explain(edit self, cell: Cell) -> Text {
 
   ends = limits.map(limit => "{qualifier(limit.side)} {limit.value} ({@source(limit)})")
   "{steps}So it is {ends.join(" and ")}.\n"
+}
+
+pub fn Narrator.explain_circle(edit self, circle: Circle) -> Text {
+  steps = @tell_steps([circle.later])
+  limit = qualifier(circle.later.side)
+  "{steps}So being {limit} {circle.earlier.value} ({@source(circle.earlier)}) makes it {limit} "
+    + "{circle.later.value} ({@source(circle.later)}), and so on without end.\n"
 }

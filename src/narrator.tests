@@ -10,7 +10,7 @@ fn explained(figures: Str, cells: [Cell]) -> Text {
   grid = Grid(release, 0)
   trail = narrow(grid.given_ranges(release.entries), grid.sums).trail
   var narrator = Narrator(release, grid, trail), text = ""
-  for cell in cells { text.add(narrator.explain(cell)) }
+  for cell in cells { text.add(narrator.explain(trail.limits_of(cell))) }
   text
 }
 

@@ -69,6 +69,20 @@ pub fn Trail.limits_of(self, cell: Cell) -> List<Limit> {
   Side.all.filter_map(side => @limit_before(cell, side, @steps.size))
 }
 
+// Returns a low limit and a high one below it, for a cell that the last step left with no values,
+// or that was given none.
+pub fn Trail.clash(self, cell: Cell) -> List<Limit> {
+  now = @steps.size
+  before = max(now - 1, 0)
+  for (low_at, high_at) in [(now, before), (before, now)] {
+    low = @limit_before(cell, :low, low_at) else continue
+    high = @limit_before(cell, :high, high_at) else continue
+    if high.value < low.value { return [low, high] }
+  }
+
+  panic("the cell has no values")
+}
+
 // Returns the terms that add up to one side of a step's bound. The whole is first, if it's there.
 fn Trail.terms_for(self, id: StepId, sides: [Side]) -> List<Term> {
   step = @steps[id]

@@ -1,0 +1,34 @@
+// A table's first figure is on line 5.
+const declared = "nest:,area,County,North,South\nmark:,<5,1,4\ntable:,Cases\narea,count\n"
+
+fn last_line_of_contradiction(draft: Str) -> Text {
+  checked = check_draft(draft, 3, 1000)
+  expect checked.verdict == :inconsistent
+  (checked.report.lines().last() else "").trim()
+}
+
+test "a published total can be too high or too low" {
+  expect last_line_of_contradiction(declared + "North,10\nSouth,20\nCounty,31")
+    == "So it is at least 31 (published on line 7) and at most 30 (step 1)."
+  expect last_line_of_contradiction(declared + "North,10\nSouth,20\nCounty,29")
+    == "So it is at least 30 (step 1) and at most 29 (published on line 7)."
+}
+
+test "two entries for one count can disagree" {
+  expect last_line_of_contradiction(declared + "North,10\nNorth,11")
+    == "So it is at least 11 (published on line 6) and at most 10 (published on line 5)."
+  expect last_line_of_contradiction(declared + "North,<5\nNorth,0")
+    == "So it is at least 1 (marked <5 on line 5) and at most 0 (published on line 6)."
+  expect last_line_of_contradiction("table:,T\ncount\n1\n2")
+    == "So it is at least 2 (published on line 4) and at most 1 (published on line 3)."
+}
+
+test "two splits that differ by one, around a count that nothing limits" {
+  draft = "nest:,age,All,A,B\nnest:,age,All,A,C\ntable:,T\nage,count\nB,10\nC,11"
+  expect last_line_of_contradiction(draft).ends_with("and so on without end.")
+}
+
+test "a draft with nothing hidden says so" {
+  checked = check_draft(declared + "North,10", 3, 1000)
+  expect checked.verdict == :none_found and checked.report.starts_with("The draft has no hidden")
+}

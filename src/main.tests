@@ -1,0 +1,97 @@
+// These tests run the real main on a simulated machine.
+import server/scenarios { CommandResult, run_command }
+
+// A table's first figure is on line 5.
+const declared = "nest:,area,County,North,South\nmark:,<5,1,4\ntable:,Cases\narea,count\n"
+
+fn run(arguments: Str, draft: [u8]) -> CommandResult {
+  var outcome = CommandResult {}
+  scenarios.run(main, autostart: false, files: [("draft.csv", draft)], () => {
+    outcome = run_command(arguments, input: draft.utf8_lossy())
+  })
+
+  outcome
+}
+
+test "an exposure is reported with its steps, and exits with 1" with scenarios {
+  outcome = run(each("draft.csv", "-"), declared + "North,<5\nSouth,20\nCounty,23")
+  expect outcome.exit_code == 1 and outcome.stderr == ""
+  expect outcome.stdout == """
+    1 of 1 hidden cell was narrowed to fewer than 3 possible values.
+    Cells are named by area.
+
+    EXPOSED: North is exactly 3
+      Hidden as <5 on line 5, in "Cases".
+      Step 1: North is exactly 3
+           23  County  published on line 7
+        -  20  South   published on line 6
+        =   3
+      So it is exactly 3 (step 1).
+
+    This is not a guarantee of privacy. The check adds and subtracts ranges, one total at a time.
+    Stronger methods, other releases or local knowledge may still narrow the hidden counts.
+
+    """
+}
+
+test "survivors get their ranges and no promise, and exit with 0" with scenarios {
+  expect run("draft.csv", declared + "North,<5\nSouth,<5\nCounty,6") == CommandResult {
+    stdout: """
+      0 of 2 hidden cells were narrowed to fewer than 3 possible values.
+      Cells are named by area.
+
+      Not pinned down by these deductions:
+        North  2 to 4
+        South  2 to 4
+
+      This is not a guarantee of privacy. The check adds and subtracts ranges, one total at a time.
+      Stronger methods, other releases or local knowledge may still narrow the hidden counts.
+
+      """,
+  }
+}
+
+test "the options" with scenarios {
+  draft = declared + "North,<5\nSouth,<5\nCounty,6"
+  match each(0..4) {
+    0 => expect run("draft.csv --min-values 4", draft).exit_code == 1
+    1 => expect run("draft.csv --min-values 1", draft).exit_code == 2
+    2 => expect run("draft.csv --max-combinations 2", draft).stdout.contains("only its own counts")
+    else => expect run("--help", draft).stdout.contains("--min-values")
+  }
+}
+
+test "a wrong total is shown in place of any ranges, and exits with 3" with scenarios {
+  expect run("draft.csv", declared + "North,<5\nSouth,20\nCounty,30") == CommandResult {
+    exit_code: 3,
+    stdout: """
+      The tables contradict each other or their nesting, so no ranges can be given.
+      Cells are named by area.
+
+      INCONSISTENT: no count fits County
+        Step 1: County is at most 24
+              4  North  at most: marked <5 on line 5
+          +  20  South  published on line 6
+          =  24
+        So it is at least 30 (published on line 7) and at most 24 (step 1).
+
+      """,
+  }
+}
+
+test "a draft that can't be checked exits with 2" with scenarios {
+  cases: List<(Text, List<u8>, Text)> = [
+    ("gone.csv", [], "no such file or folder"),
+    ("draft.csv", [0xff], `it isn't UTF-8. Save it as "CSV UTF-8"`),
+    ("draft.csv", concat([declared, "East,1"]), `line 5: no nest: of area has "East"`),
+    (
+      "draft.csv",
+      concat([declared, "North,{Int.max_value()}\nSouth,1"]),
+      "its counts are too large to add up",
+    ),
+  ]
+
+  (name, draft, message) = cases[each(0..4)]
+  expect run(name, draft)
+    == CommandResult { exit_code: 2, stderr: "hidden-counts: {name}: {message}\n" }
+}

@@ -1,0 +1,85 @@
+// Lays out what the user reads.
+import unicode
+import ./arithmetic { Cell }
+import ./audit { Audit, MinValues }
+import ./grid { Grid }
+import ./narrator { Narrator, describe_range, indented }
+import ./narrowing { Narrowing }
+import ./release { Release }
+
+const caution = """
+  This is not a guarantee of privacy. The check adds and subtracts ranges, one total at a time.
+  Stronger methods, other releases or local knowledge may still narrow the hidden counts.
+
+  """
+
+const partial_check = """
+  This release has more combinations of categories than --max-combinations. So only its own counts,
+  the totals above them and the other parts of those totals were examined.
+
+  """
+
+fn naming(release: Release) -> Text {
+  if release.dimensions.is_empty() { return "" }
+  "Cells are named by {release.dimensions.map(dimension => dimension.name).join(" / ")}.\n"
+}
+
+fn summary(found: Audit, min_values: MinValues) -> Text {
+  hidden = found.exposed.size + found.survivors.size
+  if hidden == 0 {
+    return "The draft has no hidden cells, so there was nothing to narrow.\n"
+  }
+
+  verb = if found.exposed.size == 1 { "was" } else { "were" }
+  "{found.exposed.size.with_commas()} of {hidden.with_noun("hidden cell", "hidden cells")} {verb} "
+    + "narrowed to fewer than {min_values} possible values.\n"
+}
+
+fn exposure(edit narrator: Narrator, cell: Cell, narrowing: Narrowing) -> Text {
+  var details = ""
+  for entry in narrator.entries(cell) {
+    :hidden(mark) = entry.figure else continue
+    details.add("Hidden as {mark.symbol} on line {entry.line}, in \"{entry.title}\".\n")
+  }
+
+  details.add(narrator.explain(narrowing.trail.limits_of(cell)))
+  "EXPOSED: {narrator.name(cell)} is {describe_range(narrowing.ranges[cell])}\n"
+    + indented(details, 2)
+}
+
+fn survivors(narrator: Narrator, found: Audit) -> Text {
+  rows: List<List<Text>> = found.survivors.map(cell => {
+    [narrator.name(cell), describe_range(found.narrowing.ranges[cell])]
+  })
+
+  "Not pinned down by these deductions:\n" + indented(unicode.format_table(rows, []), 2)
+}
+
+// The report for a release whose ranges settled.
+pub fn findings(release: Release, grid: Grid, found: Audit, min_values: MinValues) -> Text {
+  require found.narrowing.outcome is :settled
+
+  var narrator = Narrator(release, grid, found.narrowing.trail)
+  var paragraphs: List<Text> = [summary(found, min_values) + naming(release)]
+  for cell in found.exposed {
+    paragraphs.push(exposure(edit narrator, cell, found.narrowing))
+  }
+
+  if not found.survivors.is_empty() { paragraphs.push(survivors(narrator, found)) }
+  if not grid.has_every_combination { paragraphs.push(partial_check) }
+  paragraphs.push(caution)
+  paragraphs.join("\n")
+}
+
+// The report for a release that contradicts itself, or none if no contradiction was found.
+pub fn contradiction(release: Release, grid: Grid, narrowing: Narrowing) -> Text? {
+  var narrator = Narrator(release, grid, narrowing.trail)
+  (cell, details) = match narrowing.outcome {
+    :settled => return none
+    :conflict(cell) => (cell, narrator.explain(narrowing.trail.clash(cell)))
+    :circular(circle) => (circle.later.cell, narrator.explain_circle(circle))
+  }
+
+  "The tables contradict each other or their nesting, so no ranges can be given.\n"
+    + "{naming(release)}\nINCONSISTENT: no count fits {narrator.name(cell)}\n{indented(details, 2)}"
+}
