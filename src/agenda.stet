@@ -1,22 +1,17 @@
 // The sums that are due to be looked at, in rounds. A sum is due again whenever the range of one of
 // its cells has changed.
-import ./arithmetic { Cell, Range, Sum }
+import ./arithmetic { Cell, Range, Sum, sums_by_cell }
 
 pub type Agenda { sums_of: List<List<Size>>, due: List<Size>, is_due: List<Bool> }
 
 // At first every sum is due. Short ones with few unknown cells come first, because a cell is
 // explained by the first steps that reach it, and those sums give the plainest.
 pub fn Agenda.new(ranges: [Range], sums: [Sum]) -> Agenda {
-  var sums_of = List.filled(ranges.size, List<Size>())
-  for index, sum in sums {
-    for cell in sum.cells() { sums_of[cell].push(index) }
-  }
-
   ranks = sums.map(sum => (sum.cells().count(cell => not ranges[cell].is_exact()), sum.parts.size))
   var due = List<Size>()
   for index in 0..sums.size { due.push(index) }
   due.sort_by(index => ranks[index])
-  Agenda { sums_of, due, is_due: List.filled(sums.size, true) }
+  Agenda { sums_of: sums_by_cell(ranges.size, sums), due, is_due: List.filled(sums.size, true) }
 }
 
 pub fn Agenda.is_empty(self) -> Bool { @due.is_empty() }

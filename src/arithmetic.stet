@@ -32,6 +32,16 @@ pub data Sum { whole: Cell, parts: List<Cell> }
 
 pub fn Sum.cells(self) -> List<Cell> { [@whole] + @parts }
 
+// Returns, for each cell, the positions of the sums that it's in.
+pub fn sums_by_cell(cell_count: Size, sums: [Sum]) -> List<List<Size>> {
+  var sums_of = List.filled(cell_count, List<Size>())
+  for index, sum in sums {
+    for cell in sum.cells() { sums_of[cell].push(index) }
+  }
+
+  sums_of
+}
+
 pub type Relation = at_least | at_most | exactly
 
 // A statement about one cell, such as "it's at most 4".

@@ -32,3 +32,13 @@ test "a draft with nothing hidden says so" {
   checked = check_draft(declared + "North,10", 3, 1000)
   expect checked.verdict == :none_found and checked.report.starts_with("The draft has no hidden")
 }
+
+test "true counts that add up don't change the report" {
+  expect check_draft(declared + "North,<5 [2]\nSouth,<5 [4]\nCounty,6", 3, 1000)
+    == check_draft(declared + "North,<5\nSouth,<5\nCounty,6", 3, 1000)
+}
+
+test "true counts that don't add up are a contradiction" {
+  expect last_line_of_contradiction(declared + "North,<5 [2]\nSouth,<5 [3]\nCounty,6")
+    == report.true_counts_used.trim()
+}

@@ -5,6 +5,18 @@ import ./nesting { Category, Dimension }
 import ./release { Entry, Figure, Mark, Place, Release }
 import ./rows { Row, read_rows }
 
+// The true counts are kept out of the release, so that no deduction about it can use them. They're
+// listed by the position of their entry.
+pub type Draft { pub readonly release: Release, true_counts: Map<Size, Int> }
+
+// Returns the release as it would be if the true counts were published, or none if there are none.
+pub fn Draft.with_true_counts(self) -> Release? {
+  if @true_counts.is_empty() { return none }
+  var revealed = @release
+  for index, count in @true_counts { revealed.entries[index].figure = :published(count) }
+  revealed
+}
+
 // The rows of one table. `settings` has its for: and columns: rows, and `grid` starts with its
 // headings.
 type Section { title: Text, line: Size, settings: List<Row> = [], grid: List<Row> = [] }
@@ -93,19 +105,30 @@ fn read_layout(settings: [Row], headings: Row, dimensions: [Dimension]) -> Layou
   Layout { row_dimensions, columns }
 }
 
-fn read_figure(text: Str, marks: [Mark], row: Row) -> Figure {
-  if read_count(text, row) is some(count) { return :published(count) }
-  mark = marks.first_where(mark => mark.symbol == text)
-    else fail row.mistake("\"{text}\" is neither a count, in plain digits, nor a declared mark")
-  :hidden(mark)
+// Reads a cell such as `12`, `<5` or `<5 [3]`. The number in brackets is the true count.
+fn read_figure(text: Str, marks: [Mark], row: Row) -> (Figure, Int?) {
+  if read_count(text, row) is some(count) { return (:published(count), none) }
+  if marks.first_where(mark => mark.symbol == text) is some(mark) { return (:hidden(mark), none) }
+  if text.cut_last('[') is (symbol, some(rest))
+      and rest.strip_suffix("]") is some(digits)
+      and read_count(digits, row) is some(count)
+      and marks.first_where(mark => mark.symbol == symbol.trim()) is some(mark) {
+    if not mark.range.has(count) {
+      fail row.mistake("the mark in \"{text}\" rules out its count")
+    }
+
+    return (:hidden(mark), count)
+  }
+
+  fail row.mistake("\"{text}\" is neither a count, in plain digits, nor a declared mark")
 }
 
-fn add_table(edit release: Release, section: Section) {
+fn Draft.add_table(edit self, section: Section) {
   if section.grid.size < 2 {
     fail Mistake { line: section.line, message: "this table needs headings and a row of figures" }
   }
 
-  layout = read_layout(section.settings, section.grid[0], release.dimensions)
+  layout = read_layout(section.settings, section.grid[0], @release.dimensions)
   width = section.grid[0].cells.size
   for row in section.grid[1..] {
     if row.cells.size != width {
@@ -115,19 +138,25 @@ fn add_table(edit release: Release, section: Section) {
     for column, column_place in layout.columns {
       var place = column_place
       for at, index in layout.row_dimensions {
-        place[index] = find_category(release.dimensions[index], row.cells[at], row)
+        place[index] = find_category(@release.dimensions[index], row.cells[at], row)
       }
 
-      figure = read_figure(row.cells[layout.row_dimensions.size + column], release.marks, row)
-      release.entries.push(Entry { place, figure, title: section.title, line: row.line })
+      text = row.cells[layout.row_dimensions.size + column]
+      (figure, true_count) = read_figure(text, @release.marks, row)
+      if true_count is some(count) { @true_counts[@release.entries.size] = count }
+      @release.entries.push(Entry { place, figure, title: section.title, line: row.line })
     }
   }
 }
 
-pub fn read_draft(text: Str) -> Release {
+pub fn read_draft(text: Str) -> Draft {
   rows = read_rows(text)
-  var release = Release { dimensions: read_dimensions(rows), marks: read_marks(rows), entries: [] }
-  for section in split_into_sections(rows) { add_table(edit release, section) }
-  if release.entries.is_empty() { fail Mistake { line: 1, message: "the draft has no table:" } }
-  release
+  release = Release { dimensions: read_dimensions(rows), marks: read_marks(rows), entries: [] }
+  var draft = Draft { release, true_counts: Map() }
+  for section in split_into_sections(rows) { draft.add_table(section) }
+  if draft.release.entries.is_empty() {
+    fail Mistake { line: 1, message: "the draft has no table:" }
+  }
+
+  draft
 }

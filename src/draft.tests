@@ -2,7 +2,7 @@
 const declared = "nest:,area,County,North,South\nnest:,age,All,Child,Adult\nmark:,<5,1,4\n"
 
 fn entries_of(tables: Str) -> List<Text> {
-  release = read_draft(declared + tables)
+  release = read_draft(declared + tables).release
   release.entries.map(entry => {
     area = release.dimensions[0].labels[entry.place[0]]
     age = release.dimensions[1].labels[entry.place[1]]
@@ -29,7 +29,7 @@ test "a table covers all of a dimension, unless it's for one category" {
 }
 
 test "an entry knows its table and its line" {
-  entry = read_draft(declared + "table:,T\n\ncount\n20").entries[0]
+  entry = read_draft(declared + "table:,T\n\ncount\n20").release.entries[0]
   expect entry.title == "T" and entry.line == 7
 }
 
@@ -62,7 +62,22 @@ test "a mistake in a row of figures" {
   expect complaint("table:,T\narea,count\nEast,1") == `6: no nest: of area has "East"`
   expect complaint("table:,T\narea,count\nNorth,") == "6: expected 2 cells, but found 1"
   expect complaint("table:,T\narea,count\nNorth,1,200") == "6: expected 2 cells, but found 3"
-  figure = each("-1", "+1", "2.5", "<6", "1 200")
+  figure = each("-1", "+1", "2.5", "<6", "1 200", "[3]", "<5 [x]", "<5 [3", "7 [3]")
   expect complaint("table:,T\narea,count\nNorth,{figure}")
     == "6: \"{figure}\" is neither a count, in plain digits, nor a declared mark"
+}
+
+test "a true count in brackets stays out of the release" {
+  draft = read_draft(declared + "table:,T\narea,count\nNorth,<5 [3]\nSouth,<5")
+  plain = read_draft(declared + "table:,T\narea,count\nNorth,<5\nSouth,<5")
+  expect draft.release.entries == plain.release.entries
+  expect plain.with_true_counts() is none
+  revealed = draft.with_true_counts() else panic("it has a true count")
+  expect revealed.entries[0].figure == :published(3) and revealed.entries[1].figure is :hidden(_)
+}
+
+test "a true count has to fit its mark, which may have brackets of its own" {
+  expect complaint("table:,T\ncount\n<5 [5]") == `6: the mark in "<5 [5]" rules out its count`
+  expect entries_of("mark:,[c],0\ntable:,T\narea,count\nNorth,[c]\nSouth,[c][12]")
+    == ["North All [c]", "South All [c]"]
 }

@@ -11,7 +11,7 @@ const declared = """
   """
 
 fn sums_in(tables: Str, max_combinations: Int) -> List<Text> {
-  release = read_draft(declared + tables)
+  release = read_draft(declared + tables).release
   grid = Grid(release, max_combinations)
   names = grid.places.map(place => {
     "{release.dimensions[0].labels[place[0]]}/{release.dimensions[1].labels[place[1]]}"
@@ -31,7 +31,7 @@ test "tables are linked through totals that none of them prints" {
 }
 
 test "every combination of the dimensions in use gets a cell, up to the limit" {
-  release = read_draft(declared + two_margins)
+  release = read_draft(declared + two_margins).release
   expect count_combinations(release) == 15
   expect Grid(release, 15).has_every_combination and Grid(release, 15).places.size == 15
   expect not Grid(release, 14).has_every_combination
@@ -43,7 +43,8 @@ test "every combination of the dimensions in use gets a cell, up to the limit" {
 }
 
 test "entries for the same count share a cell, and all of them limit it" {
-  release = read_draft(declared + "table:,T\narea,count\nAsh,<5\ntable:,U\nfor:,area,Ash\ncount\n*")
+  release =
+    read_draft(declared + "table:,T\narea,count\nAsh,<5\ntable:,U\nfor:,area,Ash\ncount\n*").release
   grid = Grid(release, 0)
   expect grid.entries_of[0] == [0, 1]
   expect grid.given_ranges(release.entries)[..2] == [Range { low: 2, high: 4 }, any_count]

@@ -3,10 +3,11 @@ import ./narrowing { narrow }
 
 // Explains these cells in turn. The first figure of the table is cell 0, and is on line 6.
 fn explained(figures: Str, cells: [Cell]) -> Text {
-  release = read_draft(
+  draft = read_draft(
     "nest:,area,County,North,South,West\nmark:,<5,1,4\nmark:,*,0\ntable:,T\narea,count\n{figures}"
   )
 
+  release = draft.release
   grid = Grid(release, 0)
   trail = narrow(grid.given_ranges(release.entries), grid.sums).trail
   var narrator = Narrator(release, grid, trail), text = ""

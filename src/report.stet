@@ -19,6 +19,12 @@ const partial_check = """
 
   """
 
+pub const true_counts_used = """
+
+  This showed only with the true counts in brackets, which are called published above.
+
+  """
+
 fn naming(release: Release) -> Text {
   if release.dimensions.is_empty() { return "" }
   "Cells are named by {release.dimensions.map(dimension => dimension.name).join(" / ")}.\n"

@@ -116,6 +116,16 @@ pub fn Trail.steps_behind(self, limits: [Limit], edit known: Set<StepId>) -> Lis
   found.sorted()
 }
 
+// Returns the cells whose given ranges led to this cell's range, nearest first. Some may repeat.
+pub fn Trail.cells_behind(self, cell: Cell) -> List<Cell> {
+  var limits = @limits_of(cell), known = Set<StepId>()
+  for id in reverse @steps_behind(limits, edit known) {
+    for term in @terms(id) { limits.extend(term.limits) }
+  }
+
+  limits.filter(limit => limit.step is none).map(limit => limit.cell)
+}
+
 // A limit that was used, through other steps, to move that same end of that same range further.
 pub data Circle { earlier: Limit, later: Limit }
 

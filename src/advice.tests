@@ -1,0 +1,57 @@
+import ./draft { read_draft }
+
+const declared = """
+  nest:,area,County,North,South,West
+  nest:,age,All,Child,Adult,Senior
+  mark:,<5,1,4
+  table:,T
+
+  """
+
+fn advice_for(rest: Str) -> Advice {
+  release = read_draft(declared + rest).release
+  grid = Grid(release, 1000)
+  advise(release, grid, audit(grid, release.entries, 3), 3)
+}
+
+fn covers_in(advice: Advice) -> List<Text> {
+  advice.covers.map((_, cover) => "{cover.count} as {cover.mark.symbol}").sorted()
+}
+
+test "a lone hidden cell gets the other corners of a rectangle" {
+  advice = advice_for("""
+    columns:,age
+    area,Child,Adult,Senior,All
+    North,<5,12,20,35
+    South,14,30,41,85
+    West,25,33,44,102
+    County,42,75,105,222
+    """)
+  expect covers_in(advice) == ["12 as *", "14 as *", "30 as *"]
+  expect advice.new_mark == Mark { symbol: "*", range: Range { low: 5, high: none } }
+  expect advice.still_exposed == []
+}
+
+test "the draft's loosest mark is used" {
+  advice = advice_for("area,count\nNorth,<5\nSouth,9\nWest,30\nCounty,42\nmark:,y,5\nmark:,x,1")
+  expect covers_in(advice) == ["9 as x"] and advice.new_mark is none
+}
+
+test "a zero is passed over, and a total is hidden if nothing else will do" {
+  expect covers_in(advice_for("area,count\nNorth,<5\nSouth,0\nWest,30\nCounty,33\nmark:,*,0"))
+    == ["30 as *"]
+  expect covers_in(advice_for("area,count\nNorth,<5\nSouth,0\nWest,0\nCounty,3")) == ["3 as <5"]
+}
+
+test "a count that's published elsewhere is hidden there too" {
+  expect covers_in(advice_for("area,count\nNorth,<5\ntable:,U\narea,count\nNorth,3")) == ["3 as <5"]
+}
+
+test "nothing is suggested if the marks alone give the counts away" {
+  advice = advice_for("area,count\nNorth,<5\nSouth,<5\nWest,<5\nCounty,4")
+  expect covers_in(advice) == [] and advice.still_exposed == [0, 1, 2]
+}
+
+test "nothing is suggested if nothing is exposed" {
+  expect covers_in(advice_for("area,count\nNorth,<5\nSouth,<5\nWest,9\nCounty,14")) == []
+}
