@@ -12,7 +12,7 @@ pub type Covers = Map<Cell, Cover>
 
 // `still_exposed` is what a check finds once all of `covers` are hidden. `new_mark` is one that
 // they use and that the draft doesn't declare.
-pub data Advice { covers: Covers, new_mark: Mark?, still_exposed: List<Cell> }
+pub data Advice { covers: Covers, new_mark: Mark?, still_exposed: Set<Cell> }
 
 // Large counts need a mark with no upper limit. If the draft has none, this makes one up. A reader
 // would guess that it's for the counts that the other marks don't cover, so it says as much.
@@ -105,7 +105,7 @@ pub fn advise(release: Release, grid: Grid, first: Audit, min_values: MinValues)
   require first.narrowing.outcome is :settled
 
   if first.exposed.is_empty() {
-    return Advice { covers: Map(), new_mark: none, still_exposed: [] }
+    return Advice { covers: Map(), new_mark: none, still_exposed: Set() }
   }
 
   new_mark = mark_to_add(release.marks)
@@ -135,6 +135,6 @@ pub fn advise(release: Release, grid: Grid, first: Audit, min_values: MinValues)
   Advice {
     covers,
     new_mark: if uses_new_mark { new_mark } else { none },
-    still_exposed: found.exposed,
+    still_exposed: Set.of(found.exposed),
   }
 }

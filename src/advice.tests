@@ -29,7 +29,7 @@ test "a lone hidden cell gets the other corners of a rectangle" {
     """)
   expect covers_in(advice) == ["12 as *", "14 as *", "30 as *"]
   expect advice.new_mark == Mark { symbol: "*", range: Range { low: 5, high: none } }
-  expect advice.still_exposed == []
+  expect advice.still_exposed.is_empty()
 }
 
 test "the draft's loosest mark is used" {
@@ -49,7 +49,7 @@ test "a count that's published elsewhere is hidden there too" {
 
 test "nothing is suggested if the marks alone give the counts away" {
   advice = advice_for("area,count\nNorth,<5\nSouth,<5\nWest,<5\nCounty,4")
-  expect covers_in(advice) == [] and advice.still_exposed == [0, 1, 2]
+  expect covers_in(advice) == [] and advice.still_exposed.keys() == [0, 1, 2]
 }
 
 test "nothing is suggested if nothing is exposed" {

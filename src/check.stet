@@ -1,4 +1,5 @@
 // The whole check, from a draft's text to its report.
+import ./advice { advise }
 import ./audit { MinValues, audit }
 import ./draft { read_draft }
 import ./grid { Grid }
@@ -29,8 +30,9 @@ pub fn check_draft(text: Str, min_values: MinValues, max_combinations: Int) -> C
     }
   }
 
+  advice = advise(release, grid, found, min_values)
   Checked {
     verdict: if found.exposed.is_empty() { :none_found } else { :exposed },
-    report: report.findings(release, grid, found, min_values),
+    report: report.findings(release, grid, found, advice, min_values),
   }
 }

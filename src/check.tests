@@ -42,3 +42,9 @@ test "true counts that don't add up are a contradiction" {
   expect last_line_of_contradiction(declared + "North,<5 [2]\nSouth,<5 [3]\nCounty,6")
     == report.true_counts_used.trim()
 }
+
+test "an exposure that hiding can't close says so, and has no plan" {
+  draft = "nest:,area,County,A,B,C\nmark:,<5,1,4\ntable:,T\narea,count\nA,<5\nB,<5\nC,<5\nCounty,4"
+  text = check_draft(draft, 3, 1000).report
+  expect text.count("No further hiding") == 3 and not text.contains("Suggested")
+}

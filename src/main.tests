@@ -27,6 +27,12 @@ test "an exposure is reported with its steps, and exits with 1" with scenarios {
         -  20  South   published on line 6
         =   3
       So it is exactly 3 (step 1).
+      Worth hiding: South (change 20 to * on line 6).
+
+    Suggested: hide 1 more cell.
+      South  change 20 to * on line 6
+    The mark * is new, and means at least 5. Declare it with the row  mark:,*,5
+    After that, this check finds no exposure.
 
     This is not a guarantee of privacy. The check adds and subtracts ranges, one total at a time.
     Stronger methods, other releases or local knowledge may still narrow the hidden counts.

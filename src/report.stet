@@ -1,5 +1,6 @@
 // Lays out what the user reads.
 import unicode
+import ./advice { Advice, Cover }
 import ./arithmetic { Cell }
 import ./audit { Audit, MinValues }
 import ./grid { Grid }
@@ -41,7 +42,49 @@ fn summary(found: Audit, min_values: MinValues) -> Text {
     + "narrowed to fewer than {min_values} possible values.\n"
 }
 
-fn exposure(edit narrator: Narrator, cell: Cell, narrowing: Narrowing) -> Text {
+// Says where a cell is published, and what to print there instead.
+fn instruction(narrator: Narrator, cell: Cell, cover: Cover) -> Text {
+  lines = narrator.entries(cell)
+    .filter(entry => entry.figure is :published(_))
+    .map(entry => "{entry.line}")
+  noun = if lines.size == 1 { "line" } else { "lines" }
+  "change {cover.count} to {cover.mark.symbol} on {noun} {lines.join(", ")}"
+}
+
+// Names the suggested cell that's nearest in this exposure's steps.
+fn suggestion(narrator: Narrator, cell: Cell, narrowing: Narrowing, advice: Advice) -> Text {
+  if advice.still_exposed.has(cell) {
+    return "No further hiding was found to close this. Merge categories, or use looser marks.\n"
+  }
+
+  for used in narrowing.trail.cells_behind(cell) {
+    cover = advice.covers.get(used) else continue
+    return "Worth hiding: {narrator.name(used)} ({instruction(narrator, used, cover)}).\n"
+  }
+
+  panic("an exposure is closed only by hiding a figure in its steps")
+}
+
+fn plan(narrator: Narrator, advice: Advice) -> Text {
+  rows: List<List<Text>> = advice.covers.keys().sorted().map(cell => {
+    cover = advice.covers.get(cell) else panic("it's a key")
+    [narrator.name(cell), instruction(narrator, cell, cover)]
+  })
+
+  var text = "Suggested: hide {rows.size.with_noun("more cell", "more cells")}"
+  text.add(if rows.size == 1 { ".\n" } else { ", all together.\n" })
+  text.add(indented(unicode.format_table(rows, []), 2))
+  if advice.new_mark is some(mark) {
+    text.add("The mark {mark.symbol} is new, and means {describe_range(mark.range)}. ")
+    text.add("Declare it with the row  mark:,{mark.symbol},{mark.range.low}\n")
+  }
+
+  left = advice.still_exposed.size
+  remaining = if left == 0 { "no exposure" } else { left.with_noun("exposure", "exposures") }
+  text + "After that, this check finds {remaining}.\n"
+}
+
+fn exposure(edit narrator: Narrator, cell: Cell, narrowing: Narrowing, advice: Advice) -> Text {
   var details = ""
   for entry in narrator.entries(cell) {
     :hidden(mark) = entry.figure else continue
@@ -49,6 +92,7 @@ fn exposure(edit narrator: Narrator, cell: Cell, narrowing: Narrowing) -> Text {
   }
 
   details.add(narrator.explain(narrowing.trail.limits_of(cell)))
+  details.add(suggestion(narrator, cell, narrowing, advice))
   "EXPOSED: {narrator.name(cell)} is {describe_range(narrowing.ranges[cell])}\n"
     + indented(details, 2)
 }
@@ -62,15 +106,22 @@ fn survivors(narrator: Narrator, found: Audit) -> Text {
 }
 
 // The report for a release whose ranges settled.
-pub fn findings(release: Release, grid: Grid, found: Audit, min_values: MinValues) -> Text {
+pub fn findings(
+  release: Release,
+  grid: Grid,
+  found: Audit,
+  advice: Advice,
+  min_values: MinValues,
+) -> Text {
   require found.narrowing.outcome is :settled
 
   var narrator = Narrator(release, grid, found.narrowing.trail)
   var paragraphs: List<Text> = [summary(found, min_values) + naming(release)]
   for cell in found.exposed {
-    paragraphs.push(exposure(edit narrator, cell, found.narrowing))
+    paragraphs.push(exposure(edit narrator, cell, found.narrowing, advice))
   }
 
+  if not advice.covers.is_empty() { paragraphs.push(plan(narrator, advice)) }
   if not found.survivors.is_empty() { paragraphs.push(survivors(narrator, found)) }
   if not grid.has_every_combination { paragraphs.push(partial_check) }
   paragraphs.push(caution)
