@@ -100,6 +100,24 @@ fn add_covers(edit covers: Covers, targets: [Cell], found: Audit, candidates: Co
   }
 }
 
+// Each cover that's reconsidered costs a check of the whole grid. This limit on covers times cells
+// keeps that to a few seconds, and a larger plan is left as it is.
+const max_trimming_work = 2_000_000
+
+// Removes the covers that later ones have made needless.
+fn trim(edit covers: Covers, is_enough: fn(Covers) -> Bool fails TooLarge) {
+  loop {
+    size = covers.size
+    for cell in covers.keys() {
+      var fewer = copy covers
+      _ = fewer.swap_remove(cell)
+      if is_enough(fewer) { covers = fewer }
+    }
+
+    if covers.size == size { return }
+  }
+}
+
 // `first` is the audit of the release as it stands.
 pub fn advise(release: Release, grid: Grid, first: Audit, min_values: MinValues) -> Advice {
   require first.narrowing.outcome is :settled
@@ -129,6 +147,12 @@ pub fn advise(release: Release, grid: Grid, first: Audit, min_values: MinValues)
     if targets.is_empty() { break }
     add_covers(edit covers, targets, found, candidates, grid)
     found = audit_with(covers, grid, release.entries, min_values)
+  }
+
+  if covers.size <= max_trimming_work / grid.places.size {
+    trim(edit covers, fewer => {
+      audit_with(fewer, grid, release.entries, min_values).exposed.all(cell => hopeless.has(cell))
+    })
   }
 
   uses_new_mark = covers.any((_, cover) => cover.mark == new_mark)

@@ -55,3 +55,8 @@ test "nothing is suggested if the marks alone give the counts away" {
 test "nothing is suggested if nothing is exposed" {
   expect covers_in(advice_for("area,count\nNorth,<5\nSouth,<5\nWest,9\nCounty,14")) == []
 }
+
+test "a cell that turned out not to help is left published" {
+  // Hiding the 5 isn't enough: it and the hidden count would add up to 6, and be 5 and 1.
+  expect covers_in(advice_for("area,count\nNorth,<5\nSouth,5\nWest,30\nCounty,36")) == ["30 as *"]
+}
