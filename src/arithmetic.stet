@@ -30,6 +30,17 @@ pub fn Range.overlap(self, other: Range) -> Range {
 // The count of `whole` is the total of the counts of `parts`.
 pub data Sum { whole: Cell, parts: List<Cell> }
 
+// In claims, `counts` is a candidate for the truth, with a count for each cell.
+pub spec fn count_at(counts: [Int], cell: Int) -> Int { counts.get(cell) else 0 }
+
+pub spec fn Sum.holds(self, counts: [Int]) -> Bool {
+  count_at(counts, @whole) == @parts.sum(part => count_at(counts, part))
+}
+
+pub spec fn are_within(counts: [Int], ranges: [Range]) -> Bool {
+  counts.size == ranges.size and every cell in 0..ranges.size { ranges[cell].has(counts[cell]) }
+}
+
 pub fn Sum.cells(self) -> List<Cell> { [@whole] + @parts }
 
 // Returns, for each cell, the positions of the sums that it's in.
@@ -47,7 +58,7 @@ pub type Relation = at_least | at_most | exactly
 // A statement about one cell, such as "it's at most 4".
 pub data Bound { cell: Cell, relation: Relation, value: Int }
 
-pub fn Bound.allows(self, count: Int) -> Bool {
+pub spec fn Bound.allows(self, count: Int) -> Bool {
   match @relation {
     :at_least => count >= @value
     :at_most => count <= @value
@@ -76,7 +87,23 @@ pub data TooLarge {}
 // `unlimited` counts them, so that one cell can be taken out again without a second pass.
 type Total { low: Int, high: Int, unlimited: Int }
 
+spec fn low_at(ranges: [Range], cell: Int) -> Int { (ranges.get(cell) else any_count).low }
+spec fn high_at(ranges: [Range], cell: Int) -> Int { (ranges.get(cell) else any_count).high else 0 }
+
+spec fn unlimited_at(ranges: [Range], cell: Int) -> Int {
+  if (ranges.get(cell) else any_count).high is none { 1 } else { 0 }
+}
+
+spec fn Total.is_of(self, cells: [Cell], ranges: [Range]) -> Bool {
+  @low == cells.sum(cell => low_at(ranges, cell))
+    and @high == cells.sum(cell => high_at(ranges, cell))
+    and @unlimited == cells.sum(cell => unlimited_at(ranges, cell))
+    and every cell in cells { cell < ranges.size }
+}
+
 fn total_of(cells: [Cell], ranges: [Range]) -> Total {
+  claim if succeeds { result.is_of(cells, ranges) }
+
   var low = 0, high = 0, unlimited = 0
   for cell in cells {
     low = low.checked_add(ranges[cell].low) else fail TooLarge {}
@@ -119,6 +146,13 @@ fn add_new_bounds(edit bounds: List<Bound>, cell: Cell, known: Range, low: Int?,
 // Returns the bounds that this sum adds to `ranges`, with those for the whole first. Each follows
 // from the ranges of the sum's other cells, and not from another bound in the list.
 pub fn Sum.deduce(self, ranges: [Range]) -> List<Bound> {
+  // No bound rules out counts that fit the ranges and make this sum come out right.
+  claim every counts: List<Int> {
+    if succeeds and are_within(counts, ranges) and @holds(counts) {
+      every bound in result { bound.allows(count_at(counts, bound.cell)) }
+    }
+  }
+
   whole = ranges[@whole]
   total = total_of(@parts, ranges)
   var bounds = List<Bound>()

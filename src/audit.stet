@@ -1,5 +1,5 @@
 // Decides which hidden cells are pinned down too tightly.
-import ./arithmetic { Cell, Range }
+import ./arithmetic { Cell, Range, are_within }
 import ./grid { Grid }
 import ./narrowing { Narrowing, narrow }
 import ./release { Entry }
@@ -11,11 +11,37 @@ pub fn is_too_tight(range: Range, min_values: MinValues) -> Bool {
   range.high is some(high) and high - range.low < min_values - 1
 }
 
+spec fn has_room(range: Range, values: Int) -> Bool {
+  if range.high is some(high) { high - range.low + 1 >= values } else { true }
+}
+
 // The two lists have the cells that are hidden in some table, in the draft's order. They mean
 // nothing unless the narrowing settled.
 pub data Audit { narrowing: Narrowing, exposed: List<Cell>, survivors: List<Cell> }
 
 pub fn audit(grid: Grid, entries: [Entry], min_values: MinValues) -> Audit {
+  // If the true counts fit the printed figures and add up, they're in the ranges.
+  claim every counts: List<Int> {
+    if succeeds and grid.agrees_with(entries, counts) and grid.sums.all(sum => sum.holds(counts)) {
+      are_within(counts, result.narrowing.ranges) and result.narrowing.outcome is not :conflict(_)
+    }
+  }
+
+  // No hidden cell is overlooked.
+  claim if succeeds {
+    every cell in 0..grid.entries_of.size {
+      if any index in grid.entries_of[cell] { entries.get(index)?.figure is some(:hidden(_)) } {
+        result.exposed.has(cell) or result.survivors.has(cell)
+      }
+    }
+  }
+
+  // A cell survives if its range has at least `min_values` values, and is exposed if it hasn't.
+  claim if succeeds {
+    (every cell in result.survivors { has_room(result.narrowing.ranges[cell], min_values) })
+      and every cell in result.exposed { not has_room(result.narrowing.ranges[cell], min_values) }
+  }
+
   narrowing = narrow(grid.given_ranges(entries), grid.sums)
   var exposed = List<Cell>(), survivors = List<Cell>()
   for cell, indexes in grid.entries_of {

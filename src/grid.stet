@@ -1,6 +1,6 @@
 // Turns a release into cells and sums. There's a cell for each count in a table, and for the
 // unlisted counts that link them, such as a region's total that no table prints.
-import ./arithmetic { Cell, Range, Sum, any_count }
+import ./arithmetic { Cell, Range, Sum, any_count, are_within }
 import ./nesting { Dimension }
 import ./release { Entry, Place, Release }
 
@@ -100,8 +100,24 @@ fn Grid.add_sums(edit self, dimensions: [Dimension]) {
   }
 }
 
+// No count is negative, and each fits every figure that's printed for its cell.
+pub spec fn Grid.agrees_with(self, entries: [Entry], counts: [Int]) -> Bool {
+  counts.size == @entries_of.size and every cell in 0..counts.size {
+    counts[cell] >= 0 and every index in @entries_of[cell] {
+      index < entries.size and match entries[index].figure {
+        :published(count) => counts[cell] == count
+        :hidden(mark) => mark.range.has(counts[cell])
+      }
+    }
+  }
+}
+
 // Returns what a reader is told about each cell, by all of its entries together.
 pub fn Grid.given_ranges(self, entries: [Entry]) -> List<Range> {
+  claim every counts: List<Int> {
+    if @agrees_with(entries, counts) { are_within(counts, result) }
+  }
+
   @entries_of.map(indexes => {
     var range = any_count
     for index in indexes { range = range.overlap(entries[index].figure.range()) }

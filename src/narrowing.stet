@@ -1,6 +1,6 @@
 // Narrows the range of every cell, one sum at a time, until no sum adds anything.
 import ./agenda { Agenda }
-import ./arithmetic { Cell, Range, Sum }
+import ./arithmetic { Cell, Range, Sum, are_within }
 import ./trail { Circle, Step, Trail }
 
 pub type Outcome =
@@ -11,6 +11,13 @@ pub type Outcome =
 pub data Narrowing { outcome: Outcome, ranges: List<Range>, trail: Trail }
 
 pub fn narrow(given: [Range], sums: [Sum]) -> Narrowing {
+  // Whatever the true counts are, if they fit what was given and add up, no range loses them.
+  claim every counts: List<Int> {
+    if succeeds and are_within(counts, given) and every sum in sums { sum.holds(counts) } {
+      are_within(counts, result.ranges) and result.outcome is not :conflict(_)
+    }
+  }
+
   var ranges = copy given, trail = Trail(given, sums)
   if ranges.find_where(range => range.is_empty()) is some(cell) {
     return Narrowing { outcome: :conflict(cell), ranges, trail }
