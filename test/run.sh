@@ -1,0 +1,43 @@
+#!/bin/sh
+# Runs the built program, $PROGRAM, through the loop that a user would: check, hide more, check again.
+set -eu
+
+expect_exit() {
+  expected=$1
+  shift
+  code=0
+  "$@" > out 2> err || code=$?
+  [ "$code" = "$expected" ] || { echo "$*: expected $expected, got $code: $(cat out err)"; exit 1; }
+}
+
+expect_text() {
+  grep -qF -- "$2" "$1" || { echo "expected '$2' in: $(cat "$1")"; exit 1; }
+}
+
+cat > draft.csv <<'END'
+nest:,district,County,North,South
+mark:,<5,1,4
+table:,Cases
+district,count
+North,<5 [3]
+South,20
+County,23
+END
+
+expect_exit 1 "$PROGRAM" draft.csv
+expect_text out 'EXPOSED: North is exactly 3'
+expect_text out 'Worth hiding: South (change 20 to * on line 6).'
+
+{ sed 's/South,20/South,* [20]/' draft.csv; echo 'mark:,*,5'; } > revised.csv
+expect_exit 0 sh -c 'cat revised.csv | "$PROGRAM" -'
+expect_text out 'not a guarantee'
+
+sed 's/County,23/County,24/' draft.csv > miscounted.csv
+expect_exit 3 "$PROGRAM" miscounted.csv
+expect_text out INCONSISTENT
+
+expect_exit 2 "$PROGRAM" missing.csv
+expect_exit 2 "$PROGRAM"
+
+# A report that can't be written mustn't pass for a clean one.
+[ ! -c /dev/full ] || expect_exit 2 sh -c '"$PROGRAM" revised.csv > /dev/full'
