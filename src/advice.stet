@@ -85,11 +85,16 @@ fn add_covers(edit covers: Covers, targets: [Cell], found: Audit, candidates: Co
   trail = found.narrowing.trail
   var unknowns = Unknowns(grid, trail.given), added = Set<Cell>()
   for target in targets {
-    behind = trail.cells_behind(target)
-    if behind.any(cell => added.has(cell)) { continue }
+    var choices = List<Cell>()
+    taken = trail.find_behind(target, cell => {
+      if candidates.has(cell) and not covers.has(cell) { choices.push(cell) }
+      added.has(cell)
+    })
+
+    if taken is not none { continue }
 
     // A hidden zero gives room in one direction only. Small counts come before the totals.
-    best = behind.filter(cell => candidates.has(cell) and not covers.has(cell)).min_by(cell => {
+    best = choices.min_by(cell => {
       count = trail.given[cell].low
       (count == 0, unknowns.cost_of_hiding(cell), count)
     }) else panic("hiding every candidate closes this exposure, so its steps use one")

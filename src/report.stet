@@ -1,6 +1,6 @@
 // Lays out what the user reads.
 import unicode
-import ./advice { Advice, Cover }
+import ./advice { Advice }
 import ./arithmetic { Cell }
 import ./audit { Audit, MinValues }
 import ./grid { Grid }
@@ -43,7 +43,8 @@ fn summary(found: Audit, min_values: MinValues) -> Text {
 }
 
 // Says where a cell is published, and what to print there instead.
-fn instruction(narrator: Narrator, cell: Cell, cover: Cover) -> Text {
+fn instruction(narrator: Narrator, cell: Cell, advice: Advice) -> Text {
+  cover = advice.covers.get(cell) else panic("the cell is one of the advice's")
   lines = narrator.entries(cell)
     .filter(entry => entry.figure is :published(_))
     .map(entry => "{entry.line}")
@@ -57,19 +58,15 @@ fn suggestion(narrator: Narrator, cell: Cell, narrowing: Narrowing, advice: Advi
     return "No further hiding was found to close this. Merge categories, or use looser marks.\n"
   }
 
-  for used in narrowing.trail.cells_behind(cell) {
-    cover = advice.covers.get(used) else continue
-    return "Worth hiding: {narrator.name(used)} ({instruction(narrator, used, cover)}).\n"
-  }
-
-  panic("an exposure is closed only by hiding a figure in its steps")
+  used = narrowing.trail.find_behind(cell, behind => advice.covers.has(behind))
+    else panic("an exposure is closed only by hiding a figure in its steps")
+  "Worth hiding: {narrator.name(used)} ({instruction(narrator, used, advice)}).\n"
 }
 
 fn plan(narrator: Narrator, advice: Advice) -> Text {
-  rows: List<List<Text>> = advice.covers.keys().sorted().map(cell => {
-    cover = advice.covers.get(cell) else panic("it's a key")
-    [narrator.name(cell), instruction(narrator, cell, cover)]
-  })
+  rows: List<List<Text>> = advice.covers.keys()
+    .sorted()
+    .map(cell => { [narrator.name(cell), instruction(narrator, cell, advice)] })
 
   var text = "Suggested: hide {rows.size.with_noun("more cell", "more cells")}"
   text.add(if rows.size == 1 { ".\n" } else { ", all together.\n" })

@@ -17,7 +17,7 @@ fn Side.opposite(self) -> Side {
 }
 
 // The ends of a range that a relation is about.
-pub fn sides_of(relation: Relation) -> List<Side> {
+fn sides_of(relation: Relation) -> List<Side> {
   match relation {
     :at_least => [:low]
     :at_most => [:high]
@@ -83,24 +83,29 @@ pub fn Trail.clash(self, cell: Cell) -> List<Limit> {
   panic("the cell has no values")
 }
 
-// Returns the terms that add up to one side of a step's bound. The whole is first, if it's there.
-fn Trail.terms_for(self, id: StepId, sides: [Side]) -> List<Term> {
-  step = @steps[id]
-  sum = @sums[step.sum]
-  sum.cells().filter(cell => cell != step.bound.cell).map(cell => {
-    is_subtracted = cell != sum.whole and step.bound.cell != sum.whole
-    limits = sides.map(side => {
-      @limit_before(cell, if is_subtracted { side.opposite() } else { side }, step.basis)
-        else panic("a step uses only the limits that exist")
-    })
+// A part is the whole less the other parts, and a whole is all of its parts together.
+fn Trail.subtracts(self, step: Step, cell: Cell) -> Bool {
+  whole = @sums[step.sum].whole
+  cell != whole and step.bound.cell != whole
+}
 
-    Term { is_subtracted, limits }
+// Returns the limits that led to one side of a step's bound. The whole's is first, if it's there.
+fn Trail.limits_used(self, id: StepId, side: Side) -> List<Limit> {
+  step = @steps[id]
+  @sums[step.sum].cells().filter(cell => cell != step.bound.cell).map(cell => {
+    @limit_before(cell, if @subtracts(step, cell) { side.opposite() } else { side }, step.basis)
+      else panic("a step uses only the limits that exist")
   })
 }
 
 // Returns the terms that add up to a step's bound.
 pub fn Trail.terms(self, id: StepId) -> List<Term> {
-  @terms_for(id, sides_of(@steps[id].bound.relation))
+  step = @steps[id]
+  by_side = sides_of(step.bound.relation).map(side => @limits_used(id, side))
+  List.filled_by(by_side[0].size, at => Term {
+    is_subtracted: @subtracts(step, by_side[0][at].cell),
+    limits: by_side.map(limits => limits[at]),
+  })
 }
 
 // Returns the steps that these limits rest on, in order, apart from those that are `known` already.
@@ -116,14 +121,23 @@ pub fn Trail.steps_behind(self, limits: [Limit], edit known: Set<StepId>) -> Lis
   found.sorted()
 }
 
-// Returns the cells whose given ranges led to this cell's range, nearest first. Some may repeat.
-pub fn Trail.cells_behind(self, cell: Cell) -> List<Cell> {
-  var limits = @limits_of(cell), known = Set<StepId>()
-  for id in reverse @steps_behind(limits, edit known) {
-    for term in @terms(id) { limits.extend(term.limits) }
+// Goes through the cells whose given ranges led to this cell's range, nearest first, and returns
+// the first that's wanted. Some may come up more than once.
+pub fn Trail.find_behind(self, cell: Cell, is_wanted: fn(Cell) -> Bool) -> Cell? {
+  var waiting = Deque.of(@limits_of(cell)), known = Set<StepId>()
+  while waiting.pop_front() is some(limit) {
+    id = limit.step else {
+      if is_wanted(limit.cell) { return limit.cell }
+      continue
+    }
+
+    if not known.add(id) { continue }
+    for side in sides_of(@steps[id].bound.relation) {
+      for used in @limits_used(id, side) { waiting.push_back(used) }
+    }
   }
 
-  limits.filter(limit => limit.step is none).map(limit => limit.cell)
+  none
 }
 
 // A limit that was used, through other steps, to move that same end of that same range further.
@@ -145,7 +159,6 @@ pub fn Trail.find_circle(self) -> Circle? {
 
     // The newest term is from the same round or the one before, so this path is as long as the
     // number of rounds, and has to meet itself if they go on.
-    terms = @terms_for(try limit.step, [limit.side])
-    limit = try terms.map(term => term.limits[0]).max_by(used => used.step else -1)
+    limit = try @limits_used(try limit.step, limit.side).max_by(used => used.step else -1)
   }
 }
