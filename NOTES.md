@@ -17,3 +17,20 @@
 4. A cell that survives is never described as safe.
 5. If the checker finds that my tables contradict each other, I get the contradiction and no ranges.
 6. If I hide the suggested cells, the exposures that they were said to close are gone.
+
+## Other rules that a user would notice
+
+- Names of dimensions, categories and marks have to match exactly, apart from spaces around them.
+  Keywords and the heading `count` may be in any case. Only a keyword may end in a colon.
+- A blank cell in a table is a mistake, and not a zero. So is a count with a sign or a separator.
+- A nest is refused if its parts count a category twice, or if a category is inside itself.
+- A count that's hidden in one table and published in another is exposed.
+- Steps are numbered through the whole report. Each is printed once, and later ones cite it.
+- Only the first contradiction is reported. If it needed the true counts, the report says so.
+- A suggestion uses the draft's loosest mark that fits the count. If every mark has a highest count,
+  it may propose a new one for all counts above those. A count that no mark fits isn't suggested.
+- Suggestions favor counts that aren't zero, then those that pair up with cells that are hidden
+  already, then smaller ones. Needless ones are dropped, unless their number times the number of
+  cells is over 2,000,000.
+- An exposure that would remain with every such count hidden gets no suggestion, and says so.
+- Counts and their totals have to fit in a signed 64-bit integer, or the draft isn't checked.
