@@ -68,7 +68,8 @@ A figure is a whole number or a mark. You may put the true count in brackets aft
 used only to check that the draft adds up.
 
 All of a draft's tables count the same events. To check cases and deaths together, make that a
-dimension: `nest:,outcome,Cases,Died,Survived`. Include earlier releases that overlap, too.
+dimension: `nest:,outcome,Cases,Died,Survived`. Include earlier releases that overlap, too, but
+note that a suggestion can't tell their cells from those that you're still free to hide.
 
 ## What it doesn't catch
 
