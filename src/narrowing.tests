@@ -1,5 +1,5 @@
 import ./arithmetic { any_count }
-import ./samples { consistent_sample, sums_of_square }
+import ./samples { consistent_sample, narrowed_slowly, sums_of_square }
 
 const small = Range { low: 1, high: 4 }
 
@@ -28,30 +28,6 @@ test "a wrong total is a conflict, and so is a range that starts empty" {
 test "no cells, and cells that no sum mentions" {
   expect narrow([], []).outcome == :settled
   expect narrow([any_count, small], []).ranges == [any_count, small]
-}
-
-// Applies the schoolbook rules to every sum until nothing changes. Floats give it an infinity.
-fn narrowed_slowly(given: [Range], sums: [Sum]) -> List<Range> {
-  var lows = given.map(range => F64(range.low))
-  var highs = given.map(range => range.high.map(high => F64(high)) else F64.infinity())
-  loop {
-    before = (copy lows, copy highs)
-    for sum in sums {
-      lows[sum.whole] = max(lows[sum.whole], sum.parts.sum(part => lows[part]))
-      highs[sum.whole] = min(highs[sum.whole], sum.parts.sum(part => highs[part]))
-      for part in sum.parts {
-        others = sum.parts.filter(other => other != part)
-        lows[part] = max(lows[part], lows[sum.whole] - others.sum(other => highs[other]))
-        highs[part] = min(highs[part], highs[sum.whole] - others.sum(other => lows[other]))
-      }
-    }
-
-    if before == (lows, highs) { break }
-  }
-
-  List.filled_by(given.size, cell => {
-    Range { low: lows[cell].to_int() else panic("a low is finite"), high: highs[cell].to_int() }
-  })
 }
 
 test "consistent tables settle on the model's ranges, which hold the true counts" (seed: u64) {

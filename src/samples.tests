@@ -1,4 +1,4 @@
-// Random tables for the tests of the arithmetic.
+// Random tables for the tests of the arithmetic, and a plain model of narrowing them.
 import random
 import ./arithmetic { Range, Sum, any_count }
 
@@ -38,4 +38,28 @@ pub fn consistent_sample(seed: u64) -> Sample {
   })
 
   Sample { counts, given, sums }
+}
+
+// Applies the schoolbook rules to every sum until nothing changes. Floats give it an infinity.
+pub fn narrowed_slowly(given: [Range], sums: [Sum]) -> List<Range> {
+  var lows = given.map(range => F64(range.low))
+  var highs = given.map(range => range.high.map(high => F64(high)) else F64.infinity())
+  loop {
+    before = (copy lows, copy highs)
+    for sum in sums {
+      lows[sum.whole] = max(lows[sum.whole], sum.parts.sum(part => lows[part]))
+      highs[sum.whole] = min(highs[sum.whole], sum.parts.sum(part => highs[part]))
+      for part in sum.parts {
+        others = sum.parts.filter(other => other != part)
+        lows[part] = max(lows[part], lows[sum.whole] - others.sum(other => highs[other]))
+        highs[part] = min(highs[part], highs[sum.whole] - others.sum(other => lows[other]))
+      }
+    }
+
+    if before == (lows, highs) { break }
+  }
+
+  List.filled_by(given.size, cell => {
+    Range { low: lows[cell].to_int() else panic("a low is finite"), high: highs[cell].to_int() }
+  })
 }

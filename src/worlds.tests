@@ -1,0 +1,236 @@
+// Random consistent releases, with the people behind them and the text of their drafts. Nothing
+// here uses the checker's own idea of a nest, a cell or a sum.
+import random
+import ./arithmetic { Range }
+
+data Nest { whole: Text, parts: List<Text> }
+
+// A dimension. It has up to `most_kinds` kinds of people, and each category has a bit for each kind
+// that it covers.
+data Axis { name: Text, categories: Map<Text, u8>, nests: List<Nest> }
+
+const most_kinds = 4
+
+// Each nest is a whole and its parts, with spaces between them.
+fn axis(name: Str, categories: [(Str, u8)], nests: [Str]) -> Axis {
+  Axis {
+    name,
+    categories: Map.of(categories, ((label, bits)) => ("{label}", bits)),
+    nests: nests.map(nest => {
+      labels = words_of(nest)
+      Nest { whole: labels[0], parts: labels[1..] }
+    }),
+  }
+}
+
+// The age bands overlap.
+fn county_axes() -> List<Axis> {
+  [
+    axis(
+      "area",
+      [("County", 15), ("North", 7), ("South", 8), ("Ash", 1), ("Birch", 2), ("Cedar", 4)],
+      ["County North South", "North Ash Birch Cedar"],
+    ),
+    axis(
+      "age",
+      [("All", 7), ("0-17", 3), ("18+", 4), ("0-15", 1), ("16+", 6), ("16-17", 2)],
+      ["All 0-17 18+", "All 0-15 16+", "0-17 0-15 16-17", "16+ 16-17 18+"],
+    ),
+    axis("period", [("Year", 3), ("H1", 1), ("H2", 2)], ["Year H1 H2"]),
+  ]
+}
+
+// Splits categories at random, so that nests overlap, repeat, share parts and have just one part.
+fn random_axis(edit rng: random.Rng, name: Str) -> Axis {
+  everyone = u8((1 << (2 + rng.below(most_kinds - 1))) - 1)
+  var categories = Map.of_pairs([("{name}{everyone}", everyone)]), nests = List<Nest>()
+  for _ in 0..1 + rng.below(4) {
+    chosen = categories.entry_list()[rng.below(categories.size)]
+    var groups = List.filled(most_kinds, u8(0))
+    for kind in 0..most_kinds {
+      groups[rng.below(most_kinds)] |= chosen.value & u8(1 << kind)
+    }
+
+    groups.retain(bits => bits != 0)
+    parts = groups.map(bits => if groups.size == 1 { "{chosen.key}x" } else { "{name}{bits}" })
+    for at, part in parts { categories[part] = groups[at] }
+    nests.push(Nest { whole: chosen.key, parts })
+  }
+
+  rng.shuffle(edit nests)
+  Axis { name, categories, nests }
+}
+
+fn random_axes(edit rng: random.Rng) -> List<Axis> {
+  if rng.below(4) == 0 { return county_axes() }
+  var axes = List<Axis>()
+  for name in ["a", "b", "c"].first_items(1 + rng.below(3)) {
+    axes.push(random_axis(edit rng, name))
+  }
+
+  axes
+}
+
+pub fn words_of(line: Str) -> List<Text> { line.words().map(word => "{word}") }
+
+// A cell's name is its categories with slashes between them, and no spaces.
+fn labels_of(name: Str) -> List<Text> { name.split('/').map(label => "{label}") }
+
+// Returns every way to take one item from each list.
+fn combinations(choices: [List<Text>]) -> List<List<Text>> {
+  var found: List<List<Text>> = [[]]
+  for items in choices {
+    found = found.flat_map(start => items.map(item => start + [item]))
+  }
+
+  found
+}
+
+// Returns the count for every cell's name, in a population with up to `most` of each kind.
+fn population(edit rng: random.Rng, axes: [Axis], most: Int) -> Map<Text, Int> {
+  var counts = Map<Text, Int>()
+  for kinds in 0..most_kinds.pow(axes.size) {
+    people = rng.below(most + 1)
+    covering = List.filled_by(axes.size, at => {
+      kind = kinds / most_kinds.pow(at) % most_kinds
+      axes[at].categories.filter_map((label, bits) => {
+        if ((bits >> kind) & 1) == 1 { some("{label}") } else { none }
+      })
+    })
+
+    for labels in combinations(covering) { counts.get_or_insert(labels.join("/"), 0) += people }
+  }
+
+  counts
+}
+
+pub data Printed { name: Text, figure: Text }
+
+// A line of the draft. Its figures come after its other cells.
+pub data Line { cells: List<Text>, printed: List<Printed> = [] }
+
+pub data World { axes: List<Axis>, counts: Map<Text, Int>, lines: List<Line> = [] }
+
+pub fn random_world(seed: u64) -> World {
+  var rng = random.new(seed)
+  axes = random_axes(edit rng)
+  most = 1 + rng.below(12)
+  var world = World { axes, counts: population(edit rng, axes, most) }
+  for each_axis in axes {
+    for nest in each_axis.nests {
+      world.add_line(["nest:", each_axis.name, nest.whole] + nest.parts)
+    }
+  }
+
+  world.add_line(["mark:", "<5", "1", "4"])
+  world.add_line(["mark:", "*", "1"])
+  world.add_list(edit rng)
+  world
+}
+
+fn World.add_line(edit self, take cells: List<Text>) { @lines.push(Line { cells }) }
+
+fn World.random_figure(self, edit rng: random.Rng, name: Str) -> Printed {
+  count = @count(name)
+  figure = if 1 <= count <= 4 and rng.below(8) > 0 {
+    "<5"
+  } else if count > 0 and rng.below(8) == 0 {
+    "*"
+  } else {
+    "{count}"
+  }
+
+  Printed { name, figure }
+}
+
+// Adds a table with one count to a row. It leaves cells out and repeats them, but has at least one.
+fn World.add_list(edit self, edit rng: random.Rng) {
+  @add_line(["table:", "List"])
+  @add_line(@axes.map(each_axis => each_axis.name) + ["count"])
+  rarity = 1 + rng.below(4)
+  sure = rng.below(@counts.size)
+  for at, name in @counts.keys() {
+    copies = if rng.below(30) == 0 {
+      2
+    } else if at == sure or rng.below(rarity) == 0 {
+      1
+    } else {
+      0
+    }
+
+    for _ in 0..copies {
+      @lines.push(Line { cells: labels_of(name), printed: [@random_figure(edit rng, name)] })
+    }
+  }
+}
+
+pub fn World.count(self, name: Str) -> Int { @counts.get(name) else panic("no such cell") }
+
+// Returns the counts of a very different population, which has the same categories.
+pub fn World.other_counts(self) -> Map<Text, Int> {
+  var rng = random.new(0)
+  population(edit rng, @axes, 1_000_000_000)
+}
+
+// The count of the cell named `whole` is the total of those named by `parts`.
+pub data Total { whole: Text, parts: List<Text> }
+
+// Returns what each nest says about each cell that there could be.
+pub fn World.totals(self) -> List<Total> {
+  var totals = List<Total>()
+  for whole, _ in @counts {
+    labels = labels_of(whole)
+    for at, each_axis in @axes {
+      for nest in each_axis.nests.filter(nest => nest.whole == labels[at]) {
+        parts = nest.parts.map(part => (labels[..at] + [part] + labels[at + 1..]).join("/"))
+        totals.push(Total { whole, parts })
+      }
+    }
+  }
+
+  totals
+}
+
+pub fn World.printed(self) -> List<Printed> { @lines.flat_map(line => line.printed) }
+
+pub fn Printed.is_hidden(self) -> Bool { @figure.to_int() is none }
+
+// Returns what a reader can tell from a figure.
+pub fn World.meaning(self, figure: Str) -> Range {
+  if figure.to_int() is some(count) { return Range.exactly(count) }
+  for line in @lines {
+    ["mark:", symbol, low, ..] = line.cells else continue
+    if symbol == figure {
+      return Range {
+        low: low.to_int() else panic("not a count"),
+        high: line.cells.get(3)?.to_int(),
+      }
+    }
+  }
+
+  panic("the mark isn't declared")
+}
+
+pub fn World.draft(self, with_true_counts: Bool = false) -> Text {
+  @lines
+    .map(line => {
+      figures = line.printed.map(printed => {
+        shows_count = with_true_counts and printed.is_hidden()
+        if shows_count { "{printed.figure} [{@count(printed.name)}]" } else { printed.figure }
+      })
+
+      (line.cells + figures).join(",") + "\n"
+    })
+    .join("")
+}
+
+test "a world's counts add up as its nests say, and fit its figures" (seed: u64) {
+  world = random_world(seed)
+  for total in world.totals() {
+    expect world.count(total.whole) == total.parts.sum(part => world.count(part))
+  }
+
+  for printed in world.printed() {
+    expect world.meaning(printed.figure).has(world.count(printed.name))
+  }
+}
