@@ -8,7 +8,8 @@ import ./worlds { Printed, World, random_world, words_of }
 // Checks the draft with every combination of categories or with as few as may be, and closes up the
 // cells' names in the report so that each is one word.
 fn World.check(self, is_full: Bool, with_true_counts: Bool = false) -> Checked {
-  checked = check_draft(@draft(with_true_counts), 3, if is_full { @counts.size } else { 0 })
+  checked =
+    check_draft(@draft(with_true_counts), @min_values, if is_full { @counts.size } else { 0 })
   Checked { ..checked, report: checked.report.replace(" / ", "/") }
 }
 
@@ -78,7 +79,7 @@ test "each hidden cell gets a range that holds its true count, and no promise" (
     if is_full { expect ranges == expected }
     for name, range in ranges {
       expect range.has(world.count(name))
-      has_few_values = range.high == range.low or range.high == range.low + 1
+      has_few_values = not range.has(range.low + world.min_values - 1)
       expect report.contains("EXPOSED: {name} is") == has_few_values
     }
 
@@ -141,25 +142,52 @@ test "the steps can be followed from the published tables alone" (seed: u64, is_
   }
 }
 
-test "following the suggestions closes the exposures that it should" (seed: u64, is_full: Bool) {
-  var world = random_world(seed)
-  before = world.report(is_full)
-  expect before.count("EXPOSED") == before.count("Worth hiding") + before.count("No further hiding")
-  for line in before.lines() {
+// Makes the changes that a report suggests, each of which has to leave the draft truthful.
+fn World.follow(edit self, report: Str) {
+  for line in report.lines() {
+    words = words_of(line)
+    if words is ["The", "mark", symbol, "is", "new,", ..] {
+      range = range_of_words(words[7..10])
+      expect line.ends_with(" mark:,{symbol},{range.low}") and range.high is none
+      @add_mark(symbol, range)
+    }
+  }
+
+  for line in report.lines() {
     words = words_of(line)
     [name, "change", count, "to", mark, ..] = words else continue
+    expect @meaning(mark).has(@count(name))
+    expect @printed().count(printed => printed == Printed { name, figure: count }) == words.size - 7
     for word in words[7..] {
-      edit printed = world.lines[number(word) - 1].printed[0]
+      edit printed = @lines[number(word) - 1].printed[0]
       expect printed == Printed { name, figure: count }
       printed.figure = mark
     }
   }
+}
 
-  after = world.report(is_full)
-  expect after.count("EXPOSED") == before.count("No further hiding")
-  for paragraph in before.split_text("\n\n") {
-    (heading, _) = paragraph.cut_text(" is ")
-    if paragraph.contains("Worth hiding") { expect not after.contains("{heading} is ") }
+// Returns the cells whose exposures include these words.
+fn exposed_in(report: Str, saying: Str = "") -> Set<Text> {
+  paragraphs = report.split_text("\n\n").filter(paragraph => paragraph.starts_with("EXPOSED:"))
+  Set.of(paragraphs.filter(text => text.contains(saying)).map(text => words_of(text)[1]))
+}
+
+test "following the suggestions closes the exposures that it should" (seed: u64, is_full: Bool) {
+  var world = random_world(seed)
+  before = world.report(is_full)
+  expect before.count("EXPOSED") == before.count("Worth hiding") + before.count("No further hiding")
+  world.follow(before)
+  left = exposed_in(world.report(is_full))
+  expect left == exposed_in(before, "No further hiding")
+  expect not left.has_any(exposed_in(before, "Worth hiding"))
+
+  // Each cell that's worth hiding is in the plan, which says what it leaves.
+  plan = before.split_text("\n\n").first_where(text => text.starts_with("Suggested:")) else ""
+  for line in before.lines() {
+    ["Worth", "hiding:", name, ..] = words_of(line) else continue
+    change = line.cut('(').1 else panic("it says what to change")
+    expect plan.lines().any(row => words_of(row) == words_of("{name} {change.trim_suffix(").")}"))
+    expect plan.contains("finds {if left.is_empty() { "no" } else { "{left.size}" }} exposure")
   }
 }
 

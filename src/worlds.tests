@@ -109,38 +109,63 @@ pub data Printed { name: Text, figure: Text }
 // A line of the draft. Its figures come after its other cells.
 pub data Line { cells: List<Text>, printed: List<Printed> = [] }
 
-pub data World { axes: List<Axis>, counts: Map<Text, Int>, lines: List<Line> = [] }
+pub data World {
+  axes: List<Axis>,
+  counts: Map<Text, Int>,
+  min_values: Int,
+  marks: Map<Text, Range> = Map(),
+  lines: List<Line> = [],
+}
 
 pub fn random_world(seed: u64) -> World {
   var rng = random.new(seed)
   axes = random_axes(edit rng)
   most = 1 + rng.below(12)
-  var world = World { axes, counts: population(edit rng, axes, most) }
+  var world = World { axes, counts: population(edit rng, axes, most), min_values: 2 + rng.below(5) }
   for each_axis in axes {
     for nest in each_axis.nests {
       world.add_line(["nest:", each_axis.name, nest.whole] + nest.parts)
     }
   }
 
-  world.add_line(["mark:", "<5", "1", "4"])
-  world.add_line(["mark:", "*", "1"])
+  world.add_marks(edit rng)
   world.add_list(edit rng)
   world
 }
 
 fn World.add_line(edit self, take cells: List<Text>) { @lines.push(Line { cells }) }
 
-fn World.random_figure(self, edit rng: random.Rng, name: Str) -> Printed {
-  count = @count(name)
-  figure = if 1 <= count <= 4 and rng.below(8) > 0 {
-    "<5"
-  } else if count > 0 and rng.below(8) == 0 {
-    "*"
-  } else {
-    "{count}"
+pub fn World.add_mark(edit self, symbol: Str, range: Range) {
+  expect not @marks.has(symbol)
+  @marks[symbol] = range
+  @add_line(["mark:", symbol, "{range.low}", range.high.map(high => "{high}") else ""])
+}
+
+// The first mark is for small counts, and may allow zero or just one value. The second takes the
+// symbol that the checker would propose. Without the third, large counts need a new mark.
+fn World.add_marks(edit self, edit rng: random.Rng) {
+  high = 1 + rng.below(9)
+  @add_mark("<{high + 1}", Range { low: rng.below(2), high })
+  if rng.below(3) == 0 {
+    low = rng.below(high + 2)
+    @add_mark("*", Range { low, high: low + rng.below(20) })
   }
 
-  Printed { name, figure }
+  if rng.below(2) == 0 {
+    @add_mark("[c]", Range { low: [0, 1, high + 1][rng.below(3)], high: none })
+  }
+}
+
+// Hides most small counts, and a few others.
+fn World.random_figure(self, edit rng: random.Rng, name: Str) -> Printed {
+  count = @count(name)
+  for at, mark in @marks.entry_list() {
+    if mark.value.has(count) and rng.below(8) < if at == 0 { 6 } else { 1 } {
+      return Printed { name, figure: mark.key }
+    }
+  }
+
+  Printed { name, figure: "{count}" }
 }
 
 // Adds a table with one count to a row. It leaves cells out and repeats them, but has at least one.
@@ -198,17 +223,7 @@ pub fn Printed.is_hidden(self) -> Bool { @figure.to_int() is none }
 // Returns what a reader can tell from a figure.
 pub fn World.meaning(self, figure: Str) -> Range {
   if figure.to_int() is some(count) { return Range.exactly(count) }
-  for line in @lines {
-    ["mark:", symbol, low, ..] = line.cells else continue
-    if symbol == figure {
-      return Range {
-        low: low.to_int() else panic("not a count"),
-        high: line.cells.get(3)?.to_int(),
-      }
-    }
-  }
-
-  panic("the mark isn't declared")
+  @marks.get(figure) else panic("the mark isn't declared")
 }
 
 pub fn World.draft(self, with_true_counts: Bool = false) -> Text {
