@@ -1,5 +1,6 @@
 // Reads the reports on random releases as a doubting outsider would: from the text alone, against
 // the lines of the draft.
+import random
 import ./arithmetic { Range, Sum, any_count }
 import ./check { Checked, check_draft }
 import ./samples { narrowed_slowly }
@@ -97,8 +98,13 @@ fn World.cited(self, name: Str, text: Str, steps: [(Text, Range)]) -> Range {
       expect about == name
       range = range.overlap(bound)
     } else if word == "line" {
-      [printed] = @lines[number(words[at + 1]) - 1].printed else panic("no figure on that line")
-      expect printed.name == name
+      // The words are "published on line 7", or "marked <5 on line 7".
+      kind = words[at - 2]
+      printed = @lines[number(words[at + 1]) - 1].printed.first_where(printed => {
+        printed.name == name
+          and kind == if printed.is_hidden() { printed.figure } else { "published" }
+      }) else panic("that line has no such figure")
+
       range = range.overlap(@meaning(printed.figure))
     }
   }
@@ -159,8 +165,9 @@ fn World.follow(edit self, report: Str) {
     expect @meaning(mark).has(@count(name))
     expect @printed().count(printed => printed == Printed { name, figure: count }) == words.size - 7
     for word in words[7..] {
-      edit printed = @lines[number(word) - 1].printed[0]
-      expect printed == Printed { name, figure: count }
+      edit printed = @lines[number(word) - 1].printed.first_where(
+        printed => printed == Printed { name, figure: count }
+      ) else panic("that line has no such figure")
       printed.figure = mark
     }
   }
@@ -198,9 +205,8 @@ test "the true counts make no difference to the report" (seed: u64, is_full: Boo
 
 test "a miscopied figure is reported or goes unnoticed, but breaks nothing" (seed: u64, count: u8) {
   var world = random_world(seed)
-  first = world.lines.find_where(line => not line.printed.is_empty()) else panic("it has a figure")
-  edit line = world.lines.get(first + Int(seed % 10)) else return
-  line.printed[0].figure = "{count}"
+  var rng = random.new(seed)
+  world.random_printed(edit rng).figure = "{count}"
   checked = world.check(is_full: true)
   expect (checked.verdict is :inconsistent) == checked.report.contains("INCONSISTENT")
   if checked.verdict is :inconsistent { expect world.ranges_in(checked.report).is_empty() }

@@ -6,7 +6,7 @@ import ./arithmetic { Range }
 data Nest { whole: Text, parts: List<Text> }
 
 // A dimension. It has up to `most_kinds` kinds of people, and each category has a bit for each kind
-// that it covers.
+// that it covers. The first category is the overall total.
 data Axis { name: Text, categories: Map<Text, u8>, nests: List<Nest> }
 
 const most_kinds = 4
@@ -129,7 +129,9 @@ pub fn random_world(seed: u64) -> World {
   }
 
   world.add_marks(edit rng)
-  world.add_list(edit rng)
+  table_count = rng.below(5)
+  for _ in 0..table_count { world.add_table(edit rng) }
+  if table_count == 0 or rng.below(3) == 0 { world.add_list(edit rng) }
   world
 }
 
@@ -189,6 +191,52 @@ fn World.add_list(edit self, edit rng: random.Rng) {
   }
 }
 
+// Returns most of an axis's categories, in any order. One may come twice.
+fn Axis.some_labels(self, edit rng: random.Rng) -> List<Text> {
+  var labels = @categories.keys()
+  if rng.below(10) == 0 { labels.push(labels[rng.below(labels.size)]) }
+  rng.shuffle(edit labels)
+  labels.truncate(max(labels.size - rng.below(3), 1))
+  labels
+}
+
+// Adds a table in which each dimension heads the rows or the columns, is fixed by for:, or is left
+// out and so covered whole.
+fn World.add_table(edit self, edit rng: random.Rng) {
+  @add_line([])
+  @add_line(["table:", "Table"])
+  var labels = @axes.map(each_axis => each_axis.categories.keys()[0])
+  var order = List.filled_by(@axes.size, at => at), down = List<Int>(), across: Int? = none
+  rng.shuffle(edit order)
+  for at in order {
+    match rng.below(6) {
+      0 => {}
+      1 => {
+        labels[at] = @axes[at].some_labels(edit rng)[0]
+        @add_line(["for:", @axes[at].name, labels[at]])
+      }
+      2..=4 if across is none => {
+        across = at
+        @add_line(["columns:", @axes[at].name])
+      }
+      else => down.push(at)
+    }
+  }
+
+  columns: List<Text> = if across is some(at) { @axes[at].some_labels(edit rng) } else { ["count"] }
+  @add_line(down.map(at => @axes[at].name) + columns)
+  for row in combinations(down.map(at => @axes[at].some_labels(edit rng))) {
+    var line = Line { cells: row }
+    for position, at in down { labels[at] = row[position] }
+    for column in columns {
+      if across is some(at) { labels[at] = column }
+      line.printed.push(@random_figure(edit rng, labels.join("/")))
+    }
+
+    @lines.push(line)
+  }
+}
+
 pub fn World.count(self, name: Str) -> Int { @counts.get(name) else panic("no such cell") }
 
 // Returns the counts of a very different population, which has the same categories.
@@ -217,6 +265,12 @@ pub fn World.totals(self) -> List<Total> {
 }
 
 pub fn World.printed(self) -> List<Printed> { @lines.flat_map(line => line.printed) }
+
+pub fn World.random_printed(self, edit rng: random.Rng) -> edit Printed {
+  filled = List.filled_by(@lines.size, at => at).filter(at => not @lines[at].printed.is_empty())
+  line = filled[rng.below(filled.size)]
+  @lines[line].printed[rng.below(@lines[line].printed.size)]
+}
 
 pub fn Printed.is_hidden(self) -> Bool { @figure.to_int() is none }
 
