@@ -4,7 +4,7 @@ import random
 import ./arithmetic { Range, Sum, any_count }
 import ./check { Checked, check_draft }
 import ./samples { narrowed_slowly }
-import ./worlds { Printed, World, random_world, words_of }
+import ./worlds { Printed, Total, World, random_world, words_of }
 
 // Checks the draft with every combination of categories or with as few as may be, and closes up the
 // cells' names in the report so that each is one word.
@@ -64,6 +64,7 @@ fn World.expected_ranges(self) -> Map<Text, Range> {
   }
 
   ranges = narrowed_slowly(given, sums)
+  expect not ranges.any(range => range.is_empty())
   hidden = @printed().filter(printed => printed.is_hidden())
   Map.of(hidden, printed => (printed.name, ranges[cell_of(cells, printed.name)]))
 }
@@ -88,64 +89,124 @@ test "each hidden cell gets a range that holds its true count, and no promise" (
   }
 }
 
+// A step that has been followed. `rests_on` has each limit that led to it, however far back, in
+// words such as "North at least 3".
+type Followed { name: Text, range: Range, rests_on: Set<Text> = Set() }
+
 // Returns what the sources in `text` say about a cell, having checked that each is about that cell.
-fn World.cited(self, name: Str, text: Str, steps: [(Text, Range)]) -> Range {
-  var range = any_count
+fn World.cited(self, name: Str, text: Str, steps: [Followed]) -> Followed {
+  var known = Followed { name, range: any_count }
   words = words_of(text.replace("(", " "))
   for at, word in words {
     if word == "step" {
-      (about, bound) = steps[number(words[at + 1]) - 1]
-      expect about == name
-      range = range.overlap(bound)
+      step = steps[number(words[at + 1]) - 1]
+      expect step.name == name
+      known.range = known.range.overlap(step.range)
+      known.rests_on.add_all(step.rests_on)
     } else if word == "line" {
-      // The words are "published on line 7", or "marked <5 on line 7".
+      // The words are "published on line 7", or "marked <5 on line 7". A line may have a cell
+      // twice.
       kind = words[at - 2]
-      printed = @lines[number(words[at + 1]) - 1].printed.first_where(printed => {
+      figures = @lines[number(words[at + 1]) - 1].printed.filter(printed => {
         printed.name == name
           and kind == if printed.is_hidden() { printed.figure } else { "published" }
-      }) else panic("that line has no such figure")
+      })
 
-      range = range.overlap(@meaning(printed.figure))
+      expect not figures.is_empty()
+      for printed in figures { known.range = known.range.overlap(@meaning(printed.figure)) }
     }
   }
 
-  range
+  known
+}
+
+// Checks a step's heading and the rows of its arithmetic. Its cells have to be those of one total.
+fn World.follow_step(self, lines: [Text], steps: [Followed], totals: [Total]) -> Followed {
+  heading = words_of(lines[0])
+  expect number(heading[1]) == steps.size + 1
+  var step = Followed { name: heading[2], range: range_of_words(heading[4..]) }
+  var added = List<Text>(), subtracted = List<Text>(), total = 0
+  for line in lines[1..lines.size - 1] {
+    var words = words_of(line)
+    is_added = words[0] != "-"
+    if words[0] is "-" | "+" { _ = words.remove(0) }
+    (value, name) = (number(words[0]), words[1])
+    known = @cited(name, words[2..].join(" "), steps)
+    step.rests_on.add_all(known.rests_on)
+    if not heading.has(if is_added { "most" } else { "least" }) {
+      expect known.range.low == value and words[2..].first_items(2) != ["at", "most:"]
+      _ = step.rests_on.add("{name} at least {value}")
+    }
+
+    if not heading.has(if is_added { "least" } else { "most" }) {
+      expect known.range.high == value and words[2..].first_items(2) != ["at", "least:"]
+      _ = step.rests_on.add("{name} at most {value}")
+    }
+
+    total += if is_added { value } else { -value }
+    if is_added { added.push(name) } else { subtracted.push(name) }
+  }
+
+  expect words_of(lines[lines.size - 1]) == ["=", "{total}"]
+  expect number(heading[heading.size - 1]) == total
+  expect totals.any(nest => {
+    (nest.whole == step.name and nest.parts == added and subtracted.is_empty())
+      or (added == [nest.whole] and nest.parts.sorted() == (subtracted + [step.name]).sorted())
+  })
+
+  step
+}
+
+// Checks the sentence that ends a contradiction: "So it is at least 5 (…) and at most 4 (…)", or
+// "So being at least 0 (…) makes it at least 1 (…), and so on without end".
+fn World.follow_contradiction(self, name: Str, line: Str, steps: [Followed]) {
+  is_circle = line.ends_with("and so on without end.")
+  (start, rest) = line.cut_text(if is_circle { " makes it " } else { " and " })
+  end = rest else panic("it has two limits")
+  first = words_of(start)[if is_circle { 2 } else { 3 }..][..3]
+  second = words_of(end)[..3]
+  (earlier, later) = (@cited(name, start, steps), @cited(name, end, steps))
+  for (limit, range) in [(first, earlier.range), (second, later.range)] {
+    expect number(limit[2]) == if limit[1] == "least" { some(range.low) } else { range.high }
+  }
+
+  rise = number(second[2]) - number(first[2])
+  if is_circle {
+    expect first[1] == second[1] and if first[1] == "least" { rise > 0 } else { rise < 0 }
+    expect later.rests_on.has("{name} {first.join(" ")}")
+  } else {
+    expect first[1] == "least" and second[1] == "most" and rise < 0
+  }
+}
+
+// Checks every step of a report, and that each exposure or contradiction follows from them.
+fn World.follow_steps(self, report: Str) {
+  totals = @totals()
+  var steps = List<Followed>()
+  for paragraph in report.split_text("\n\n") {
+    lines = paragraph.lines().map(line => "{line.trim()}")
+    heading = words_of(lines[0])
+    if heading[0] is not "EXPOSED:" | "INCONSISTENT:" { continue }
+    for at, line in lines {
+      if not line.starts_with("Step ") { continue }
+      rows = lines[at..].find_where(row => row.starts_with("=")) else panic("it has a result")
+      steps.push(@follow_step(lines[at..at + rows + 1], steps, totals))
+    }
+
+    conclusion = lines.first_where(line => line.starts_with("So ")) else panic("it concludes")
+    if heading[0] == "EXPOSED:" {
+      expect @cited(heading[1], conclusion, steps).range == range_of_words(heading[3..])
+    } else {
+      @follow_contradiction(heading[4], conclusion, steps)
+    }
+  }
+
+  expect steps.size == report.count("Step ")
 }
 
 test "the steps can be followed from the published tables alone" (seed: u64, is_full: Bool) {
   world = random_world(seed)
-
-  // A step has to be a fact about the categories, so it has to hold for a very different
-  // population.
-  other = World { ..world, counts: world.other_counts() }
-
-  var steps = List<(Text, Range)>(), heading = List<Text>(), exposed = List<Text>()
-  var total = 0, other_total = 0
-  for line in world.report(is_full).lines() {
-    var words = words_of(line)
-    if words is ["EXPOSED:", ..] {
-      exposed = words
-    } else if words is ["Step", label, ..] {
-      expect number(label) == steps.size + 1
-      (heading, total, other_total) = (words, 0, 0)
-    } else if words is ["=", sum] {
-      name = heading[2]
-      expect number(sum) == total and number(heading[heading.size - 1]) == total
-      expect other.count(name) == other_total
-      steps.push((name, range_of_words(heading[4..])))
-    } else if line.starts_with("    ") {
-      sign = if words[0] == "-" { -1 } else { 1 }
-      if words[0] is "-" | "+" { _ = words.remove(0) }
-      (value, name) = (number(words[0]), words[1])
-      known = world.cited(name, words[2..].join(" "), steps)
-      if not heading.has(if sign > 0 { "most" } else { "least" }) { expect known.low == value }
-      if not heading.has(if sign > 0 { "least" } else { "most" }) { expect known.high == value }
-      total += sign * value
-      other_total += sign * other.count(name)
-    } else if words is ["So", ..] {
-      expect world.cited(exposed[1], line, steps) == range_of_words(exposed[3..])
-    }
-  }
+  world.follow_steps(world.report(is_full))
 }
 
 // Makes the changes that a report suggests, each of which has to leave the draft truthful.
@@ -203,11 +264,75 @@ test "the true counts make no difference to the report" (seed: u64, is_full: Boo
   expect world.check(is_full, with_true_counts: true) == world.check(is_full)
 }
 
-test "a miscopied figure is reported or goes unnoticed, but breaks nothing" (seed: u64, count: u8) {
-  var world = random_world(seed)
-  var rng = random.new(seed)
-  world.random_printed(edit rng).figure = "{count}"
-  checked = world.check(is_full: true)
+// Checks a draft that may be wrong, and returns the report. `shown` has the figures that it may
+// cite.
+fn World.check_miscopied(self, is_full: Bool, with_true_counts: Bool, shown: World) -> Text {
+  checked = @check(is_full, with_true_counts)
   expect (checked.verdict is :inconsistent) == checked.report.contains("INCONSISTENT")
-  if checked.verdict is :inconsistent { expect world.ranges_in(checked.report).is_empty() }
+  if checked.verdict is :inconsistent {
+    expect @ranges_in(checked.report).is_empty()
+    shown.follow_steps(checked.report)
+  } else if is_full {
+    // The model finds no contradiction either.
+    _ = shown.expected_ranges()
+    expect @ranges_in(checked.report) == @expected_ranges()
+  }
+
+  checked.report
+}
+
+test "a miscopied figure's contradiction can be followed" (seed: u64, count: u8, is_full: Bool) {
+  var world = random_world(seed), rng = random.new(seed)
+  world.random_printed(edit rng).figure = "{count}"
+  _ = world.check_miscopied(is_full, with_true_counts: false, shown: world)
+}
+
+// Circles need totals that nothing limits, so these drafts hide every total and make up the parts.
+// Few have a circle even so, and the seeds are fixed so that the circles can be counted.
+test "made-up figures can go around in a circle, which can be followed" {
+  var circles = 0
+  for seed in 0..1000 {
+    var world = random_world(u64(seed)), rng = random.new(u64(seed))
+    if world.counts.size > 40 { continue }
+    world.add_mark("?", any_count)
+    wholes = Set.of(world.totals().map(total => total.whole))
+    var figures = Map<Text, Text>()
+    for name, _ in world.counts {
+      figures[name] = if wholes.has(name) or rng.below(4) == 0 { "?" } else { "{rng.below(9)}" }
+    }
+
+    for edit line in world.lines {
+      for edit printed in line.printed {
+        printed.figure = figures.get(printed.name) else panic("no such cell")
+      }
+    }
+
+    report = world.check_miscopied(is_full: true, with_true_counts: false, shown: world)
+    circles += report.count("without end")
+  }
+
+  expect circles >= 5
+}
+
+test "a miscopied true count's contradiction can be followed" (seed: u64, is_full: Bool) {
+  var world = random_world(seed), rng = random.new(seed)
+  hidden = world.printed().filter(printed => printed.is_hidden())
+  name = (rng.choice(hidden) else return).name
+  count = world.count(name) + [-1, 1, 2][rng.below(3)]
+
+  // A count that its mark rules out is refused as the draft is read.
+  if hidden.any(other => other.name == name and not world.meaning(other.figure).has(count)) {
+    return
+  }
+
+  world.counts[name] = count
+  var revealed = copy world
+  for edit line in revealed.lines {
+    for edit printed in line.printed {
+      if printed.is_hidden() { printed.figure = "{world.count(printed.name)}" }
+    }
+  }
+
+  report = world.check_miscopied(is_full, with_true_counts: true, shown: revealed)
+  expect report == world.report(is_full) or report.contains("only with the true counts")
 }

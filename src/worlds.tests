@@ -44,8 +44,8 @@ fn county_axes() -> List<Axis> {
 fn random_axis(edit rng: random.Rng, name: Str) -> Axis {
   everyone = u8((1 << (2 + rng.below(most_kinds - 1))) - 1)
   var categories = Map.of_pairs([("{name}{everyone}", everyone)]), nests = List<Nest>()
-  for _ in 0..1 + rng.below(4) {
-    chosen = categories.entry_list()[rng.below(categories.size)]
+  for _ in 0..1 + rng.below(5) {
+    chosen = categories.entry_list()[if rng.below(3) == 0 { 0 } else { rng.below(categories.size) }]
     var groups = List.filled(most_kinds, u8(0))
     for kind in 0..most_kinds {
       groups[rng.below(most_kinds)] |= chosen.value & u8(1 << kind)
@@ -238,12 +238,6 @@ fn World.add_table(edit self, edit rng: random.Rng) {
 }
 
 pub fn World.count(self, name: Str) -> Int { @counts.get(name) else panic("no such cell") }
-
-// Returns the counts of a very different population, which has the same categories.
-pub fn World.other_counts(self) -> Map<Text, Int> {
-  var rng = random.new(0)
-  population(edit rng, @axes, 1_000_000_000)
-}
 
 // The count of the cell named `whole` is the total of those named by `parts`.
 pub data Total { whole: Text, parts: List<Text> }
