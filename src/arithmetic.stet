@@ -30,6 +30,12 @@ pub fn Range.overlap(self, other: Range) -> Range {
 // The count of `whole` is the total of the counts of `parts`.
 pub data Sum { whole: Cell, parts: List<Cell> }
 
+pub spec fn are_distinct(whole: Int, parts: [Size]) -> Bool {
+  every at, part in parts {
+    part != whole and every other in 0..at { parts[other] != part }
+  }
+}
+
 // In claims, `counts` is a candidate for the truth, with a count for each cell.
 pub spec fn count_at(counts: [Int], cell: Int) -> Int { counts.get(cell) else 0 }
 

@@ -13,6 +13,10 @@ pub fn read_count(text: Str, row: Row) -> Int? {
 
 // Reads each row like `nest:,district,County,North,South`.
 pub fn read_dimensions(rows: [Row]) -> List<Dimension> {
+  claim if succeeds {
+    every dimension in result { dimension.has_proper_splits() }
+  }
+
   var nests = Map<Text, List<Nest>>()
   for row in rows {
     if row.keyword != :nest { continue }

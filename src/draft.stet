@@ -8,6 +8,7 @@ import ./rows { Row, read_rows }
 // The true counts are kept out of the release, so that no deduction about it can use them. They're
 // listed by the position of their entry.
 pub type Draft { pub readonly release: Release, true_counts: Map<Size, Int> }
+  claim @release.has_proper_splits()
 
 // Returns the release as it would be if the true counts were published, or none if there are none.
 pub fn Draft.with_true_counts(self) -> Release? {

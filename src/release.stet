@@ -21,3 +21,7 @@ pub type Place = List<Category>
 pub data Entry { place: Place, figure: Figure, title: Text, line: Size }
 
 pub data Release { dimensions: List<Dimension>, marks: List<Mark>, entries: List<Entry> }
+
+pub spec fn Release.has_proper_splits(self) -> Bool {
+  every dimension in @dimensions { dimension.has_proper_splits() }
+}
