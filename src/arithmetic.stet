@@ -36,6 +36,9 @@ pub spec fn are_distinct(whole: Int, parts: [Size]) -> Bool {
   }
 }
 
+// No cell is in the sum twice.
+pub spec fn Sum.is_proper(self) -> Bool { are_distinct(@whole, @parts) }
+
 // In claims, `counts` is a candidate for the truth, with a count for each cell.
 pub spec fn count_at(counts: [Int], cell: Int) -> Int { counts.get(cell) else 0 }
 

@@ -1,8 +1,8 @@
 // Turns a release into cells and sums. There's a cell for each count in a table, and for the
 // unlisted counts that link them, such as a region's total that no table prints.
-import ./arithmetic { Cell, Range, Sum, any_count, are_within }
-import ./nesting { Dimension }
-import ./release { Entry, Place, Release }
+import ./arithmetic { Cell, Range, Sum, any_count, are_distinct, are_within }
+import ./nesting { Dimension, Split }
+import ./release { Entry, Place, Population, Release, count_in }
 
 pub type Grid {
   pub readonly places: List<Place> = [],
@@ -16,9 +16,67 @@ pub type Grid {
   pub readonly has_every_combination: Bool,
   cells: Map<Place, Cell> = Map(),
 }
+  // A place has one cell.
+  claim @entries_of.size == @places.size
+  claim every cell, place in @places { @cells.get(place) == cell }
+  claim every place, cell in @cells { @places.get(cell) == place }
+  claim every sum in @sums { sum.is_proper() }
+
+// The sum's cells differ only in one dimension, where they have the split's whole and its parts.
+pub spec fn is_split_by(sum: Sum, dimension: Int, split: Split, places: [Place]) -> Bool {
+  sum.whole < places.size
+    and places[sum.whole].get(dimension) == split.whole
+    and sum.parts.size == split.parts.size
+    and every at, part in sum.parts {
+      part < places.size
+        and places[part] == places[sum.whole].with_item_at(dimension, split.parts[at])
+    }
+}
+
+// Some nest says what the sum does.
+pub spec fn is_declared(sum: Sum, dimensions: [Dimension], places: [Place]) -> Bool {
+  any index, dimension in dimensions {
+    any split in dimension.splits { is_split_by(sum, index, split, places) }
+  }
+}
+
+// There's a sum for each nest that has this cell's category among its parts.
+pub spec fn Grid.has_sums_above(self, place: Place, dimensions: [Dimension]) -> Bool {
+  every index, dimension in dimensions {
+    every split in dimension.splits {
+      if index < place.size and split.parts.has(place[index]) { @has_sum(place, index, split) }
+    }
+  }
+}
+
+pub spec fn Grid.has_sum(self, place: Place, dimension: Int, split: Split) -> Bool {
+  0 <= dimension < place.size and any sum in @sums {
+    is_split_by(sum, dimension, split, @places)
+      and @places[sum.whole] == place.with_item_at(dimension, split.whole)
+  }
+}
+
+// Each entry is with the cell for its place, and with no other.
+pub spec fn Grid.has_entries(self, entries: [Entry]) -> Bool {
+  (every index, entry in entries {
+    @cells.get(entry.place) is some(cell)
+      and cell < @entries_of.size
+      and @entries_of[cell].has(index)
+  })
+    and every cell, indexes in @entries_of {
+      every index in indexes {
+        index < entries.size and @places.get(cell) == entries[index].place
+      }
+    }
+}
 
 // Returns the positions of the dimensions that some table breaks down.
 fn used_dimensions(release: Release) -> List<Size> {
+  claim every index: Size { result.has(index) == release.breaks_down(index) }
+  claim every at, index in result {
+    every earlier in 0..at { result[earlier] < index }
+  }
+
   var used = List<Size>()
   for index, dimension in release.dimensions {
     if release.entries.any(entry => entry.place[index] != dimension.top) { used.push(index) }
@@ -38,16 +96,71 @@ pub fn count_combinations(release: Release) -> Int? {
 }
 
 fn every_combination(release: Release) -> List<Place> {
+  claim every place: Place {
+    if release.is_combination(place) { result.has(place) }
+  }
+
   var places: List<Place> = [release.dimensions.map(dimension => dimension.top)]
-  for index in used_dimensions(release) {
-    places = places.flat_map(place => {
-      List.filled_by(release.dimensions[index].labels.size, category => {
-        moved(place, index, category)
-      })
-    })
+  used = used_dimensions(release)
+  for at, index in used {
+    invariant every place: Place {
+      if varies_only_in(used[..at], place, release.dimensions) { places.has(place) }
+    }
+
+    spec before = places
+    places = with_each_category(places, index, release.dimensions[index].labels.size)
+    prove every place: Place {
+      if varies_only_in(used[..at + 1], place, release.dimensions) { places.has(place) }
+    } by {
+      spec start = place.with_item_at(index, release.dimensions[index].top)
+      prove varies_only_in(used[..at], start, release.dimensions)
+      prove before.has(start)
+      prove place[index] < release.dimensions[index].labels.size
+      prove places.has(start.with_item_at(index, place[index]))
+      prove identical(start.with_item_at(index, place[index]), place)
+    }
   }
 
   places
+}
+
+fn with_each_category(places: [Place], dimension: Size, categories: Size) -> List<Place> {
+  claim every place in places {
+    every category in 0..categories {
+      dimension < place.size and result.has(place.with_item_at(dimension, category))
+    }
+  }
+
+  var found = List<Place>()
+  for at, place in places {
+    invariant every done in 0..at {
+      every category in 0..categories {
+        dimension < places[done].size and found.has(places[done].with_item_at(dimension, category))
+      }
+    }
+
+    spec before = found
+    for category in 0..categories {
+      invariant before.is_prefix_of(found)
+      invariant every done in 0..category {
+        dimension < place.size and found.has(place.with_item_at(dimension, done))
+      }
+
+      found.push(moved(place, dimension, category))
+    }
+  }
+
+  found
+}
+
+spec fn varies_only_in(used: [Size], place: [Size], dimensions: [Dimension]) -> Bool {
+  place.size == dimensions.size and every index, dimension in dimensions {
+    if used.has(index) {
+      place[index] < dimension.labels.size
+    } else {
+      place[index] == dimension.top
+    }
+  }
 }
 
 fn moved(place: Place, dimension: Size, category: Size) -> Place {
@@ -56,16 +169,35 @@ fn moved(place: Place, dimension: Size, category: Size) -> Place {
   other
 }
 
+// Each entry has its cell, each sum comes from a nest, and no nest above a cell is left out.
+pub spec fn Grid.is_for(self, release: Release) -> Bool {
+  @has_entries(release.entries)
+    and (every sum in @sums { is_declared(sum, release.dimensions, @places) })
+    and every place in @places { @has_sums_above(place, release.dimensions) }
+}
+
 pub fn Grid.new(release: Release, max_combinations: Int) -> Grid {
+  proved require release.has_proper_splits()
+  claim result.is_for(release)
+  claim every place: Place {
+    if result.has_every_combination and release.is_combination(place) { result.places.has(place) }
+  }
+
   has_every_combination = count_combinations(release) is some(count) and count <= max_combinations
   var grid = Grid { has_every_combination }
   for index, entry in release.entries {
+    invariant grid.has_entries(release.entries[..index]) and grid.sums.is_empty()
+
     cell = grid.find_or_add(entry.place)
     grid.entries_of[cell].push(index)
   }
 
   if has_every_combination {
-    for place in every_combination(release) { _ = grid.find_or_add(place) }
+    for place in every_combination(release) {
+      invariant grid.has_entries(release.entries) and grid.sums.is_empty()
+
+      _ = grid.find_or_add(place)
+    }
   }
 
   grid.add_sums(release.dimensions)
@@ -73,6 +205,9 @@ pub fn Grid.new(release: Release, max_combinations: Int) -> Grid {
 }
 
 fn Grid.find_or_add(edit self, place: Place) -> Cell {
+  claim @places.get(result) == place and (old @places).is_prefix_of(@places)
+  claim @entries_of == old @entries_of or @entries_of == old @entries_of + [List<Size>()]
+
   if @cells.get(place) is some(cell) { return cell }
   cell = @places.size
   @cells[place] = cell
@@ -83,20 +218,79 @@ fn Grid.find_or_add(edit self, place: Place) -> Cell {
 
 // Adds each sum that a cell is a part of. The cells that this brings in get their turn too.
 fn Grid.add_sums(edit self, dimensions: [Dimension]) {
+  proved require @sums.is_empty()
+    and every dimension in dimensions { dimension.has_proper_splits() }
+  claim @extends(old self)
+  claim every sum in @sums { is_declared(sum, dimensions, @places) }
+  claim every place in @places { @has_sums_above(place, dimensions) }
+
   var added = Set<(Cell, Size, Size)>(), cell = 0
   while cell < @places.size {
+    invariant 0 <= cell <= @places.size and @extends(old self) and @has_added(added, dimensions)
+    invariant every done in 0..cell { @has_sums_above(@places[done], dimensions) }
+
     place = copy @places[cell]
+    spec start = self
     for index, dimension in dimensions {
-      for split_index in dimension.splits_above[place[index]] {
+      invariant @extends(start) and @has_added(added, dimensions)
+      invariant @has_sums_above(place, dimensions[..index])
+
+      spec before = self
+      for at, split_index in dimension.splits_above[place[index]] {
+        invariant @extends(before) and @has_added(added, dimensions)
+        invariant every done in 0..at {
+          @has_sum(place, index, dimension.splits[dimension.splits_above[place[index]][done]])
+        }
+
         split = dimension.splits[split_index]
+        spec earlier = self
         whole = @find_or_add(moved(place, index, split.whole))
+        prove @extends(earlier)
         if not added.add((whole, index, split_index)) { continue }
-        parts = split.parts.map(part => @find_or_add(moved(place, index, part)))
-        @sums.push(Sum { whole, parts })
+        @add_sum(whole, place, index, split)
+        prove @extends(earlier)
       }
     }
 
     cell += 1
+  }
+}
+
+fn Grid.add_sum(edit self, whole: Cell, place: Place, dimension: Size, split: Split) {
+  proved require are_distinct(split.whole, split.parts)
+  proved require dimension < place.size
+    and @places.get(whole) == place.with_item_at(dimension, split.whole)
+  claim @extends(old self) and @sums.size == old @sums.size + 1
+  claim @sums.last() is some(sum)
+    and sum.whole == whole
+    and is_split_by(sum, dimension, split, @places)
+
+  var parts = List<Cell>()
+  for at, part in split.parts {
+    invariant @extends(old self) and @sums == old @sums and parts.size == at
+    invariant every done, cell in parts {
+      @places.get(cell) == place.with_item_at(dimension, split.parts[done])
+    }
+
+    parts.push(@find_or_add(moved(place, dimension, part)))
+  }
+
+  @sums.push(Sum { whole, parts })
+}
+
+// Cells and sums have only been added, and the new cells have no entries.
+spec fn Grid.extends(self, earlier: Grid) -> Bool {
+  earlier.places.is_prefix_of(@places)
+    and earlier.sums.is_prefix_of(@sums)
+    and earlier.entries_of.is_prefix_of(@entries_of)
+    and every cell in earlier.entries_of.size..@entries_of.size { @entries_of[cell].is_empty() }
+}
+
+spec fn Grid.has_added(self, added: Set<(Cell, Size, Size)>, dimensions: [Dimension]) -> Bool {
+  (every sum in @sums { is_declared(sum, dimensions, @places) }) and every key in added {
+    key.1 < dimensions.size and key.2 < dimensions[key.1].splits.size and any sum in @sums {
+      sum.whole == key.0 and is_split_by(sum, key.1, dimensions[key.1].splits[key.2], @places)
+    }
   }
 }
 
@@ -110,6 +304,17 @@ pub spec fn Grid.agrees_with(self, entries: [Entry], counts: [Int]) -> Bool {
       }
     }
   }
+}
+
+pub spec fn Grid.counts_of(self, people: Population) -> [Int] {
+  @places.map(place => count_in(people, place))
+}
+
+// Whatever population the release is true of, its counts fit the figures and every sum.
+pub proof fn truth_fits_grid(release: Release, grid: Grid, people: Population) {
+  require grid.is_for(release), release.is_true_of(people)
+  claim grid.agrees_with(release.entries, grid.counts_of(people))
+  claim every sum in grid.sums { sum.holds(grid.counts_of(people)) }
 }
 
 // Returns what a reader is told about each cell, by all of its entries together.

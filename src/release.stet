@@ -1,6 +1,6 @@
 // A release as the public would see it.
 import ./arithmetic { Range }
-import ./nesting { Category, Dimension }
+import ./nesting { Category, Dimension, Split }
 
 // A symbol that's printed in place of a count, and what it tells a reader about that count.
 pub data Mark { symbol: Text, range: Range }
@@ -14,6 +14,13 @@ pub fn Figure.range(self) -> Range {
   }
 }
 
+pub spec fn Figure.allows(self, count: Int) -> Bool {
+  match self {
+    :published(printed) => count == printed
+    :hidden(mark) => mark.range.has(count)
+  }
+}
+
 // Says who is counted, with a category for each of the release's dimensions.
 pub type Place = List<Category>
 
@@ -24,4 +31,48 @@ pub data Release { dimensions: List<Dimension>, marks: List<Mark>, entries: List
 
 pub spec fn Release.has_proper_splits(self) -> Bool {
   every dimension in @dimensions { dimension.has_proper_splits() }
+}
+
+// Some table breaks this dimension down.
+pub spec fn Release.breaks_down(self, dimension: Int) -> Bool {
+  0 <= dimension < @dimensions.size
+    and any entry in @entries { entry.place.get(dimension) != @dimensions[dimension].top }
+}
+
+// The place has any category of each dimension that's broken down, and the whole of the others.
+pub spec fn Release.is_combination(self, place: [Category]) -> Bool {
+  place.size == @dimensions.size and every index, dimension in @dimensions {
+    if @breaks_down(index) {
+      place[index] < dimension.labels.size
+    } else {
+      place[index] == dimension.top
+    }
+  }
+}
+
+// In claims, a candidate for the truth: how many people each place has, which is 0 if it's left
+// out.
+pub type Population = Map<Place, Int>
+
+pub spec fn count_in(people: Population, place: [Category]) -> Int { people.get(place) else 0 }
+
+// The count at a place is the total of those at the split's parts.
+pub spec fn adds_up(people: Population, place: [Category], dimension: Int, split: Split) -> Bool {
+  if place.get(dimension) == split.whole {
+    count_in(people, place)
+      == split.parts.sum(part => count_in(people, place.with_item_at(dimension, part)))
+  } else {
+    true
+  }
+}
+
+// The tables are consistent if this is so for some population. It's stated with no cells or sums.
+pub spec fn Release.is_true_of(self, people: Population) -> Bool {
+  (every _, count in people { count >= 0 })
+    and (every entry in @entries { entry.figure.allows(count_in(people, entry.place)) })
+    and every place: Place {
+      every index, dimension in @dimensions {
+        every split in dimension.splits { adds_up(people, place, index, split) }
+      }
+    }
 }
