@@ -1,4 +1,5 @@
 // What a single sum, such as "county = north + south", says about each of its cells.
+part proofs/arithmetic
 
 // The position of a cell in a list that has one item for every cell.
 pub type Cell = Size
@@ -17,6 +18,11 @@ pub fn Range.has(self, count: Int) -> Bool {
 pub fn Range.is_exact(self) -> Bool { @high == @low }
 
 pub fn Range.is_empty(self) -> Bool { @high is some(high) and high < @low }
+
+pub spec fn Range.is_inside(self, outer: Range) -> Bool {
+  @low >= outer.low
+    and if outer.high is some(limit) { @high is some(high) and high <= limit } else { true }
+}
 
 pub fn Range.overlap(self, other: Range) -> Range {
   claim every count: Int { result.has(count) == (@has(count) and other.has(count)) }
@@ -39,6 +45,10 @@ pub spec fn are_distinct(whole: Int, parts: [Size]) -> Bool {
 // No cell is in the sum twice.
 pub spec fn Sum.is_proper(self) -> Bool { are_distinct(@whole, @parts) }
 
+pub spec fn Sum.has(self, cell: Int) -> Bool {
+  cell == @whole or any part in @parts { part == cell }
+}
+
 // In claims, `counts` is a candidate for the truth, with a count for each cell.
 pub spec fn count_at(counts: [Int], cell: Int) -> Int { counts.get(cell) else 0 }
 
@@ -52,11 +62,29 @@ pub spec fn are_within(counts: [Int], ranges: [Range]) -> Bool {
 
 pub fn Sum.cells(self) -> List<Cell> { [@whole] + @parts }
 
+pub spec fn lists_every_sum(sums_of: [List<Size>], sums: [Sum]) -> Bool {
+  every index, sum in sums {
+    every cell: Cell {
+      if sum.has(cell) { cell < sums_of.size and sums_of[cell].has(index) }
+    }
+  }
+}
+
 // Returns, for each cell, the positions of the sums that it's in.
 pub fn sums_by_cell(cell_count: Size, sums: [Sum]) -> List<List<Size>> {
+  claim result.size == cell_count and lists_every_sum(result, sums)
+
   var sums_of = List.filled(cell_count, List<Size>())
   for index, sum in sums {
-    for cell in sum.cells() { sums_of[cell].push(index) }
+    invariant sums_of.size == cell_count and lists_every_sum(sums_of, sums[..index])
+
+    cells = sum.cells()
+    for at, cell in cells {
+      invariant sums_of.size == cell_count and lists_every_sum(sums_of, sums[..index])
+      invariant every done in 0..at { cells[done] < cell_count and sums_of[cells[done]].has(index) }
+
+      sums_of[cell].push(index)
+    }
   }
 
   sums_of
@@ -96,11 +124,82 @@ pub data TooLarge {}
 // `unlimited` counts them, so that one cell can be taken out again without a second pass.
 type Total { low: Int, high: Int, unlimited: Int }
 
-spec fn low_at(ranges: [Range], cell: Int) -> Int { (ranges.get(cell) else any_count).low }
-spec fn high_at(ranges: [Range], cell: Int) -> Int { (ranges.get(cell) else any_count).high else 0 }
+pub spec fn low_at(ranges: [Range], cell: Int) -> Int { (ranges.get(cell) else any_count).low }
 
-spec fn unlimited_at(ranges: [Range], cell: Int) -> Int {
+pub spec fn high_at(ranges: [Range], cell: Int) -> Int {
+  (ranges.get(cell) else any_count).high else 0
+}
+
+pub spec fn unlimited_at(ranges: [Range], cell: Int) -> Int {
   if (ranges.get(cell) else any_count).high is none { 1 } else { 0 }
+}
+
+// What a sum's other cells say about one of its cells. The whole is at least its parts' lows, and a
+// part is at least the whole's low less the other parts' highs, if they all have one.
+pub spec fn Sum.has_low_for(self, cell: Int, ranges: [Range]) -> Bool {
+  cell == @whole or @parts.sum(part => unlimited_at(ranges, part)) == unlimited_at(ranges, cell)
+}
+
+pub spec fn Sum.low_for(self, cell: Int, ranges: [Range]) -> Int {
+  if cell == @whole { return @parts.sum(part => low_at(ranges, part)) }
+  low_at(ranges, @whole) - (@parts.sum(part => high_at(ranges, part)) - high_at(ranges, cell))
+}
+
+// The same, with lows and highs exchanged.
+pub spec fn Sum.has_high_for(self, cell: Int, ranges: [Range]) -> Bool {
+  if cell == @whole { return @parts.sum(part => unlimited_at(ranges, part)) == 0 }
+  unlimited_at(ranges, @whole) == 0
+}
+
+pub spec fn Sum.high_for(self, cell: Int, ranges: [Range]) -> Int {
+  if cell == @whole { return @parts.sum(part => high_at(ranges, part)) }
+  high_at(ranges, @whole) - (@parts.sum(part => low_at(ranges, part)) - low_at(ranges, cell))
+}
+
+pub spec fn Sum.raises(self, cell: Int, ranges: [Range]) -> Bool {
+  @has_low_for(cell, ranges) and @low_for(cell, ranges) > low_at(ranges, cell)
+}
+
+pub spec fn Sum.lowers(self, cell: Int, ranges: [Range]) -> Bool {
+  @has_high_for(cell, ranges)
+    and (unlimited_at(ranges, cell) == 1 or @high_for(cell, ranges) < high_at(ranges, cell))
+}
+
+// Adding and subtracting the ranges in this sum narrows none of them.
+pub spec fn Sum.is_exhausted(self, ranges: [Range]) -> Bool {
+  every cell: Cell {
+    if @has(cell) { not @raises(cell, ranges) and not @lowers(cell, ranges) }
+  }
+}
+
+// The bound's value is just what the sum's other cells add up to.
+pub spec fn Sum.gives(self, bound: Bound, ranges: [Range]) -> Bool {
+  @has(bound.cell)
+    and (bound.relation is :at_most
+      or (@has_low_for(bound.cell, ranges) and @low_for(bound.cell, ranges) == bound.value))
+    and (bound.relation is :at_least
+      or (@has_high_for(bound.cell, ranges) and @high_for(bound.cell, ranges) == bound.value))
+}
+
+pub spec fn sets_low(bounds: [Bound], cell: Int) -> Bool {
+  any bound in bounds { bound.cell == cell and bound.relation is not :at_most }
+}
+
+pub spec fn sets_high(bounds: [Bound], cell: Int) -> Bool {
+  any bound in bounds { bound.cell == cell and bound.relation is not :at_least }
+}
+
+// The bounds have all that the sum says about this cell.
+pub spec fn Sum.is_told_by(self, bounds: [Bound], cell: Int, ranges: [Range]) -> Bool {
+  (sets_low(bounds, cell) or not @raises(cell, ranges))
+    and (sets_high(bounds, cell) or not @lowers(cell, ranges))
+}
+
+// The bounds are all that follows from this sum by adding and subtracting, and nothing else.
+pub spec fn Sum.yields(self, bounds: [Bound], ranges: [Range]) -> Bool {
+  (every bound in bounds { @gives(bound, ranges) }) and every cell: Cell {
+    if @has(cell) { cell < ranges.size and @is_told_by(bounds, cell, ranges) }
+  }
 }
 
 spec fn Total.is_of(self, cells: [Cell], ranges: [Range]) -> Bool {
@@ -162,12 +261,20 @@ pub fn Sum.deduce(self, ranges: [Range]) -> List<Bound> {
     }
   }
 
+  claim if succeeds and @is_proper() { @yields(result, ranges) }
+
   whole = ranges[@whole]
   total = total_of(@parts, ranges)
   var bounds = List<Bound>()
   add_new_bounds(edit bounds, @whole, whole, total.low, total.range().high)
 
-  for part in @parts {
+  for at, part in @parts {
+    invariant if @is_proper() {
+      (every bound in bounds { @gives(bound, ranges) })
+        and @is_told_by(bounds, @whole, ranges)
+        and every done in 0..at { @is_told_by(bounds, @parts[done], ranges) }
+    }
+
     others = total.without(ranges[part]).range()
     low: Int? = if others.high is some(most) { whole.low - most } else { none }
     high: Int? = if whole.high is some(most) { most - others.low } else { none }
@@ -175,4 +282,20 @@ pub fn Sum.deduce(self, ranges: [Range]) -> List<Bound> {
   }
 
   bounds
+}
+
+// `after` is `before`, narrowed by what this sum says in these bounds and by nothing else.
+pub spec fn Sum.takes(self, before: [Range], bounds: [Bound], after: [Range]) -> Bool {
+  after.size == before.size and every cell in 0..before.size {
+    is_raised = sets_low(bounds, cell) and @raises(cell, before)
+    is_lowered = sets_high(bounds, cell) and @lowers(cell, before)
+    low_at(after, cell) == (if is_raised { @low_for(cell, before) } else { low_at(before, cell) })
+      and high_at(after, cell)
+        == (if is_lowered { @high_for(cell, before) } else { high_at(before, cell) })
+      and unlimited_at(after, cell) == (if is_lowered { 0 } else { unlimited_at(before, cell) })
+  }
+}
+
+pub spec fn none_is_empty(ranges: [Range]) -> Bool {
+  every range in ranges { not range.is_empty() }
 }
