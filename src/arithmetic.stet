@@ -181,6 +181,15 @@ pub spec fn Sum.gives(self, bound: Bound, ranges: [Range]) -> Bool {
       or (@has_high_for(bound.cell, ranges) and @high_for(bound.cell, ranges) == bound.value))
 }
 
+// A bound on one end of a range moves that end inward.
+pub spec fn Sum.is_news(self, bound: Bound, ranges: [Range]) -> Bool {
+  match bound.relation {
+    :at_least => @raises(bound.cell, ranges)
+    :at_most => @lowers(bound.cell, ranges)
+    :exactly => true
+  }
+}
+
 pub spec fn sets_low(bounds: [Bound], cell: Int) -> Bool {
   any bound in bounds { bound.cell == cell and bound.relation is not :at_most }
 }
@@ -197,9 +206,10 @@ pub spec fn Sum.is_told_by(self, bounds: [Bound], cell: Int, ranges: [Range]) ->
 
 // The bounds are all that follows from this sum by adding and subtracting, and nothing else.
 pub spec fn Sum.yields(self, bounds: [Bound], ranges: [Range]) -> Bool {
-  (every bound in bounds { @gives(bound, ranges) }) and every cell: Cell {
-    if @has(cell) { cell < ranges.size and @is_told_by(bounds, cell, ranges) }
-  }
+  (every bound in bounds { @gives(bound, ranges) and @is_news(bound, ranges) })
+    and every cell: Cell {
+      if @has(cell) { cell < ranges.size and @is_told_by(bounds, cell, ranges) }
+    }
 }
 
 spec fn Total.is_of(self, cells: [Cell], ranges: [Range]) -> Bool {
@@ -270,7 +280,7 @@ pub fn Sum.deduce(self, ranges: [Range]) -> List<Bound> {
 
   for at, part in @parts {
     invariant if @is_proper() {
-      (every bound in bounds { @gives(bound, ranges) })
+      (every bound in bounds { @gives(bound, ranges) and @is_news(bound, ranges) })
         and @is_told_by(bounds, @whole, ranges)
         and every done in 0..at { @is_told_by(bounds, @parts[done], ranges) }
     }

@@ -1,7 +1,7 @@
 // Narrows the range of every cell, one sum at a time, until no sum adds anything.
 import ./agenda { Agenda }
 import ./arithmetic { Cell, Range, Sum, are_within, none_is_empty, once_is_enough, stays_exhausted }
-import ./trail { Circle, Step, Trail }
+import ./trail { Circle, Step, Trail, replayed }
 
 pub type Outcome =
   | settled
@@ -33,6 +33,12 @@ pub fn narrow(given: [Range], sums: [Sum]) -> Narrowing {
 
   claim if succeeds and result.outcome is :settled { is_narrowed_fully(result.ranges, given, sums) }
 
+  // The steps start from what was given, and end at the ranges.
+  claim if succeeds { result.trail.given == given and result.trail.sums == sums }
+  claim if succeeds and result.outcome is :settled {
+    replayed(given, result.trail.steps) == result.ranges
+  }
+
   var ranges = copy given, trail = Trail(given, sums)
   if ranges.find_where(range => range.is_empty()) is some(cell) {
     return Narrowing { outcome: :conflict(cell), ranges, trail }
@@ -41,11 +47,13 @@ pub fn narrow(given: [Range], sums: [Sum]) -> Narrowing {
   var agenda = Agenda(given, sums), rounds = 0, next_circle_search = 1
   while not agenda.is_empty() {
     invariant none_is_empty(ranges) and are_inside(ranges, given)
+    invariant identical(replayed(given, trail.steps), ranges)
     invariant agenda.tracks(sums, []) and has_missed_nothing(agenda, sums, ranges)
 
     round = agenda.start_round()
     for at, sum in round {
       invariant none_is_empty(ranges) and are_inside(ranges, given)
+      invariant identical(replayed(given, trail.steps), ranges)
       invariant agenda.tracks(sums, round[at..]) and has_missed_nothing(agenda, sums, ranges)
 
       basis = trail.steps.size
@@ -54,10 +62,17 @@ pub fn narrow(given: [Range], sums: [Sum]) -> Narrowing {
       spec earlier = agenda
       for done, bound in bounds {
         invariant none_is_empty(ranges) and are_inside(ranges, given)
+        invariant identical(replayed(given, trail.steps), ranges)
         invariant sums[sum].takes(before, bounds[..done], ranges)
         invariant agenda.tracks(sums, round[at..]) and has_missed_nothing(agenda, sums, ranges)
 
+        invariant basis <= trail.steps.size
+          and identical(replayed(given, trail.steps[..basis]), before)
+
+        spec steps = trail.steps
         trail.record(Step { sum, bound, basis })
+        prove identical(trail.steps[..steps.size], steps)
+          and identical(trail.steps[..basis], steps[..basis])
         spec last = ranges
         ranges[bound.cell] = ranges[bound.cell].within(bound)
         if ranges[bound.cell].is_empty() {

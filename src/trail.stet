@@ -1,5 +1,9 @@
 // The record of every step that narrowed a range, and of what each step relied on.
-import ./arithmetic { Bound, Cell, Range, Relation, Sum }
+part proofs/trail
+
+import ./arithmetic {
+  Bound, Cell, Range, Relation, Sum, any_count, are_distinct, high_at, low_at, unlimited_at,
+}
 
 // The position of a step in `Trail.steps`.
 pub type StepId = Size
@@ -37,25 +41,131 @@ pub type Trail {
   pub readonly steps: List<Step>,
   steps_of: List<List<StepId>>,
 }
+  claim every sum in @sums { sum.is_proper() }
+
+  // Each step is one sum's arithmetic, on what was given and on earlier steps.
+  claim every id, step in @steps {
+    step.basis <= id
+      and step.sum < @sums.size
+      and @sums[step.sum].gives(step.bound, replayed(@given, @steps[..step.basis]))
+  }
+
+  // Each cell has its own steps, in order.
+  claim @steps_of.size == @given.size
+  claim every id, step in @steps {
+    step.bound.cell < @steps_of.size and @steps_of[step.bound.cell].has(id)
+  }
+  claim every cell, ids in @steps_of {
+    every at, id in ids {
+      id < @steps.size
+        and @steps[id].bound.cell == cell
+        and every earlier in 0..at { ids[earlier] < id }
+    }
+  }
+
+// The ranges that a reader has after following these steps.
+pub spec fn replayed(given: [Range], steps: [Step]) -> [Range] {
+  claim result.size == given.size
+
+  last = steps.last() else return given
+  bound = last.bound
+  ranges = replayed(given, steps[..steps.size - 1])
+  range = ranges.get(bound.cell) else return ranges
+  ranges.with_item_at(bound.cell, Range {
+    low: if bound.relation is :at_most { range.low } else { bound.value },
+    high: if bound.relation is :at_least { range.high } else { bound.value },
+  })
+}
+
+spec fn Step.sets(self, cell: Cell, side: Side) -> Bool {
+  @bound.cell == cell
+    and if side is :low {
+      @bound.relation is not :at_most
+    } else {
+      @bound.relation is not :at_least
+    }
+}
+
+spec fn end_of(ranges: [Range], cell: Cell, side: Side) -> Int? {
+  range = ranges.get(cell) else any_count
+  if side is :low { range.low } else { range.high }
+}
+
+// The limit is where its range ended just before a step, and it has the source that it names.
+pub spec fn Trail.has_limit(self, limit: Limit, before: Int) -> Bool {
+  0 <= before <= @steps.size
+    and limit.cell < @given.size
+    and end_of(replayed(@given, @steps[..before]), limit.cell, limit.side) == limit.value
+    and match limit.step {
+      some(id) => id < before
+        and @steps[id].sets(limit.cell, limit.side)
+        and @steps[id].bound.value == limit.value
+      none => end_of(@given, limit.cell, limit.side) == limit.value
+    }
+}
+
+// One side of a step's bound is the total of these limits. There's one for each other cell of its
+// sum, and one that's subtracted is from the opposite end of its range.
+pub spec fn Trail.is_worked_out(self, id: Int, side: Side, limits: [Limit]) -> Bool {
+  step = @steps.get(id) else return false
+  sum = @sums.get(step.sum) else return false
+  others = ([sum.whole] + sum.parts).filter(cell => cell != step.bound.cell)
+  limits.size == others.size
+    and (every at, limit in limits {
+      limit.cell == others[at]
+        and @has_limit(limit, step.basis)
+        and (limit.side == side) == (sign_of(limit.cell, sum, step.bound) > 0)
+    })
+    and limits.sum(limit => signed(limit.value, limit.cell, sum, step.bound)) == step.bound.value
+}
+
+spec fn sign_of(cell: Int, sum: Sum, bound: Bound) -> Int {
+  if cell == sum.whole or bound.cell == sum.whole { 1 } else { -1 }
+}
+
+spec fn signed(value: Int, cell: Int, sum: Sum, bound: Bound) -> Int {
+  if sign_of(cell, sum, bound) > 0 { value } else { -value }
+}
 
 pub fn Trail.new(given: [Range], sums: [Sum]) -> Trail {
+  proved require every sum in sums { sum.is_proper() }
+
   Trail { given, sums, steps: [], steps_of: List.filled(given.size, List<StepId>()) }
 }
 
 pub fn Trail.record(edit self, step: Step) {
+  proved require step.basis <= @steps.size and step.sum < @sums.size
+  proved require @sums[step.sum].gives(step.bound, replayed(@given, @steps[..step.basis]))
+
+  spec before = @steps
   @steps_of[step.bound.cell].push(@steps.size)
   @steps.push(step)
+  prove every size in 0..=before.size { identical(@steps[..size], before[..size]) }
 }
 
 // Returns one end of a cell's range as it stood before a step, or none if it had no upper limit.
 fn Trail.limit_before(self, cell: Cell, side: Side, before: StepId) -> Limit? {
-  for step in reverse @steps_of[cell] {
+  proved require before <= @steps.size
+  claim if result is some(limit) {
+    limit.cell == cell and limit.side == side and @has_limit(limit, before)
+  } else {
+    end_of(replayed(@given, @steps[..before]), cell, side) is none
+  }
+
+  for at, step in reverse @steps_of[cell] {
+    invariant every later in @steps_of[cell][at..] {
+      later >= before or not @steps[later].sets(cell, side)
+    }
+
     bound = @steps[step].bound
     if step < before and sides_of(bound.relation).has(side) {
+      proof end_stays(@given, @steps, cell, side, step + 1, before)
+      prove identical(@steps[..step + 1][..step], @steps[..step])
       return Limit { cell, side, value: bound.value, step }
     }
   }
 
+  proof end_stays(@given, @steps, cell, side, 0, before)
   value = match side {
     :low => @given[cell].low
     :high => try @given[cell].high
@@ -66,12 +176,24 @@ fn Trail.limit_before(self, cell: Cell, side: Side, before: StepId) -> Limit? {
 
 // Returns the ends of a cell's range after the last step. The low end is first.
 pub fn Trail.limits_of(self, cell: Cell) -> List<Limit> {
+  claim every limit in result { limit.cell == cell and @has_limit(limit, @steps.size) }
+
   Side.all.filter_map(side => @limit_before(cell, side, @steps.size))
 }
 
 // Returns a low limit and a high one below it, for a cell that the last step left with no values,
 // or that was given none.
 pub fn Trail.clash(self, cell: Cell) -> List<Limit> {
+  claim result is [low, high]
+    and low.cell == cell
+    and high.cell == cell
+    and high.value < low.value
+    and low.side is :low
+    and high.side is :high
+  claim every limit in result {
+    @has_limit(limit, @steps.size) or @has_limit(limit, @steps.size - 1)
+  }
+
   now = @steps.size
   before = max(now - 1, 0)
   for (low_at, high_at) in [(now, before), (before, now)] {
@@ -91,15 +213,36 @@ fn Trail.subtracts(self, step: Step, cell: Cell) -> Bool {
 
 // Returns the limits that led to one side of a step's bound. The whole's is first, if it's there.
 fn Trail.limits_used(self, id: StepId, side: Side) -> List<Limit> {
+  claim id < @steps.size
+  claim if @steps[id].sets(@steps[id].bound.cell, side) { @is_worked_out(id, side, result) }
+
   step = @steps[id]
-  @sums[step.sum].cells().filter(cell => cell != step.bound.cell).map(cell => {
+  others = @sums[step.sum].cells().filter(cell => cell != step.bound.cell)
+  limits = others.map(cell => {
     @limit_before(cell, if @subtracts(step, cell) { side.opposite() } else { side }, step.basis)
       else panic("a step uses only the limits that exist")
   })
+
+  prove if step.sets(step.bound.cell, side) { @is_worked_out(id, side, limits) } by {
+    limits_add_up(@sums[step.sum], step.bound, side, replayed(@given, @steps[..step.basis]), limits)
+  }
+
+  limits
 }
 
 // Returns the terms that add up to a step's bound.
 pub fn Trail.terms(self, id: StepId) -> List<Term> {
+  claim every at, side in sides_of(@steps[id].bound.relation) {
+    (every term in result { at < term.limits.size })
+      and @is_worked_out(id, side, result.map(term => term.limits[at]))
+  }
+
+  claim every term in result {
+    every limit in term.limits {
+      term.is_subtracted == (sign_of(limit.cell, @sums[@steps[id].sum], @steps[id].bound) < 0)
+    }
+  }
+
   step = @steps[id]
   by_side = sides_of(step.bound.relation).map(side => @limits_used(id, side))
   List.filled_by(by_side[0].size, at => Term {
