@@ -49,6 +49,10 @@ pub spec fn Sum.has(self, cell: Int) -> Bool {
   cell == @whole or any part in @parts { part == cell }
 }
 
+pub spec fn Sum.fits_in(self, cell_count: Int) -> Bool {
+  @whole < cell_count and every part in @parts { part < cell_count }
+}
+
 // In claims, `counts` is a candidate for the truth, with a count for each cell.
 pub spec fn count_at(counts: [Int], cell: Int) -> Int { counts.get(cell) else 0 }
 
@@ -174,7 +178,8 @@ pub spec fn Sum.is_exhausted(self, ranges: [Range]) -> Bool {
 
 // The bound's value is just what the sum's other cells add up to.
 pub spec fn Sum.gives(self, bound: Bound, ranges: [Range]) -> Bool {
-  @has(bound.cell)
+  @fits_in(ranges.size)
+    and @has(bound.cell)
     and (bound.relation is :at_most
       or (@has_low_for(bound.cell, ranges) and @low_for(bound.cell, ranges) == bound.value))
     and (bound.relation is :at_least
@@ -275,10 +280,27 @@ pub fn Sum.deduce(self, ranges: [Range]) -> List<Bound> {
 
   whole = ranges[@whole]
   total = total_of(@parts, ranges)
+  prove every counts: List<Int> {
+    if are_within(counts, ranges) {
+      total.low <= @parts.sum(part => count_at(counts, part))
+        and (total.unlimited != 0 or @parts.sum(part => count_at(counts, part)) <= total.high)
+        and every part in @parts { is_rest_within(@parts, part, ranges, counts) }
+    }
+  } by {
+    total_is_within(@parts, ranges, counts)
+    others_are_within(@parts, ranges, counts)
+  }
+
   var bounds = List<Bound>()
   add_new_bounds(edit bounds, @whole, whole, total.low, total.range().high)
 
   for at, part in @parts {
+    invariant every counts: List<Int> {
+      if are_within(counts, ranges) and @holds(counts) {
+        every bound in bounds { bound.allows(count_at(counts, bound.cell)) }
+      }
+    }
+
     invariant if @is_proper() {
       (every bound in bounds { @gives(bound, ranges) and @is_news(bound, ranges) })
         and @is_told_by(bounds, @whole, ranges)

@@ -23,7 +23,7 @@ pub fn audit(grid: Grid, entries: [Entry], min_values: MinValues) -> Audit {
   // If the true counts fit the printed figures and add up, they're in the ranges.
   claim every counts: List<Int> {
     if succeeds and grid.agrees_with(entries, counts) and grid.sums.all(sum => sum.holds(counts)) {
-      are_within(counts, result.narrowing.ranges) and result.narrowing.outcome is not :conflict(_)
+      are_within(counts, result.narrowing.ranges) and result.narrowing.outcome is :settled
     }
   }
 

@@ -24,10 +24,11 @@ pub spec fn are_inside(ranges: [Range], given: [Range]) -> Bool {
 pub fn narrow(given: [Range], sums: [Sum]) -> Narrowing {
   proved require every sum in sums { sum.is_proper() }
 
-  // Whatever the true counts are, if they fit what was given and add up, no range loses them.
+  // Whatever the true counts are, if they fit what was given and add up, the ranges settle on
+  // ones that have them.
   claim every counts: List<Int> {
     if succeeds and are_within(counts, given) and every sum in sums { sum.holds(counts) } {
-      are_within(counts, result.ranges) and result.outcome is not :conflict(_)
+      are_within(counts, result.ranges) and result.outcome is :settled
     }
   }
 

@@ -2,7 +2,8 @@
 part proofs/trail
 
 import ./arithmetic {
-  Bound, Cell, Range, Relation, Sum, any_count, are_distinct, high_at, low_at, unlimited_at,
+  Bound, Cell, Range, Relation, Sum, any_count, are_distinct, are_within, compare_totals, count_at,
+  limits_are_true, high_at, low_at, unlimited_at,
 }
 
 // The position of a step in `Trail.steps`.
@@ -286,15 +287,37 @@ pub fn Trail.find_behind(self, cell: Cell, is_wanted: fn(Cell) -> Bool) -> Cell?
 // A limit that was used, through other steps, to move that same end of that same range further.
 pub data Circle { earlier: Limit, later: Limit }
 
+fn Limit.is_tighter_than(self, other: Limit) -> Bool {
+  if @side is :low { @value > other.value } else { @value < other.value }
+}
+
+// The counts fit what was given, and add up.
+pub spec fn Trail.is_true_of(self, counts: [Int]) -> Bool {
+  are_within(counts, @given) and every sum in @sums { sum.holds(counts) }
+}
+
 // Looks for a circle behind the last step. Consistent tables have none: a step's bound is as far
 // from the true count as all of its terms together are from theirs, so it's never closer than a
 // limit that it rests on. Inconsistent ones can go around a circle forever.
 pub fn Trail.find_circle(self) -> Circle? {
+  claim every counts: List<Int> {
+    if @is_true_of(counts) { result is none }
+  }
+
   last = (try @steps.last()).bound
   var limit = try @limit_before(last.cell, sides_of(last.relation)[0], @steps.size)
   var passed = Map<(Cell, Side), Limit>()
+  spec var before = @steps.size
   loop {
-    if passed.get((limit.cell, limit.side)) is some(later) and later.value != limit.value {
+    invariant @has_limit(limit, before)
+    invariant every key, later in passed { key == (later.cell, later.side) }
+    invariant every counts: List<Int> {
+      if @is_true_of(counts) {
+        every _, later in passed { gap(limit, counts) <= gap(later, counts) }
+      }
+    }
+
+    if passed.get((limit.cell, limit.side)) is some(later) and later.is_tighter_than(limit) {
       return Circle { earlier: limit, later }
     }
 
@@ -302,6 +325,16 @@ pub fn Trail.find_circle(self) -> Circle? {
 
     // The newest term is from the same round or the one before, so this path is as long as the
     // number of rounds, and has to meet itself if they go on.
-    limit = try @limits_used(try limit.step, limit.side).max_by(used => used.step else -1)
+    id = try limit.step
+    terms = @limits_used(id, limit.side)
+    newest = try terms.max_by(used => used.step else -1)
+    prove every counts: List<Int> {
+      if @is_true_of(counts) { gap(newest, counts) <= gap(limit, counts) }
+    } by {
+      gap_grows(self, id, limit, terms, newest, counts)
+    }
+
+    spec before = @steps[id].basis
+    limit = newest
   }
 }

@@ -1,5 +1,50 @@
-// Why one look at a sum finds all that it has to say.
+// Why what a sum says is true, and why one look at it finds all that it has to say.
 part of arithmetic
+
+proof fn total_is_within(parts: [Cell], ranges: [Range], counts: [Int]) {
+  require are_within(counts, ranges), every part in parts { part < ranges.size }
+  claim parts.sum(part => low_at(ranges, part)) <= parts.sum(part => count_at(counts, part))
+  claim parts.sum(part => unlimited_at(ranges, part)) >= 0
+  claim if parts.sum(part => unlimited_at(ranges, part)) == 0 {
+    parts.sum(part => count_at(counts, part)) <= parts.sum(part => high_at(ranges, part))
+  }
+
+  if not parts.is_empty() { total_is_within(parts[..parts.size - 1], ranges, counts) }
+}
+
+// What a sum says about a cell is true of counts that fit the ranges and add up.
+pub proof fn limits_are_true(sum: Sum, cell: Cell, ranges: [Range], counts: [Int]) {
+  require are_within(counts, ranges), sum.holds(counts), sum.has(cell)
+  require sum.fits_in(ranges.size)
+  claim if sum.has_low_for(cell, ranges) { sum.low_for(cell, ranges) <= count_at(counts, cell) }
+  claim if sum.has_high_for(cell, ranges) { count_at(counts, cell) <= sum.high_for(cell, ranges) }
+
+  total_is_within(sum.parts, ranges, counts)
+  others_are_within(sum.parts, ranges, counts)
+}
+
+proof fn others_are_within(parts: [Cell], ranges: [Range], counts: [Int]) {
+  require are_within(counts, ranges), every part in parts { part < ranges.size }
+  claim every cell in parts { is_rest_within(parts, cell, ranges, counts) }
+
+  prove every at, cell in parts { is_rest_within(parts, cell, ranges, counts) } by {
+    total_is_within(parts.without(at), ranges, counts)
+    sum_without(parts, at, part => low_at(ranges, part))
+    sum_without(parts, at, part => high_at(ranges, part))
+    sum_without(parts, at, part => unlimited_at(ranges, part))
+    sum_without(parts, at, part => count_at(counts, part))
+  }
+}
+
+spec fn is_rest_within(parts: [Cell], cell: Cell, ranges: [Range], counts: [Int]) -> Bool {
+  rest = parts.sum(part => count_at(counts, part)) - count_at(counts, cell)
+  parts.sum(part => low_at(ranges, part)) - low_at(ranges, cell) <= rest
+    and if parts.sum(part => unlimited_at(ranges, part)) == unlimited_at(ranges, cell) {
+      rest <= parts.sum(part => high_at(ranges, part)) - high_at(ranges, cell)
+    } else {
+      true
+    }
+}
 
 // The total over all parts but `a` and `b`, which may be the same part.
 spec fn total_except(parts: [Cell], a: Cell, b: Cell, f: fn(Cell) -> Int) -> Int {
@@ -8,7 +53,7 @@ spec fn total_except(parts: [Cell], a: Cell, b: Cell, f: fn(Cell) -> Int) -> Int
     - (if a != b and parts.has(b) { f(b) } else { 0 })
 }
 
-proof fn compare_totals(
+pub proof fn compare_totals(
   whole: Cell,
   parts: [Cell],
   a: Cell,

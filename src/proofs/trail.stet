@@ -1,4 +1,4 @@
-// Why the limits that a step names add up to its bound.
+// Why the limits that a step names add up to its bound, and why consistent tables have no circle.
 part of trail
 
 // One end of a range stays where it is until a step sets it.
@@ -70,4 +70,108 @@ proof fn limits_add_up(sum: Sum, bound: Bound, side: Side, ranges: [Range], limi
         -sum.parts.sum(part => low_at(ranges, part))
       }
     }
+}
+
+// How far a limit is from the true count.
+spec fn gap(limit: Limit, counts: [Int]) -> Int {
+  count = count_at(counts, limit.cell)
+  if limit.side is :low { count - limit.value } else { limit.value - count }
+}
+
+// No step loses the true counts.
+proof fn stays_true(trail: Trail, size: Int, counts: [Int]) {
+  require trail.is_true_of(counts), 0 <= size <= trail.steps.size
+  claim are_within(counts, replayed(trail.given, trail.steps[..size]))
+  decreases size
+
+  if size == 0 { return }
+  step = trail.steps[size - 1]
+  stays_true(trail, size - 1, counts)
+  stays_true(trail, step.basis, counts)
+  limits_are_true(
+    trail.sums[step.sum],
+    step.bound.cell,
+    replayed(trail.given, trail.steps[..step.basis]),
+    counts,
+  )
+  prove identical(trail.steps[..size][..size - 1], trail.steps[..size - 1])
+}
+
+// A step's bound is at least as far from the true count as any limit that it used.
+proof fn gap_grows(
+  trail: Trail,
+  id: StepId,
+  limit: Limit,
+  terms: [Limit],
+  used: Limit,
+  counts: [Int],
+) {
+  require trail.is_true_of(counts), trail.is_worked_out(id, limit.side, terms), terms.has(used)
+  require trail.steps[id].sets(limit.cell, limit.side), trail.steps[id].bound.value == limit.value
+  claim gap(used, counts) <= gap(limit, counts)
+
+  step = trail.steps[id]
+  sum = trail.sums[step.sum]
+  ranges = replayed(trail.given, trail.steps[..step.basis])
+  stays_true(trail, step.basis, counts)
+  prove sum.has(used.cell)
+    and used.cell != limit.cell
+    and trail.has_limit(used, step.basis)
+    and (used.side == limit.side) == (sign_of(used.cell, sum, step.bound) > 0)
+  gap_grows_in(sum, step.bound, limit, used, ranges, counts)
+}
+
+proof fn gap_grows_in(
+  sum: Sum,
+  bound: Bound,
+  limit: Limit,
+  used: Limit,
+  ranges: [Range],
+  counts: [Int],
+) {
+  require sum.is_proper(), sum.holds(counts), are_within(counts, ranges), sum.gives(bound, ranges)
+  require sum.fits_in(ranges.size)
+  require limit.cell == bound.cell, limit.value == bound.value
+  require if limit.side is :low {
+    bound.relation is not :at_most
+  } else {
+    bound.relation is not :at_least
+  }
+
+  require sum.has(used.cell),
+    used.cell != bound.cell,
+    end_of(ranges, used.cell, used.side) == used.value
+  require (used.side == limit.side) == (sign_of(used.cell, sum, bound) > 0)
+  claim gap(used, counts) <= gap(limit, counts)
+
+  if (limit.side is :low) == (bound.cell == sum.whole) {
+    compare_totals(
+      sum.whole,
+      sum.parts,
+      bound.cell,
+      used.cell,
+      part => low_at(ranges, part),
+      part => count_at(counts, part),
+    )
+  } else {
+    prove every part in sum.parts { part == bound.cell or unlimited_at(ranges, part) == 0 } by {
+      compare_totals(
+        sum.whole,
+        sum.parts,
+        bound.cell,
+        part,
+        _ => 0,
+        other => unlimited_at(ranges, other),
+      )
+    }
+
+    compare_totals(
+      sum.whole,
+      sum.parts,
+      bound.cell,
+      used.cell,
+      part => count_at(counts, part),
+      part => high_at(ranges, part),
+    )
+  }
 }
