@@ -1,9 +1,10 @@
 // The whole check, from a draft's text to its report.
 import ./advice { advise }
-import ./audit { MinValues, audit }
-import ./draft { read_draft }
-import ./grid { Grid }
+import ./audit { Audit, MinValues, audit, has_room }
+import ./draft { Draft, read_draft }
+import ./grid { Grid, truth_fits_grid }
 import ./narrowing { narrow }
+import ./release { Population, Release, count_in }
 import ./report
 
 pub table Verdict | exit_code: u8 {
@@ -14,17 +15,115 @@ pub table Verdict | exit_code: u8 {
 
 pub data Checked { verdict: Verdict, report: Text }
 
+spec fn has_room_at(place: [Size], grid: Grid, found: Audit, min_values: Int) -> Bool {
+  found.narrowing.ranges.get(grid.cell_at(place)) is some(range) and has_room(range, min_values)
+}
+
 pub fn check_draft(text: Str, min_values: MinValues, max_combinations: Int) -> Checked {
-  draft = read_draft(text)
-  release = draft.release
+  // The claims on `check` hold for whatever draft is read.
+  claim if read_draft(text) returns draft {
+    if succeeds { result == check(draft, min_values, max_combinations) }
+  } else {
+    fails
+  }
+
+  check(read_draft(text), min_values, max_combinations)
+}
+
+// Returns the audit of a release, which has none of the true counts in brackets.
+fn audit_release(release: Release, min_values: MinValues, max_combinations: Int) -> (Grid, Audit) {
+  proved require release.has_proper_splits()
+
+  // Each range has its true count.
+  claim every people: Population {
+    if succeeds and release.is_true_of(people) {
+      (grid, found) = result
+      found.narrowing.outcome is :settled and every cell, place in grid.places {
+        found.narrowing.ranges[cell].has(count_in(people, place))
+      }
+    }
+  }
+
+  claim if succeeds {
+    result.0.is_for(release) and result.1.follows_from(result.0, release.entries)
+  }
+
+  // Nothing is exposed just if every hidden figure has room.
+  claim if succeeds {
+    (grid, found) = result
+    found.exposed.is_empty() == every entry in release.entries {
+      entry.figure is :published(_) or has_room_at(entry.place, grid, found, min_values)
+    }
+  }
+
   grid = Grid(release, max_combinations)
   found = audit(grid, release.entries, min_values)
+  prove every people: Population {
+    if release.is_true_of(people) {
+      found.narrowing.outcome is :settled and every cell, place in grid.places {
+        found.narrowing.ranges[cell].has(count_in(people, place))
+      }
+    }
+  } by {
+    truth_fits_grid(release, grid, people)
+  }
+
+  prove every index, entry in release.entries {
+    entry.figure is :published(_)
+      or not found.exposed.is_empty()
+      or has_room_at(entry.place, grid, found, min_values)
+  } by {
+    spec cell = grid.cell_at(entry.place)
+    prove grid.places.get(cell) == entry.place and grid.entries_of[cell].has(index)
+    prove entry.figure is :published(_) or found.exposed.has(cell) or found.survivors.has(cell)
+  }
+
+  (grid, found)
+}
+
+fn check(draft: Draft, min_values: MinValues, max_combinations: Int) -> Checked {
+  // Consistent tables are never refused.
+  claim every people: Population {
+    if succeeds and draft.is_true_of(people) { result.verdict is not :inconsistent }
+  }
+
+  // A contradiction is reported in place of the ranges.
+  claim if succeeds {
+    (grid, found) = audit_release(draft.release, min_values, max_combinations)
+    if found.narrowing.outcome is not :settled {
+      result.verdict is :inconsistent
+        and report.contradiction(draft.release, grid, found.narrowing) == result.report
+    }
+  }
+
+  // Otherwise the verdict and the report come from the release alone, and not from the true counts.
+  claim if succeeds and result.verdict is not :inconsistent {
+    (grid, found) = audit_release(draft.release, min_values, max_combinations)
+    found.narrowing.outcome is :settled
+      and (result.verdict is :none_found) == found.exposed.is_empty()
+      and result.report == report.findings(
+        draft.release,
+        grid,
+        found,
+        advise(draft.release, grid, found, min_values),
+        min_values,
+      )
+  }
+
+  release = draft.release
+  (grid, found) = audit_release(release, min_values, max_combinations)
   if report.contradiction(release, grid, found.narrowing) is some(contradiction) {
     return Checked { verdict: :inconsistent, report: contradiction }
   }
 
   if draft.with_true_counts() is some(revealed) {
     narrowing = narrow(grid.given_ranges(revealed.entries), grid.sums)
+    prove every people: Population {
+      if draft.is_true_of(people) { narrowing.outcome is :settled }
+    } by {
+      truth_fits_grid(revealed, grid, people)
+    }
+
     if report.contradiction(revealed, grid, narrowing) is some(contradiction) {
       return Checked { verdict: :inconsistent, report: contradiction + report.true_counts_used }
     }

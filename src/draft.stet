@@ -2,7 +2,7 @@
 import ./declarations { read_count, read_dimensions, read_marks }
 import ./mistake { Mistake }
 import ./nesting { Category, Dimension }
-import ./release { Entry, Figure, Mark, Place, Release }
+import ./release { Entry, Figure, Mark, Place, Population, Release, count_in }
 import ./rows { Row, read_rows }
 
 // The true counts are kept out of the release, so that no deduction about it can use them. They're
@@ -10,8 +10,34 @@ import ./rows { Row, read_rows }
 pub type Draft { pub readonly release: Release, true_counts: Map<Size, Int> }
   claim @release.has_proper_splits()
 
+  // A figure with a true count is hidden by one of the draft's marks, like any other.
+  claim every index, count in @true_counts {
+    @release.entries.get(index)?.figure is some(:hidden(mark))
+      and @release.marks.has(mark)
+      and mark.range.has(count)
+  }
+
+// The population fits the release, and has the true counts that are given in brackets.
+pub spec fn Draft.is_true_of(self, people: Population) -> Bool {
+  @release.is_true_of(people) and every index, count in @true_counts {
+    @release.entries.get(index) is some(entry) and count_in(people, entry.place) == count
+  }
+}
+
 // Returns the release as it would be if the true counts were published, or none if there are none.
 pub fn Draft.with_true_counts(self) -> Release? {
+  claim (result is none) == @true_counts.is_empty()
+  claim if result is some(revealed) {
+    identical(revealed.dimensions, @release.dimensions)
+      and revealed.entries.size == @release.entries.size
+      and every index, entry in @release.entries {
+        revealed.entries[index].place == entry.place and match @true_counts.get(index) {
+          some(count) => revealed.entries[index].figure == :published(count)
+          none => revealed.entries[index].figure == entry.figure
+        }
+      }
+  }
+
   if @true_counts.is_empty() { return none }
   var revealed = @release
   for index, count in @true_counts { revealed.entries[index].figure = :published(count) }
@@ -108,6 +134,15 @@ fn read_layout(settings: [Row], headings: Row, dimensions: [Dimension]) -> Layou
 
 // Reads a cell such as `12`, `<5` or `<5 [3]`. The number in brackets is the true count.
 fn read_figure(text: Str, marks: [Mark], row: Row) -> (Figure, Int?) {
+  // A figure is published only if the whole cell is a number, so a count in brackets never is.
+  claim if succeeds {
+    match result.0 {
+      :published(count) => text.to_int() == count and result.1 is none
+      :hidden(mark) => marks.has(mark)
+        and if result.1 is some(count) { mark.range.has(count) } else { true }
+    }
+  }
+
   if read_count(text, row) is some(count) { return (:published(count), none) }
   if marks.first_where(mark => mark.symbol == text) is some(mark) { return (:hidden(mark), none) }
   if text.cut_last('[') is (symbol, some(rest))

@@ -56,6 +56,9 @@ pub spec fn Grid.has_sum(self, place: Place, dimension: Int, split: Split) -> Bo
   }
 }
 
+// Returns -1 if the place has no cell.
+pub spec fn Grid.cell_at(self, place: [Size]) -> Int { @cells.get(place) else -1 }
+
 // Each entry is with the cell for its place, and with no other.
 pub spec fn Grid.has_entries(self, entries: [Entry]) -> Bool {
   (every index, entry in entries {
@@ -317,15 +320,43 @@ pub proof fn truth_fits_grid(release: Release, grid: Grid, people: Population) {
   claim every sum in grid.sums { sum.holds(grid.counts_of(people)) }
 }
 
+// Each range has just the counts that aren't negative and that all of its cell's figures allow.
+pub spec fn Grid.is_told(self, entries: [Entry], ranges: [Range]) -> Bool {
+  ranges.size == @entries_of.size and every cell, range in ranges {
+    every count: Int {
+      range.has(count) == (count >= 0 and all_allow(@entries_of[cell], entries, count))
+    }
+  }
+}
+
+spec fn all_allow(indexes: [Size], entries: [Entry], count: Int) -> Bool {
+  every index in indexes { index < entries.size and entries[index].figure.allows(count) }
+}
+
 // Returns what a reader is told about each cell, by all of its entries together.
 pub fn Grid.given_ranges(self, entries: [Entry]) -> List<Range> {
   claim every counts: List<Int> {
     if @agrees_with(entries, counts) { are_within(counts, result) }
   }
 
-  @entries_of.map(indexes => {
-    var range = any_count
-    for index in indexes { range = range.overlap(entries[index].figure.range()) }
-    range
-  })
+  claim @is_told(entries, result)
+
+  @entries_of.map(indexes => range_told_by(indexes, entries))
+}
+
+fn range_told_by(indexes: [Size], entries: [Entry]) -> Range {
+  claim every count: Int {
+    result.has(count) == (count >= 0 and all_allow(indexes, entries, count))
+  }
+
+  var range = any_count
+  for at, index in indexes {
+    invariant every count: Int {
+      range.has(count) == (count >= 0 and all_allow(indexes[..at], entries, count))
+    }
+
+    range = range.overlap(entries[index].figure.range())
+  }
+
+  range
 }

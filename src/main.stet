@@ -22,6 +22,23 @@ fn give_up(message: Str) -> u8 {
 }
 
 fn main() -> u8 {
+  // The draft is checked with the options that were given.
+  claim before check_draft(_, min_values, max_combinations) {
+    any cli.read<Options>(_, _, _, _, _) returned options {
+      min_values == options.min_values and max_combinations == options.max_combinations
+    }
+  }
+
+  // Its report is written, and the exit code is its verdict's, or 2 if something went wrong.
+  claim before io.write_stdout(written) {
+    any check_draft(_, _, _) returned checked { written == checked.report.bytes }
+  }
+
+  claim result == 2
+    or cli.read<Options> failed _
+    or (io.write_stdout returned _
+      and any check_draft(_, _, _) returned checked { result == checked.verdict.exit_code })
+
   options = cli.read<Options>("hidden-counts") catch e { return cli.report(e) }
   name = options.draft.text()
   bytes = io.reader_or_stdin(options.draft.path()).read_all() catch e {

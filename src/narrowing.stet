@@ -35,7 +35,10 @@ pub fn narrow(given: [Range], sums: [Sum]) -> Narrowing {
   claim if succeeds and result.outcome is :settled { is_narrowed_fully(result.ranges, given, sums) }
 
   // The steps start from what was given, and end at the ranges.
-  claim if succeeds { result.trail.given == given and result.trail.sums == sums }
+  claim if succeeds {
+    result.trail.given == given and result.trail.sums == sums and result.ranges.size == given.size
+  }
+
   claim if succeeds and result.outcome is :settled {
     replayed(given, result.trail.steps) == result.ranges
   }

@@ -127,6 +127,8 @@ pub fn findings(
 
 // The report for a release that contradicts itself, or none if no contradiction was found.
 pub fn contradiction(release: Release, grid: Grid, narrowing: Narrowing) -> Text? {
+  claim (result is none) == (narrowing.outcome is :settled)
+
   var narrator = Narrator(release, grid, narrowing.trail)
   (cell, details) = match narrowing.outcome {
     :settled => return none
