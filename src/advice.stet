@@ -26,8 +26,20 @@ fn mark_to_add(marks: [Mark]) -> Mark? {
   Mark { symbol, range: Range { low, high: none } }
 }
 
+spec fn are_truthful(covers: Covers, grid: Grid, entries: [Entry]) -> Bool {
+  every cell, cover in covers {
+    cover.mark.range.has(cover.count)
+      and cell < grid.entries_of.size
+      and any index in grid.entries_of[cell] {
+        entries.get(index)?.figure is some(:published(count)) and count == cover.count
+      }
+  }
+}
+
 // Returns each published cell that some mark fits, with the mark that says least about it.
 fn coverable(grid: Grid, entries: [Entry], marks: [Mark], min_values: MinValues) -> Covers {
+  claim are_truthful(result, grid, entries)
+
   loosest_first = marks
     .filter(mark => not is_too_tight(mark.range, min_values))
     .sorted_by(mark => mark.range.low - (mark.range.high else Int.max_value()))
@@ -43,15 +55,68 @@ fn coverable(grid: Grid, entries: [Entry], marks: [Mark], min_values: MinValues)
   covers
 }
 
-fn audit_with(covers: Covers, grid: Grid, entries: [Entry], min_values: MinValues) -> Audit {
+// Returns the entries as they would be with each covered cell's published figures hidden.
+fn with_covers(covers: Covers, grid: Grid, entries: [Entry]) -> List<Entry> {
+  claim if covers.is_empty() { identical(result, entries) }
+  claim if grid.has_entries(entries) {
+    result.size == entries.size and every index, entry in entries {
+      is_covered(result[index], entry, cover_of(covers, grid, entry))
+    }
+  }
+
   var changed = copy entries
   for cell, cover in covers {
-    for index in grid.entries_of[cell] {
+    invariant if covers.is_empty() { identical(changed, entries) }
+    invariant changed.size == entries.size
+    invariant if grid.has_entries(entries) {
+      every index, entry in entries {
+        is_covered(
+          changed[index],
+          entry,
+          if grid.cell_at(entry.place) >= 0 and not _rest.has(grid.cell_at(entry.place)) {
+            cover_of(covers, grid, entry)
+          } else {
+            none
+          },
+        )
+      }
+    }
+
+    spec before = changed
+    indexes = grid.entries_of[cell]
+    for at, index in indexes {
+      invariant changed.size == entries.size
+      invariant every other, entry in before {
+        is_covered(
+          changed[other],
+          entry,
+          if any done in 0..at { indexes[done] == other } { some(cover) } else { none },
+        )
+      }
+
       if changed[index].figure is :published(_) { changed[index].figure = :hidden(cover.mark) }
     }
   }
 
-  found = audit(grid, changed, min_values)
+  changed
+}
+
+spec fn cover_of(covers: Covers, grid: Grid, entry: Entry) -> Cover? {
+  cell = grid.cell_at(entry.place)
+  if cell >= 0 { covers.get(cell) } else { none }
+}
+
+spec fn is_covered(after: Entry, before: Entry, cover: Cover?) -> Bool {
+  after.place == before.place
+    and if before.figure is :published(_) and cover is some(chosen) {
+      after.figure == :hidden(chosen.mark)
+    } else {
+      after.figure == before.figure
+    }
+}
+
+fn audit_with(covers: Covers, grid: Grid, entries: [Entry], min_values: MinValues) -> Audit {
+  found = audit(grid, with_covers(covers, grid, entries), min_values)
   if found.narrowing.outcome is not :settled { panic("hiding figures adds no contradiction") }
   found
 }
@@ -82,6 +147,10 @@ fn Unknowns.hide(edit self, cell: Cell) {
 // Adds to `covers` a figure from the steps of each of `targets`, unless an earlier one has already
 // taken one of those.
 fn add_covers(edit covers: Covers, targets: [Cell], found: Audit, candidates: Covers, grid: Grid) {
+  claim every cell, cover in covers {
+    (old covers).get(cell) == cover or candidates.get(cell) == cover
+  }
+
   trail = found.narrowing.trail
   var unknowns = Unknowns(grid, trail.given), added = Set<Cell>()
   for target in targets {
@@ -109,14 +178,52 @@ fn add_covers(edit covers: Covers, targets: [Cell], found: Audit, candidates: Co
 // keeps that to a few seconds, and a larger plan is left as it is.
 const max_trimming_work = 2_000_000
 
+// With the covers in place, a check finds no exposure but these.
+spec fn leaves_only(
+  cells: Set<Cell>,
+  covers: Covers,
+  grid: Grid,
+  entries: [Entry],
+  min_values: MinValues,
+) -> Bool {
+  if with_covers(covers, grid, entries) returns changed {
+    if audit(grid, changed, min_values) returns found {
+      every cell in found.exposed { cells.has(cell) }
+    }
+  }
+}
+
+fn is_enough(
+  covers: Covers,
+  hopeless: Set<Cell>,
+  grid: Grid,
+  entries: [Entry],
+  min_values: MinValues,
+) -> Bool {
+  claim if succeeds and result { leaves_only(hopeless, covers, grid, entries, min_values) }
+
+  audit_with(covers, grid, entries, min_values).exposed.all(cell => hopeless.has(cell))
+}
+
 // Removes the covers that later ones have made needless.
-fn trim(edit covers: Covers, is_enough: fn(Covers) -> Bool fails TooLarge) {
+fn trim(
+  edit covers: Covers,
+  hopeless: Set<Cell>,
+  grid: Grid,
+  entries: [Entry],
+  min_values: MinValues,
+) {
+  claim every cell, cover in covers { (old covers).get(cell) == cover }
+  claim if succeeds {
+    identical(covers, old covers) or leaves_only(hopeless, covers, grid, entries, min_values)
+  }
+
   loop {
     size = covers.size
     for cell in covers.keys() {
       var fewer = copy covers
       _ = fewer.swap_remove(cell)
-      if is_enough(fewer) { covers = fewer }
+      if is_enough(fewer, hopeless, grid, entries, min_values) { covers = fewer }
     }
 
     if covers.size == size { return }
@@ -126,6 +233,18 @@ fn trim(edit covers: Covers, is_enough: fn(Covers) -> Bool fails TooLarge) {
 // `first` is the audit of the release as it stands.
 pub fn advise(release: Release, grid: Grid, first: Audit, min_values: MinValues) -> Advice {
   require first.narrowing.outcome is :settled
+  proved require if audit(grid, release.entries, min_values) returns found {
+    first.exposed == found.exposed
+  }
+
+  // The covers close every exposure but those that are said to remain, and open no new one.
+  claim if succeeds {
+    leaves_only(result.still_exposed, result.covers, grid, release.entries, min_values)
+      and every cell in result.still_exposed { first.exposed.has(cell) }
+  }
+
+  // Each cover is for a count that's published, and its mark is true of that count.
+  claim if succeeds { are_truthful(result.covers, grid, release.entries) }
 
   if first.exposed.is_empty() {
     return Advice { covers: Map(), new_mark: none, still_exposed: Set() }
@@ -141,6 +260,8 @@ pub fn advise(release: Release, grid: Grid, first: Audit, min_values: MinValues)
   exposed_at_first = Set.of(first.exposed)
   var hopeless = Set<Cell>()
   loop {
+    invariant are_truthful(candidates, grid, release.entries)
+
     hopeless = Set.of(audit_with(candidates, grid, release.entries, min_values).exposed)
     if exposed_at_first.has_all(hopeless) { break }
     candidates.retain((cell, _) => exposed_at_first.has(cell) or not hopeless.has(cell))
@@ -148,6 +269,12 @@ pub fn advise(release: Release, grid: Grid, first: Audit, min_values: MinValues)
 
   var covers = Map<Cell, Cover>(), found = first
   loop {
+    invariant are_truthful(covers, grid, release.entries)
+    invariant if with_covers(covers, grid, release.entries) returns changed
+        and audit(grid, changed, min_values) returns again {
+      again.exposed == found.exposed
+    }
+
     targets = found.exposed.filter(cell => not hopeless.has(cell))
     if targets.is_empty() { break }
     add_covers(edit covers, targets, found, candidates, grid)
@@ -155,15 +282,9 @@ pub fn advise(release: Release, grid: Grid, first: Audit, min_values: MinValues)
   }
 
   if covers.size <= max_trimming_work / grid.places.size {
-    trim(edit covers, fewer => {
-      audit_with(fewer, grid, release.entries, min_values).exposed.all(cell => hopeless.has(cell))
-    })
+    trim(edit covers, hopeless, grid, release.entries, min_values)
   }
 
   uses_new_mark = covers.any((_, cover) => cover.mark == new_mark)
-  Advice {
-    covers,
-    new_mark: if uses_new_mark { new_mark } else { none },
-    still_exposed: Set.of(found.exposed),
-  }
+  Advice { covers, new_mark: if uses_new_mark { new_mark } else { none }, still_exposed: hopeless }
 }
