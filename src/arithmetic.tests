@@ -1,5 +1,16 @@
 const small = Range { low: 1, high: 4 }
 
+// The claims rely on these two, so they can't catch a slip in them.
+test "a range has both of its ends, and nothing beyond them" {
+  expect [0, 1, 4, 5].map(count => small.has(count)) == [false, true, true, false]
+  expect [-1, 0, Int.max_value()].map(count => any_count.has(count)) == [false, true, true]
+}
+
+test "a range is empty only if its high is below its low" {
+  expect not any_count.is_empty() and not Range.exactly(0).is_empty()
+  expect Range { low: 1, high: 0 }.is_empty()
+}
+
 // Cell 0 is the whole, and the rest are its parts.
 fn deduced(ranges: [Range]) -> List<Bound> {
   Sum { whole: 0, parts: List.filled_by(ranges.size - 1, at => at + 1) }.deduce(ranges)
@@ -25,6 +36,7 @@ test "a part with no upper limit gives the whole none" {
 
 test "a total beyond 64 bits is a failure" {
   expect deduced([any_count, Range.exactly(Int.max_value()), small]) fails TooLarge {}
+  expect deduced([any_count, Range { low: 0, high: Int.max_value() }, small]) fails TooLarge {}
 }
 
 type Tiny = Int where 0 <= it <= 5

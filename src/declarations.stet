@@ -1,6 +1,6 @@
 // Reads the rows of a draft that hold for all of its tables: the nests and the marks.
 import ./arithmetic { Range }
-import ./nesting { Dimension, Nest }
+import ./nesting { Dimension, Nest, Split }
 import ./release { Mark }
 import ./rows { Row, looks_like_keyword }
 
@@ -11,14 +11,41 @@ pub fn read_count(text: Str, row: Row) -> Int? {
   count
 }
 
+// The row names this dimension, and then the split's whole and its parts.
+spec fn says(row: Row, name: Str, split: Split, labels: [Text]) -> Bool {
+  row.cells.size == split.parts.size + 2
+    and row.cells[0] == name
+    and labels.get(split.whole) == row.cells[1]
+    and every at, part in split.parts { labels.get(part) == row.cells[at + 2] }
+}
+
+spec fn is_among(row: Row, nests: Map<Text, List<Nest>>) -> Bool {
+  row.cells.size >= 2
+    and nests.get(row.cells[0]) is some(its_nests)
+    and any nest in its_nests { nest.whole == row.cells[1] and nest.parts == row.cells[2..] }
+}
+
 // Reads each row like `nest:,district,County,North,South`.
 pub fn read_dimensions(rows: [Row]) -> List<Dimension> {
   claim if succeeds {
     every dimension in result { dimension.has_proper_splits() }
   }
 
+  // No nest is lost.
+  claim if succeeds {
+    every row in rows {
+      if row.keyword == :nest {
+        any dimension in result {
+          any split in dimension.splits { says(row, dimension.name, split, dimension.labels) }
+        }
+      }
+    }
+  }
+
   var nests = Map<Text, List<Nest>>()
-  for row in rows {
+  for at, row in rows {
+    invariant every done in rows[..at] { done.keyword != :nest or is_among(done, nests) }
+
     if row.keyword != :nest { continue }
     if row.cells.size < 3 or row.cells.has("") {
       fail row.mistake("nest: needs a dimension, a total and its parts, with no blank among them")

@@ -57,7 +57,7 @@ pub fn Dimension.new(name: Str, nests: [Nest]) -> Dimension {
       and every index, nest in nests { result.splits[index].matches(nest, result.labels) }
   }
 
-  claim if succeeds { result.has_proper_splits() }
+  claim if succeeds { result.name == name and result.has_proper_splits() }
 
   var dimension = Dimension { name }
   for nest in nests { dimension.add_split(nest) }

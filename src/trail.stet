@@ -178,6 +178,12 @@ fn Trail.limit_before(self, cell: Cell, side: Side, before: StepId) -> Limit? {
 // Returns the ends of a cell's range after the last step. The low end is first.
 pub fn Trail.limits_of(self, cell: Cell) -> List<Limit> {
   claim every limit in result { limit.cell == cell and @has_limit(limit, @steps.size) }
+  claim result.map(limit => limit.side)
+    == if end_of(replayed(@given, @steps), cell, :high) is none {
+      [Side.low]
+    } else {
+      [Side.low, :high]
+    }
 
   Side.all.filter_map(side => @limit_before(cell, side, @steps.size))
 }
