@@ -66,8 +66,6 @@ fn with_covers(covers: Covers, grid: Grid, entries: [Entry]) -> List<Entry> {
 
   var changed = copy entries
   for cell, cover in covers {
-    invariant if covers.is_empty() { identical(changed, entries) }
-    invariant changed.size == entries.size
     invariant if grid.has_entries(entries) {
       every index, entry in entries {
         is_covered(
@@ -85,7 +83,6 @@ fn with_covers(covers: Covers, grid: Grid, entries: [Entry]) -> List<Entry> {
     spec before = changed
     indexes = grid.entries_of[cell]
     for at, index in indexes {
-      invariant changed.size == entries.size
       invariant every other, entry in before {
         is_covered(
           changed[other],

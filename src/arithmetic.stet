@@ -80,11 +80,8 @@ pub fn sums_by_cell(cell_count: Size, sums: [Sum]) -> List<List<Size>> {
 
   var sums_of = List.filled(cell_count, List<Size>())
   for index, sum in sums {
-    invariant sums_of.size == cell_count and lists_every_sum(sums_of, sums[..index])
-
     cells = sum.cells()
     for at, cell in cells {
-      invariant sums_of.size == cell_count and lists_every_sum(sums_of, sums[..index])
       invariant every done in 0..at { cells[done] < cell_count and sums_of[cells[done]].has(index) }
 
       sums_of[cell].push(index)
@@ -288,19 +285,12 @@ pub fn Sum.deduce(self, ranges: [Range]) -> List<Bound> {
     }
   } by {
     total_is_within(@parts, ranges, counts)
-    others_are_within(@parts, ranges, counts)
   }
 
   var bounds = List<Bound>()
   add_new_bounds(edit bounds, @whole, whole, total.low, total.range().high)
 
   for at, part in @parts {
-    invariant every counts: List<Int> {
-      if are_within(counts, ranges) and @holds(counts) {
-        every bound in bounds { bound.allows(count_at(counts, bound.cell)) }
-      }
-    }
-
     invariant if @is_proper() {
       (every bound in bounds { @gives(bound, ranges) and @is_news(bound, ranges) })
         and @is_told_by(bounds, @whole, ranges)

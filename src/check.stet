@@ -68,16 +68,6 @@ fn audit_release(release: Release, min_values: MinValues, max_combinations: Int)
     truth_fits_grid(release, grid, people)
   }
 
-  prove every index, entry in release.entries {
-    entry.figure is :published(_)
-      or not found.exposed.is_empty()
-      or has_room_at(entry.place, grid, found, min_values)
-  } by {
-    spec cell = grid.cell_at(entry.place)
-    prove grid.places.get(cell) == entry.place and grid.entries_of[cell].has(index)
-    prove entry.figure is :published(_) or found.exposed.has(cell) or found.survivors.has(cell)
-  }
-
   (grid, found)
 }
 

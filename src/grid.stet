@@ -119,8 +119,6 @@ fn every_combination(release: Release) -> List<Place> {
       prove varies_only_in(used[..at], start, release.dimensions)
       prove before.has(start)
       prove place[index] < release.dimensions[index].labels.size
-      prove places.has(start.with_item_at(index, place[index]))
-      prove identical(start.with_item_at(index, place[index]), place)
     }
   }
 
@@ -135,22 +133,8 @@ fn with_each_category(places: [Place], dimension: Size, categories: Size) -> Lis
   }
 
   var found = List<Place>()
-  for at, place in places {
-    invariant every done in 0..at {
-      every category in 0..categories {
-        dimension < places[done].size and found.has(places[done].with_item_at(dimension, category))
-      }
-    }
-
-    spec before = found
-    for category in 0..categories {
-      invariant before.is_prefix_of(found)
-      invariant every done in 0..category {
-        dimension < place.size and found.has(place.with_item_at(dimension, done))
-      }
-
-      found.push(moved(place, dimension, category))
-    }
+  for place in places {
+    for category in 0..categories { found.push(moved(place, dimension, category)) }
   }
 
   found
@@ -350,13 +334,7 @@ fn range_told_by(indexes: [Size], entries: [Entry]) -> Range {
   }
 
   var range = any_count
-  for at, index in indexes {
-    invariant every count: Int {
-      range.has(count) == (count >= 0 and all_allow(indexes[..at], entries, count))
-    }
-
-    range = range.overlap(entries[index].figure.range())
-  }
+  for index in indexes { range = range.overlap(entries[index].figure.range()) }
 
   range
 }

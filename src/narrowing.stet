@@ -63,7 +63,6 @@ pub fn narrow(given: [Range], sums: [Sum]) -> Narrowing {
       basis = trail.steps.size
       bounds = sums[sum].deduce(ranges)
       spec before = ranges
-      spec earlier = agenda
       for done, bound in bounds {
         invariant none_is_empty(ranges) and are_inside(ranges, given)
         invariant identical(replayed(given, trail.steps), ranges)

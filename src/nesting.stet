@@ -92,9 +92,7 @@ fn Dimension.add_split(edit self, nest: Nest) {
 
   var split = Split { whole: @find_or_add(nest.whole), parts: [] }
   for at, label in nest.parts {
-    invariant (old @labels).is_prefix_of(@labels) and @splits == old @splits
     invariant @labels.get(split.whole) == nest.whole and split.parts.size == at
-    invariant every done, part in split.parts { @labels.get(part) == nest.parts[done] }
 
     split.parts.push(@find_or_add(label))
   }
@@ -102,7 +100,6 @@ fn Dimension.add_split(edit self, nest: Nest) {
   @splits_below[split.whole].push(@splits.size)
   spec before = @splits_above
   for at, part in split.parts {
-    invariant @splits_above.size == before.size
     invariant every category, indexes in @splits_above {
       every index: Size {
         indexes.has(index)
@@ -138,7 +135,6 @@ fn Dimension.check_apart(self, split: Split, line: Size) {
 
   var counted = Set<Category>()
   for at, part in split.parts {
-    invariant are_distinct(split.whole, split.parts[..at])
     invariant every done in 0..at { counted.has(split.parts[done]) }
 
     spec before = counted

@@ -153,15 +153,10 @@ fn Trail.limit_before(self, cell: Cell, side: Side, before: StepId) -> Limit? {
     end_of(replayed(@given, @steps[..before]), cell, side) is none
   }
 
-  for at, step in reverse @steps_of[cell] {
-    invariant every later in @steps_of[cell][at..] {
-      later >= before or not @steps[later].sets(cell, side)
-    }
-
+  for step in reverse @steps_of[cell] {
     bound = @steps[step].bound
     if step < before and sides_of(bound.relation).has(side) {
       proof end_stays(@given, @steps, cell, side, step + 1, before)
-      prove identical(@steps[..step + 1][..step], @steps[..step])
       return Limit { cell, side, value: bound.value, step }
     }
   }

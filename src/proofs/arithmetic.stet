@@ -18,22 +18,6 @@ pub proof fn limits_are_true(sum: Sum, cell: Cell, ranges: [Range], counts: [Int
   require sum.fits_in(ranges.size)
   claim if sum.has_low_for(cell, ranges) { sum.low_for(cell, ranges) <= count_at(counts, cell) }
   claim if sum.has_high_for(cell, ranges) { count_at(counts, cell) <= sum.high_for(cell, ranges) }
-
-  total_is_within(sum.parts, ranges, counts)
-  others_are_within(sum.parts, ranges, counts)
-}
-
-proof fn others_are_within(parts: [Cell], ranges: [Range], counts: [Int]) {
-  require are_within(counts, ranges), every part in parts { part < ranges.size }
-  claim every cell in parts { is_rest_within(parts, cell, ranges, counts) }
-
-  prove every at, cell in parts { is_rest_within(parts, cell, ranges, counts) } by {
-    total_is_within(parts.without(at), ranges, counts)
-    sum_without(parts, at, part => low_at(ranges, part))
-    sum_without(parts, at, part => high_at(ranges, part))
-    sum_without(parts, at, part => unlimited_at(ranges, part))
-    sum_without(parts, at, part => count_at(counts, part))
-  }
 }
 
 spec fn is_rest_within(parts: [Cell], cell: Cell, ranges: [Range], counts: [Int]) -> Bool {
@@ -73,17 +57,6 @@ proof fn others_are_limited(sum: Sum, cell: Cell, ranges: [Range]) {
   require sum.is_proper(), sum.parts.has(cell)
   claim sum.has_low_for(cell, ranges)
     == every part in sum.parts { part == cell or unlimited_at(ranges, part) == 0 }
-
-  prove every other in sum.parts {
-    if other != cell and sum.has_low_for(cell, ranges) { unlimited_at(ranges, other) == 0 }
-  } by {
-    compare_totals(sum.whole, sum.parts, cell, other, _ => 0, part => unlimited_at(ranges, part))
-  }
-
-  if every part in sum.parts { part == cell or unlimited_at(ranges, part) == 0 } {
-    compare_totals(sum.whole, sum.parts, cell, cell, part => unlimited_at(ranges, part), _ => 0)
-    compare_totals(sum.whole, sum.parts, cell, cell, _ => 0, part => unlimited_at(ranges, part))
-  }
 }
 
 // `after` is `before`, narrowed by all that the sum says, and no range has come out empty.
@@ -133,7 +106,6 @@ proof fn lowers_no_more(sum: Sum, cell: Cell, before: [Range], after: [Range]) {
         part => low_at(before, part),
       )
       if sum.has_high_for(sum.whole, before) {
-        prove every part in sum.parts { unlimited_at(before, part) == 0 }
         compare_totals(
           sum.whole,
           sum.parts,
@@ -166,7 +138,6 @@ proof fn raises_no_more(sum: Sum, cell: Cell, before: [Range], after: [Range]) {
       )
     }
     none => {
-      others_are_limited(sum, cell, before)
       compare_totals(
         sum.whole,
         sum.parts,
@@ -174,14 +145,6 @@ proof fn raises_no_more(sum: Sum, cell: Cell, before: [Range], after: [Range]) {
         cell,
         part => high_at(before, part),
         part => high_at(after, part),
-      )
-      compare_totals(
-        sum.whole,
-        sum.parts,
-        cell,
-        cell,
-        part => low_at(before, part),
-        part => high_at(before, part),
       )
     }
   }
@@ -193,7 +156,6 @@ proof fn whole_rises_no_more(sum: Sum, before: [Range], after: [Range]) {
 
   match sum.parts.first_where(part => sum.raises(part, before)) {
     some(raised) => {
-      others_are_limited(sum, raised, before)
       compare_totals(
         sum.whole,
         sum.parts,
@@ -212,7 +174,6 @@ proof fn whole_falls_no_more(sum: Sum, before: [Range], after: [Range]) {
   claim not sum.lowers(sum.whole, after)
 
   if not sum.has_high_for(sum.whole, after) { return }
-  prove every part in sum.parts { unlimited_at(after, part) == 0 }
   match sum.parts.first_where(part => sum.lowers(part, before)) {
     some(lowered) => {
       compare_totals(
@@ -225,8 +186,8 @@ proof fn whole_falls_no_more(sum: Sum, before: [Range], after: [Range]) {
       )
     }
     none => {
+      // No part's high fell, so their total is as it was.
       sum_same(sum.parts, part => high_at(after, part), part => high_at(before, part))
-      sum_same(sum.parts, part => unlimited_at(after, part), part => unlimited_at(before, part))
     }
   }
 }
@@ -240,8 +201,6 @@ pub proof fn stays_exhausted(sum: Sum, before: [Range], after: [Range]) {
 
   claim sum.is_exhausted(after)
 
-  prove sum.has(sum.whole) and every part in sum.parts { sum.has(part) }
-
   sum_same(sum.parts, part => low_at(after, part), part => low_at(before, part))
   sum_same(sum.parts, part => high_at(after, part), part => high_at(before, part))
   sum_same(sum.parts, part => unlimited_at(after, part), part => unlimited_at(before, part))
@@ -252,8 +211,6 @@ pub proof fn once_is_enough(sum: Sum, before: [Range], bounds: [Bound], after: [
   require sum.is_proper(), sum.yields(bounds, before), sum.takes(before, bounds, after)
   require none_is_empty(before), none_is_empty(after)
   claim sum.is_exhausted(after)
-
-  prove sum.has(sum.whole) and every part in sum.parts { sum.has(part) }
 
   whole_rises_no_more(sum, before, after)
   whole_falls_no_more(sum, before, after)

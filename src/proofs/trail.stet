@@ -9,10 +9,7 @@ proof fn end_stays(given: [Range], steps: [Step], cell: Cell, side: Side, from: 
     == end_of(replayed(given, steps[..from]), cell, side)
   decreases to
 
-  if from < to {
-    end_stays(given, steps, cell, side, from, to - 1)
-    prove identical(steps[..to][..to - 1], steps[..to - 1])
-  }
+  if from < to { end_stays(given, steps, cell, side, from, to - 1) }
 }
 
 proof fn sum_of_others(whole: Cell, parts: [Cell], left_out: Cell, f: fn(Cell) -> Int) {
@@ -94,7 +91,6 @@ proof fn stays_true(trail: Trail, size: Int, counts: [Int]) {
     replayed(trail.given, trail.steps[..step.basis]),
     counts,
   )
-  prove identical(trail.steps[..size][..size - 1], trail.steps[..size - 1])
 }
 
 // A step's bound is at least as far from the true count as any limit that it used.
@@ -114,10 +110,6 @@ proof fn gap_grows(
   sum = trail.sums[step.sum]
   ranges = replayed(trail.given, trail.steps[..step.basis])
   stays_true(trail, step.basis, counts)
-  prove sum.has(used.cell)
-    and used.cell != limit.cell
-    and trail.has_limit(used, step.basis)
-    and (used.side == limit.side) == (sign_of(used.cell, sum, step.bound) > 0)
   gap_grows_in(sum, step.bound, limit, used, ranges, counts)
 }
 
@@ -145,6 +137,7 @@ proof fn gap_grows_in(
   claim gap(used, counts) <= gap(limit, counts)
 
   if (limit.side is :low) == (bound.cell == sum.whole) {
+    // The bound used the parts' lows, and the rest of those are no higher than their counts.
     compare_totals(
       sum.whole,
       sum.parts,
@@ -154,17 +147,7 @@ proof fn gap_grows_in(
       part => count_at(counts, part),
     )
   } else {
-    prove every part in sum.parts { part == bound.cell or unlimited_at(ranges, part) == 0 } by {
-      compare_totals(
-        sum.whole,
-        sum.parts,
-        bound.cell,
-        part,
-        _ => 0,
-        other => unlimited_at(ranges, other),
-      )
-    }
-
+    // The bound used the parts' highs, and the rest of those are no lower than their counts.
     compare_totals(
       sum.whole,
       sum.parts,
