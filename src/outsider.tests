@@ -71,6 +71,8 @@ fn World.expected_ranges(self) -> Map<Text, Range> {
 
 fn cell_of(cells: Map<Text, Size>, name: Str) -> Size { cells.get(name) else panic("no such cell") }
 
+fn World.has_room(self, range: Range) -> Bool { range.has(range.low + @min_values - 1) }
+
 test "each hidden cell gets a range that holds its true count, and no promise" (seed: u64) {
   world = random_world(seed)
   expected = world.expected_ranges()
@@ -81,10 +83,13 @@ test "each hidden cell gets a range that holds its true count, and no promise" (
     if is_full { expect ranges == expected }
     for name, range in ranges {
       expect range.has(world.count(name))
-      has_few_values = not range.has(range.low + world.min_values - 1)
-      expect report.contains("EXPOSED: {name} is") == has_few_values
+      expect report.contains("EXPOSED: {name} is") == not world.has_room(range)
     }
 
+    exposed = exposed_in(report).size
+    expect ranges.is_empty()
+      or report.starts_with("{exposed.with_commas()} of {ranges.size.with_commas()} hidden cell")
+    expect ranges.is_empty() or report.contains("fewer than {world.min_values} possible")
     expect not report.lower_ascii().contains("safe") and report.contains("not a guarantee")
   }
 }
@@ -259,6 +264,48 @@ test "following the suggestions closes the exposures that it should" (seed: u64,
   }
 }
 
+// Returns the cells that the plain model exposes once every count that a mark fits is hidden, apart
+// from those to keep. NOTES.md says which mark each gets.
+fn World.exposed_after_hiding(take self, keep: Set<Text>) -> Set<Text> {
+  var world = self
+  if world.marks.all((_, range) => range.high is not none) {
+    highest = world.marks.values().filter_map(range => range.high).max() else 0
+    world.add_mark("new", Range { low: highest + 1, high: none })
+  }
+
+  marks = world.marks.entry_list().filter(mark => world.has_room(mark.value))
+  for edit line in world.lines {
+    for edit printed in line.printed {
+      count = printed.figure.to_int() else continue
+      loosest = marks
+        .filter(mark => mark.value.has(count))
+        .min_by(mark => mark.value.low - (mark.value.high else 1_000_000))
+      if loosest is some(mark) and not keep.has(printed.name) { printed.figure = mark.key }
+    }
+  }
+
+  ranges = world.expected_ranges()
+  Set.of(
+    ranges.keys().filter(name => ranges.get(name) is some(range) and not world.has_room(range))
+  )
+}
+
+// Suggesting nothing would keep every other promise about suggestions.
+test "an exposure gets no suggestion only if hiding everything would leave it" (seed: u64) {
+  world = random_world(seed)
+  report = world.report(is_full: true)
+  exposed = exposed_in(report)
+
+  // A count that would itself be exposed stays published.
+  var keep = Set<Text>(), left = world.exposed_after_hiding(keep)
+  while not exposed.has_all(left) {
+    keep.add_all(left.difference(exposed))
+    left = world.exposed_after_hiding(keep)
+  }
+
+  expect exposed_in(report, "No further hiding") == left
+}
+
 test "the true counts make no difference to the report" (seed: u64, is_full: Bool) {
   world = random_world(seed)
   expect world.check(is_full, with_true_counts: true) == world.check(is_full)
@@ -269,6 +316,7 @@ test "the true counts make no difference to the report" (seed: u64, is_full: Boo
 fn World.check_miscopied(self, is_full: Bool, with_true_counts: Bool, shown: World) -> Text {
   checked = @check(is_full, with_true_counts)
   expect (checked.verdict is :inconsistent) == checked.report.contains("INCONSISTENT")
+  expect not checked.report.lower_ascii().contains("safe")
   if checked.verdict is :inconsistent {
     expect @ranges_in(checked.report).is_empty()
     shown.follow_steps(checked.report)
