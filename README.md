@@ -80,18 +80,45 @@ note that a suggestion can't tell their cells from those that you're still free 
 
 ## What's proved and what's tested
 
-**Proved,** for any cells, sums and printed figures: if the true counts fit the figures and add up,
-each range contains its true count, and none comes out empty. Every hidden cell is judged, and
-survives only if its range has at least `--min-values` values.
+The proofs start from the nests, marks and figures as they were read, and stop at the results that
+the report is written from. They cover every run that reaches a verdict. Tables are *consistent* if
+some counts fit every figure and add up as the nests say.
 
-**Only tested,** by examples and on random releases whose reports are read back from their text:
+**Proved:**
 
-- Reading the draft, turning its nests into cells and sums, and printing the report.
-- That narrowing ends, goes as far as a plain model does, and never takes consistent tables for
-  ones whose ranges would move forever.
-- That each step is right, and cites only published figures, marks, earlier steps and the fact that
-  no count is negative. True counts in brackets don't change the report on a consistent draft.
-- That following the suggestions closes the exposures they name. They may hide more than is needed.
+- **Each range contains its true count** if the tables are consistent, and consistent tables are
+  never said to contradict each other. If you give true counts in brackets, that's so long as
+  they're right.
+- **The totals used are those of the nests.** None is made up, and none above an examined cell is
+  left out. Unless the report says otherwise, every combination of the categories is examined, for
+  the dimensions that some table breaks down.
+- **Narrowing doesn't stop early.** At the end, adding and subtracting ranges in any one of those
+  totals narrows nothing further. A hidden cell is exposed just if fewer than `--min-values` values
+  are left, and a checked draft exits with 0 only if none is.
+- **Each step's arithmetic is right.** It uses the other cells of one total, at the ends of the
+  ranges given by the printed figures, by no count being negative, or by earlier steps. The steps
+  end at the ranges.
+- **True counts in brackets never reach an exposure.** They aren't read as published figures, and
+  unless there's a contradiction, the report is made without them.
+- **A contradiction among the printed figures,** once found, is reported in place of the ranges.
+- **Hiding the suggested cells closes every exposure** but those said to remain, and opens no new
+  one. Each suggested mark fits its count. The program checks its plan again on every run, and the
+  proof is that it returns only a plan that passed.
+
+**Only tested,** by examples and on random releases whose reports are read back from their text.
+Those vary the nests, the marks, `--min-values` and the tables' layout.
+
+- Reading the draft, although it's proved that no `nest:` row is lost.
+- The report's text: which steps it prints and in what order, their numbers, the lines that they
+  cite, and the changes that it asks for. A test follows each step of every exposure and
+  contradiction, using only the draft.
+- That true counts which don't add up are reported.
+- That narrowing and the search for suggestions end.
+- That an exposure gets a suggestion whenever hiding every count that can be hidden would close it.
+  The suggestions may hide more than is needed.
 - That the report makes no promise of safety.
+
+**Checked at run time:** a total that doesn't fit in 64 bits stops the check with exit code 2. It
+isn't proved that the program never panics, which exits with 101 and prints no report.
 
 A table of 211,603 figures, with 12,992 exposures, takes about 2 seconds.
