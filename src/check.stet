@@ -13,6 +13,9 @@ pub table Verdict | exit_code: u8 {
   inconsistent    | 3
 }
 
+// A script can rely on 0 to mean that nothing was found.
+claim every verdict: Verdict { (verdict.exit_code == 0) == (verdict is :none_found) }
+
 pub data Checked { verdict: Verdict, report: Text }
 
 spec fn has_room_at(place: [Size], grid: Grid, found: Audit, min_values: Int) -> Bool {
