@@ -60,3 +60,15 @@ test "a cell that turned out not to help is left published" {
   // Hiding the 5 isn't enough: it and the hidden count would add up to 6, and be 5 and 1.
   expect covers_in(advice_for("area,count\nNorth,<5\nSouth,5\nWest,30\nCounty,36")) == ["30 as *"]
 }
+
+test "counts at the very end of their mark aren't hidden one after another" {
+  advice = advice_for("""
+    columns:,age
+    area,Child,Adult,Senior,All
+    North,<5,5,20,26
+    South,5,5,5,15
+    West,25,33,44,102
+    County,31,43,69,143
+    """)
+  expect covers_in(advice) == ["20 as *", "25 as *", "44 as *"]
+}
