@@ -1,3 +1,4 @@
+import random
 import ./draft { read_draft }
 
 const declared = """
@@ -71,4 +72,45 @@ test "counts at the very end of their mark aren't hidden one after another" {
     County,31,43,69,143
     """)
   expect covers_in(advice) == ["20 as *", "25 as *", "44 as *"]
+}
+
+// Returns the draft of a table with all of its totals, in which counts up to `small` are hidden.
+fn draft_of(counts: [List<Int>], small: Int) -> Text {
+  var rows = counts.map(row => row + [row.sum()])
+  rows.push(List.filled_by(rows[0].size, at => rows.sum(row => row[at])))
+  areas = List.filled_by(counts.size, at => "area{at}") + ["County"]
+  ages = List.filled_by(counts[0].size, at => "age{at}").join(",")
+  var draft = "nest:,area,County,{areas[..counts.size].join(",")}\nnest:,age,All,{ages}\n"
+    + "mark:,s,1,{small}\ntable:,T\ncolumns:,age\narea,{ages},All\n"
+  for at, row in rows {
+    figures: List<Text> = row.map(count => if 1 <= count <= small { "s" } else { "{count}" })
+    draft.add("{areas[at]},{figures.join(",")}\n")
+  }
+
+  draft
+}
+
+// Hiding everything would keep every promise about closing exposures. Hiding its three totals
+// closes this one. The search needn't find so few, but its plan mustn't grow with the table.
+test "a lone exposure costs a handful of cells, however many areas there are" (seed: u64) {
+  var rng = random.new(seed)
+  small = 4 + rng.below(7)
+  spreads = List.filled_by(2 + rng.below(2), _ => [1, 2, 12][rng.below(3)])
+  var counts = List.filled_by(4 + rng.below(100), _ => {
+    spreads.map(spread => small + 1 + rng.below(spread))
+  })
+
+  counts[0] = spreads.map(_ => 50 + rng.below(50))
+  counts[0][rng.below(spreads.size)] = 1 + rng.below(small)
+  rng.shuffle(edit counts)
+  var draft = draft_of(counts, small)
+  if rng.below(2) == 0 {
+    draft.add("mark:,m,{small + rng.below(2)},{small + 2 + rng.below(3)}")
+  }
+
+  release = read_draft(draft).release
+  grid = Grid(release, 1000)
+  min_values: MinValues = 2 + rng.below(3)
+  advice = advise(release, grid, audit(grid, release.entries, min_values), min_values)
+  expect 3 <= advice.covers.size <= 15 and advice.still_exposed.is_empty()
 }
