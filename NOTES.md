@@ -29,8 +29,8 @@
 - Only the first contradiction is reported. If it needed the true counts, the report says so.
 - A suggestion uses the draft's loosest mark that fits the count. If every mark has a highest count,
   it may propose a new one for all counts above those. A count that no mark fits isn't suggested.
-- Suggestions favor counts that aren't zero, then those that pair up with cells that are hidden
-  already, then smaller ones. Needless ones are dropped, unless their number times the number of
-  cells is over 2,000,000.
+- Suggestions favor counts that aren't zero or at the very end of their mark, then those that pair
+  up with cells that are hidden already, then those with room on both sides, then smaller ones.
+  Needless ones are dropped, unless their number times the number of cells is over 2,000,000.
 - An exposure that would remain with every such count hidden gets no suggestion, and says so.
 - Counts and their totals have to fit in a signed 64-bit integer, or the draft isn't checked.

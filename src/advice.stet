@@ -8,6 +8,12 @@ import ./release { Entry, Figure, Mark, Release }
 // A published count, and the mark to print in its place.
 pub data Cover { count: Int, mark: Mark }
 
+// How far the count could be moved, both up and down, and still fit its mark.
+fn Cover.leeway(self) -> Int {
+  below = @count - @mark.range.low
+  if @mark.range.high is some(high) { min(below, high - @count) } else { below }
+}
+
 pub type Covers = Map<Cell, Cover>
 
 // `still_exposed` is what a check finds once all of `covers` are hidden. `new_mark` is one that
@@ -143,7 +149,14 @@ fn Unknowns.hide(edit self, cell: Cell) {
 
 // Adds to `covers` a figure from the steps of each of `targets`, unless an earlier one has already
 // taken one of those.
-fn add_covers(edit covers: Covers, targets: [Cell], found: Audit, candidates: Covers, grid: Grid) {
+fn add_covers(
+  edit covers: Covers,
+  targets: [Cell],
+  found: Audit,
+  candidates: Covers,
+  grid: Grid,
+  min_values: MinValues,
+) {
   claim every cell, cover in covers {
     (old covers).get(cell) == cover or candidates.get(cell) == cover
   }
@@ -159,10 +172,12 @@ fn add_covers(edit covers: Covers, targets: [Cell], found: Audit, candidates: Co
 
     if taken is not none { continue }
 
-    // A hidden zero gives room in one direction only. Small counts come before the totals.
+    // A zero, or any count at the end of its mark, gives room in one direction only. If it's the
+    // wrong one, a whole column of them won't help. Small counts come before the totals.
     best = choices.min_by(cell => {
-      count = trail.given[cell].low
-      (count == 0, unknowns.cost_of_hiding(cell), count)
+      cover = candidates.get(cell) else panic("it's a candidate")
+      leeway = min(cover.leeway(), min_values - 1)
+      (cover.count == 0, leeway == 0, unknowns.cost_of_hiding(cell), -leeway, cover.count)
     }) else panic("hiding every candidate closes this exposure, so its steps use one")
 
     covers[best] = candidates.get(best) else panic("it's a candidate")
@@ -274,7 +289,7 @@ pub fn advise(release: Release, grid: Grid, first: Audit, min_values: MinValues)
 
     targets = found.exposed.filter(cell => not hopeless.has(cell))
     if targets.is_empty() { break }
-    add_covers(edit covers, targets, found, candidates, grid)
+    add_covers(edit covers, targets, found, candidates, grid, min_values)
     found = audit_with(covers, grid, release.entries, min_values)
   }
 

@@ -1,5 +1,6 @@
 import random
 import ./draft { read_draft }
+import ./worlds { random_world }
 
 const declared = """
   nest:,area,County,North,South,West
@@ -57,7 +58,7 @@ test "nothing is suggested if nothing is exposed" {
   expect covers_in(advice_for("area,count\nNorth,<5\nSouth,<5\nWest,9\nCounty,14")) == []
 }
 
-test "a cell that turned out not to help is left published" {
+test "a cell that wouldn't help is left published" {
   // Hiding the 5 isn't enough: it and the hidden count would add up to 6, and be 5 and 1.
   expect covers_in(advice_for("area,count\nNorth,<5\nSouth,5\nWest,30\nCounty,36")) == ["30 as *"]
 }
@@ -113,4 +114,15 @@ test "a lone exposure costs a handful of cells, however many areas there are" (s
   min_values: MinValues = 2 + rng.below(3)
   advice = advise(release, grid, audit(grid, release.entries, min_values), min_values)
   expect 3 <= advice.covers.size <= 15 and advice.still_exposed.is_empty()
+}
+
+test "no suggested cell is needless" (seed: u64) {
+  release = read_draft(random_world(seed).draft()).release
+  grid = Grid(release, 1000)
+  advice = advise(release, grid, audit(grid, release.entries, 3), 3)
+  for cell in advice.covers.keys() {
+    var fewer = copy advice.covers
+    _ = fewer.swap_remove(cell)
+    expect audit_with(fewer, grid, release.entries, 3).exposed.size > advice.still_exposed.size
+  }
 }
