@@ -49,3 +49,21 @@ test "entries for the same count share a cell, and all of them limit it" {
   expect grid.entries_of[0] == [0, 1]
   expect grid.given_ranges(release.entries)[..2] == [Range { low: 2, high: 4 }, any_count]
 }
+
+test "a table for one week and one disease doesn't bring in every week of every disease" {
+  others = List.filled_by(19, at => "other{at}").join(",")
+  release = read_draft("""
+    {declared}
+    nest:,week,Year,Week 1,{others}
+    nest:,disease,Any,Flu,{others}
+    table:,T
+    for:,week,Week 1
+    for:,disease,Flu
+    area,count
+    North,<5
+    """).release
+
+  // North, South and County each have the 2 weeks by 2 diseases that are at or above the table's.
+  // North and County also have the 19 other parts of each of 4 totals.
+  expect Grid(release, 100).places.size == 3 * 4 + 2 * 4 * 19
+}
