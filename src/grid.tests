@@ -1,4 +1,5 @@
 import ./draft { read_draft }
+import ./worlds { random_world }
 
 const declared = """
   nest:,area,County,North,South
@@ -66,4 +67,29 @@ test "a table for one week and one disease doesn't bring in every week of every 
   // North, South and County each have the 2 weeks by 2 diseases that are at or above the table's.
   // North and County also have the 19 other parts of each of 4 totals.
   expect Grid(release, 100).places.size == 3 * 4 + 2 * 4 * 19
+}
+
+test "above the limit, only the totals above the tables' counts may pass it" (seed: u64, most: u8) {
+  world = random_world(seed)
+  totals = world.totals()
+  var core = Set.of(world.printed().map(printed => printed.name))
+  loop {
+    size = core.size
+    for total in totals {
+      if total.parts.any(part => core.has(part)) { _ = core.add(total.whole) }
+    }
+
+    if core.size == size { break }
+  }
+
+  release = read_draft(world.draft()).release
+  limit = most % world.counts.size
+  grid = Grid(release, limit)
+  names = Set.of(grid.places.map(place => {
+    List.filled_by(place.size, at => release.dimensions[at].labels[place[at]]).join("/")
+  }))
+
+  var near = copy core
+  for total in totals.filter(total => core.has(total.whole)) { near.extend(total.parts) }
+  expect names.has_all(core) and names.difference(near).size <= limit
 }
