@@ -29,7 +29,7 @@ together, which it has checked again. Keep the report as confidential as the cou
 | Option | Meaning |
 |-|-|
 | `--min-values N` | A hidden cell is exposed if fewer than N values remain possible. The default is 3. |
-| `--max-combinations N` | Reason about every combination of categories, even those in no table, if there are at most N. The default is 250,000, which takes about 250 MB. Above it, only the tables' counts, the totals above them and those totals' other parts are used, and the report says so. |
+| `--max-combinations N` | Reason about every combination of categories, even those in no table, if there are at most N. The default is 250,000, which takes about 250 MB. Above it, the tables' counts, the totals above them and those totals' parts are always used, and up to N other combinations. That can miss an exposure, and the report says so. |
 
 Pass `-` to read the draft from standard input. The exit code is 0 if no exposure was found, 1 if
 some were, 2 if the draft couldn't be checked, and 3 if its tables contradict each other.
@@ -89,8 +89,8 @@ some counts fit every figure and add up as the nests say.
 - **Each range contains its true count** if the tables are consistent, and consistent tables are
   never said to contradict each other. If you give true counts in brackets, that's so long as
   they're right.
-- **The totals used are those of the nests.** None is made up, and none above an examined cell is
-  left out. Unless the report says otherwise, every combination of the categories is examined, for
+- **The totals used are those of the nests.** None is made up, and none above a count in your
+  tables is left out. Unless the report says otherwise, every combination of the categories is examined, for
   the dimensions that some table breaks down.
 - **Narrowing doesn't stop early.** At the end, adding and subtracting ranges in any one of those
   totals narrows nothing further. A hidden cell is exposed just if fewer than `--min-values` values

@@ -63,6 +63,26 @@ test "two-way tables give a cell away through three-way counts that none of them
   expect findings(tables, 3, 0) == ("", "0..6")
 }
 
+test "above the limit, a printed total still limits the parts that no table prints" {
+  tables = "table:,T\narea,age,count\nNorth,Child,*\nCounty,Child,3\nSouth,All,0"
+  expect findings(tables, 3, 0) == ("3..3", "")
+}
+
+test "above the limit, a part that no table prints gets its own totals if there's room" {
+  // South has no adults and no cases in H2, so its children in H1 are all of its cases.
+  tables = """
+    table:,T
+    area,age,period,count
+    North,Child,H1,*
+    County,Child,H1,13
+    South,All,Year,10
+    South,Adult,Year,0
+    South,All,H2,0
+    """
+  expect findings(tables, 3, 26) == ("3..3", "")
+  expect findings(tables, 3, 0) == ("", "0..13")
+}
+
 test "bands that overlap give away their difference" {
   tables = """
     nest:,age,All,0-15,16+

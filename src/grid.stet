@@ -11,9 +11,12 @@ pub type Grid {
   // For each cell, the positions of its entries in the release. An unlisted cell has none.
   pub readonly entries_of: List<List<Size>> = [],
 
-  // Whether every combination of categories has a cell. If not, there are cells just for the
-  // tables' counts, the totals above them, and the other parts of those totals.
+  // Whether every combination of categories has a cell.
   pub readonly has_every_combination: Bool,
+
+  // The first cells are the core: every combination, or else the tables' counts and the totals
+  // above them. The others are there as parts of totals, and may lack sums of their own.
+  pub readonly core_size: Size = 0,
   cells: Map<Place, Cell> = Map(),
 }
   // A place has one cell.
@@ -156,18 +159,36 @@ fn moved(place: Place, dimension: Size, category: Size) -> Place {
   other
 }
 
-// Each entry has its cell, each sum comes from a nest, and no nest above a cell is left out.
+// Each total that this place is a part of is among `places`.
+pub spec fn has_totals_in(places: [Place], place: Place, dimensions: [Dimension]) -> Bool {
+  every index, dimension in dimensions {
+    every split in dimension.splits {
+      if index < place.size and split.parts.has(place[index]) {
+        places.has(place.with_item_at(index, split.whole))
+      }
+    }
+  }
+}
+
+pub spec fn Grid.core(self) -> [Place] { @places.first_items(@core_size) }
+
+// Each entry has its cell in the core, and each sum comes from a nest. No nest above a cell of the
+// core is left out, and its total is in the core too.
 pub spec fn Grid.is_for(self, release: Release) -> Bool {
   @has_entries(release.entries)
+    and (every entry in release.entries { @core().has(entry.place) })
     and (every sum in @sums { is_declared(sum, release.dimensions, @places) })
-    and every place in @places { @has_sums_above(place, release.dimensions) }
+    and every place in @core() {
+      @has_sums_above(place, release.dimensions)
+        and has_totals_in(@core(), place, release.dimensions)
+    }
 }
 
 pub fn Grid.new(release: Release, max_combinations: Int) -> Grid {
   proved require release.has_proper_splits()
   claim result.is_for(release)
   claim every place: Place {
-    if result.has_every_combination and release.is_combination(place) { result.places.has(place) }
+    if result.has_every_combination and release.is_combination(place) { result.core().has(place) }
   }
 
   has_every_combination = count_combinations(release) is some(count) and count <= max_combinations
@@ -187,7 +208,9 @@ pub fn Grid.new(release: Release, max_combinations: Int) -> Grid {
     }
   }
 
-  grid.add_sums(release.dimensions)
+  grid.add_totals(release.dimensions)
+  grid.core_size = grid.places.size
+  grid.add_sums(release.dimensions, max_combinations)
   grid
 }
 
@@ -203,39 +226,80 @@ fn Grid.find_or_add(edit self, place: Place) -> Cell {
   cell
 }
 
-// Adds each sum that a cell is a part of. The cells that this brings in get their turn too.
-fn Grid.add_sums(edit self, dimensions: [Dimension]) {
+// Adds a cell for each total that's above a cell, however far.
+fn Grid.add_totals(edit self, dimensions: [Dimension]) {
+  claim @extends(old self) and @sums == old @sums
+  claim every place in @places { has_totals_in(@places, place, dimensions) }
+
+  var cell = 0
+  while cell < @places.size {
+    invariant 0 <= cell <= @places.size and @extends(old self)
+    invariant every done in 0..cell { has_totals_in(@places, @places[done], dimensions) }
+
+    place = copy @places[cell]
+    spec start = self
+    for index, dimension in dimensions {
+      invariant @extends(start) and has_totals_in(@places, place, dimensions[..index])
+
+      spec before = self
+      above = dimension.splits_above[place[index]]
+      for at, split_index in above {
+        invariant @extends(before)
+        invariant every done in 0..at {
+          @places.has(place.with_item_at(index, dimension.splits[above[done]].whole))
+        }
+
+        _ = @find_or_add(moved(place, index, dimension.splits[split_index].whole))
+      }
+    }
+
+    cell += 1
+  }
+}
+
+// Adds each sum that a cell is a part of. The cells that this brings in get their turn too, which
+// can lead to every combination. So the sums whose wholes aren't in the core may bring in only
+// `max_extra` cells between them.
+fn Grid.add_sums(edit self, dimensions: [Dimension], max_extra: Int) {
   proved require @sums.is_empty()
     and every dimension in dimensions { dimension.has_proper_splits() }
+  proved require @core_size == @places.size
+    and every place in @places { has_totals_in(@places, place, dimensions) }
   claim @extends(old self)
   claim every sum in @sums { is_declared(sum, dimensions, @places) }
-  claim every place in @places { @has_sums_above(place, dimensions) }
+  claim every place in old @places { @has_sums_above(place, dimensions) }
 
-  var added = Set<(Cell, Size, Size)>(), cell = 0
+  var added = Set<(Cell, Size, Size)>(), cell = 0, extra = 0
   while cell < @places.size {
     invariant 0 <= cell <= @places.size and @extends(old self) and @has_added(added, dimensions)
-    invariant every done in 0..cell { @has_sums_above(@places[done], dimensions) }
+    invariant every done in 0..min(cell, @core_size) { @has_sums_above(@places[done], dimensions) }
 
     place = copy @places[cell]
     spec start = self
     for index, dimension in dimensions {
       invariant @extends(start) and @has_added(added, dimensions)
-      invariant @has_sums_above(place, dimensions[..index])
+      invariant cell >= @core_size or @has_sums_above(place, dimensions[..index])
 
       spec before = self
       for at, split_index in dimension.splits_above[place[index]] {
         invariant @extends(before) and @has_added(added, dimensions)
-        invariant every done in 0..at {
+        invariant cell >= @core_size or every done in 0..at {
           @has_sum(place, index, dimension.splits[dimension.splits_above[place[index]][done]])
         }
 
         split = dimension.splits[split_index]
+        total = moved(place, index, split.whole)
+        is_in_core = @cells.get(total) is some(found) and found < @core_size
+        if not is_in_core and extra + split.parts.size > max_extra { continue }
+
+        size = @places.size
         spec earlier = self
-        whole = @find_or_add(moved(place, index, split.whole))
+        whole = @find_or_add(total)
         prove @extends(earlier)
         if not added.add((whole, index, split_index)) { continue }
         @add_sum(whole, place, index, split)
         prove @extends(earlier)
+        if not is_in_core { extra += @places.size - size }
       }
     }
 

@@ -66,7 +66,9 @@ test "a table for one week and one disease doesn't bring in every week of every 
 
   // North, South and County each have the 2 weeks by 2 diseases that are at or above the table's.
   // North and County also have the 19 other parts of each of 4 totals.
-  expect Grid(release, 100).places.size == 3 * 4 + 2 * 4 * 19
+  needed = 3 * 4 + 2 * 4 * 19
+  expect Grid(release, 0).places.size == needed
+  expect needed < Grid(release, 100).places.size <= needed + 100
 }
 
 test "above the limit, only the totals above the tables' counts may pass it" (seed: u64, most: u8) {

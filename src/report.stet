@@ -16,7 +16,7 @@ const caution = """
 
 const partial_check = """
   This release has more combinations of categories than --max-combinations. So only its own counts,
-  the totals above them and the other parts of those totals were examined.
+  the totals above them and some cells near those were examined. An exposure may have been missed.
 
   """
 
