@@ -201,8 +201,10 @@ pub fn Grid.new(release: Release, max_combinations: Int) -> Grid {
   }
 
   if has_every_combination {
-    for place in every_combination(release) {
+    combinations = every_combination(release)
+    for at, place in combinations {
       invariant grid.has_entries(release.entries) and grid.sums.is_empty()
+      invariant every done in 0..at { grid.places.has(combinations[done]) }
 
       _ = grid.find_or_add(place)
     }
@@ -210,7 +212,13 @@ pub fn Grid.new(release: Release, max_combinations: Int) -> Grid {
 
   grid.add_totals(release.dimensions)
   grid.core_size = grid.places.size
+  spec core = grid.places
+  prove every place: Place {
+    if has_every_combination and release.is_combination(place) { core.has(place) }
+  }
+
   grid.add_sums(release.dimensions, max_combinations)
+  prove identical(grid.core(), core[..])
   grid
 }
 
