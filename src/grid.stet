@@ -213,10 +213,6 @@ pub fn Grid.new(release: Release, max_combinations: Int) -> Grid {
   grid.add_totals(release.dimensions)
   grid.core_size = grid.places.size
   spec core = grid.places
-  prove every place: Place {
-    if has_every_combination and release.is_combination(place) { core.has(place) }
-  }
-
   grid.add_sums(release.dimensions, max_combinations)
   prove identical(grid.core(), core[..])
   grid
@@ -241,6 +237,7 @@ fn Grid.add_totals(edit self, dimensions: [Dimension]) {
 
   var cell = 0
   while cell < @places.size {
+    // A cell that has had its turn has its totals, and each new total gets a turn.
     invariant 0 <= cell <= @places.size and @extends(old self)
     invariant every done in 0..cell { has_totals_in(@places, @places[done], dimensions) }
 
@@ -249,10 +246,8 @@ fn Grid.add_totals(edit self, dimensions: [Dimension]) {
     for index, dimension in dimensions {
       invariant @extends(start) and has_totals_in(@places, place, dimensions[..index])
 
-      spec before = self
       above = dimension.splits_above[place[index]]
       for at, split_index in above {
-        invariant @extends(before)
         invariant every done in 0..at {
           @places.has(place.with_item_at(index, dimension.splits[above[done]].whole))
         }

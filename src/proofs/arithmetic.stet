@@ -201,6 +201,7 @@ pub proof fn stays_exhausted(sum: Sum, before: [Range], after: [Range]) {
 
   claim sum.is_exhausted(after)
 
+  // None of the three totals that the sum's bounds come from has changed.
   sum_same(sum.parts, part => low_at(after, part), part => low_at(before, part))
   sum_same(sum.parts, part => high_at(after, part), part => high_at(before, part))
   sum_same(sum.parts, part => unlimited_at(after, part), part => unlimited_at(before, part))
