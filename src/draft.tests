@@ -81,3 +81,8 @@ test "a true count has to fit its mark, which may have brackets of its own" {
   expect entries_of("mark:,[c],0\ntable:,T\narea,count\nNorth,[c]\nSouth,[c][12]")
     == ["North All [c]", "South All [c]"]
 }
+
+test "any space may come between a mark and its true count" {
+  space = each("", " ", "\u{a0}", "\u{202f}")
+  expect entries_of("table:,T\narea,count\nNorth,{space}<5{space}[3]{space}") == ["North All <5"]
+}
