@@ -1,4 +1,5 @@
 // Reads a draft: its declarations, and then each of its tables.
+import unicode
 import ./declarations { read_count, read_dimensions, read_marks }
 import ./mistake { Mistake }
 import ./nesting { Category, Dimension }
@@ -148,7 +149,7 @@ fn read_figure(text: Str, marks: [Mark], row: Row) -> (Figure, Int?) {
   if text.cut_last('[') is (symbol, some(rest))
       and rest.strip_suffix("]") is some(digits)
       and read_count(digits, row) is some(count)
-      and marks.first_where(mark => mark.symbol == symbol.trim()) is some(mark) {
+      and marks.first_where(mark => mark.symbol == unicode.trim(symbol)) is some(mark) {
     if not mark.range.has(count) {
       fail row.mistake("the mark in \"{text}\" rules out its count")
     }
