@@ -8,12 +8,31 @@
   that was hidden to cover for a small count is useless once it can be worked out.
 - **What does a reader know about a hidden cell?** Whatever its mark says, such as "1 to 4" for
   `<5`. The draft has to declare that, and nothing is assumed beyond it.
+- **Should a partial check exit with 0?** Above `--max-combinations` it does if it finds nothing,
+  and only the report's text warns. Adding tables by disease, week and race to a draft with an
+  exposure can turn its 1 into a 0. The alternative is an exit code of its own.
+- **Should small counts that no table lists be reported?** Only marked cells are. With 40 for ages
+  0-17 and 38 for 0-15, anyone can tell that 2 were 16 or 17, and the check exits with 0. So it does
+  for a 2 that's printed by mistake. The alternative is to report any count that's pinned down
+  inside the small counts' mark.
+- **Should a suggestion name a cell of an earlier release?** It may, and hiding that cell in the
+  draft then passes the check while the public still has it. The alternative is a keyword for a
+  table that's already out.
+- **Should nests be inferred, or look-alike dimensions refused?** Neither is. `All,0-17,18+` and
+  `All,0-4,5-17,18+` don't link 0-17 to 0-4 and 5-17 unless All or 18+ is known. Nests for `area`
+  and `Area` make two dimensions. Either can lose an exposure with no warning.
+- **May the totals be hidden to keep a plan short?** They're chosen late. Two exposures in a table
+  of five dimensions, whose counts were mostly zeros, got 16,194 suggestions, although hiding the
+  54 printed totals above them closes both.
+- **May a step leave out its zeros?** It lists every other part of its total. For a rare disease in
+  8,000 tracts by 52 weeks, that made a report of 835 MB.
 
 ## Rules that must always hold
 
 1. If the tables are consistent, every range is in whole numbers and contains the true count.
 2. The steps of an exposure use only what would be published, and their arithmetic is right.
 3. If adding and subtracting ranges, one total at a time, pins a hidden cell down, I'm told.
+   Above `--max-combinations`, I'm told that an exposure may have been missed.
 4. A cell that survives is never described as safe.
 5. If the checker finds that my tables contradict each other, I get the contradiction and no ranges.
 6. If I hide the suggested cells, the exposures that they were said to close are gone.

@@ -67,6 +67,9 @@ A draft is one CSV file in UTF-8, which you can keep in a spreadsheet.
 A figure is a whole number or a mark. You may put the true count in brackets after a mark. It's
 used only to check that the draft adds up.
 
+Nest each band in the finer ones that make it up. If one table has 0-17 and another has 0-4 and
+5-17, write `nest:,age,0-17,0-4,5-17`. Two ways to split all ages don't say that by themselves.
+
 All of a draft's tables count the same events. To check cases and deaths together, make that a
 dimension: `nest:,outcome,Cases,Died,Survived`. Include earlier releases that overlap, too, but
 note that a suggestion can't tell their cells from those that you're still free to hide.
@@ -76,6 +79,8 @@ note that a suggestion can't tell their cells from those that you're still free 
 - Attacks that combine several totals at once, as linear programming does, or that use rates,
   percentages or local knowledge.
 - Small counts that aren't marked as hidden, whether they're printed or left out of the tables.
+- Some exposures in a release with more combinations than `--max-combinations`. The exit code can
+  be 0 even so, and adding a table can take a release over the limit.
 - Every inconsistency. Give the true counts to catch more.
 
 ## What's proved and what's tested
@@ -90,16 +95,16 @@ some counts fit every figure and add up as the nests say.
   never said to contradict each other. If you give true counts in brackets, that's so long as
   they're right.
 - **The totals used are those of the nests.** None is made up, and none above a count in your
-  tables is left out. Unless the report says otherwise, every combination of the categories is examined, for
-  the dimensions that some table breaks down.
+  tables is left out. A full check examines every combination of the categories, for the
+  dimensions that some table breaks down.
 - **Narrowing doesn't stop early.** At the end, adding and subtracting ranges in any one of those
   totals narrows nothing further. A hidden cell is exposed just if fewer than `--min-values` values
   are left, and a checked draft exits with 0 only if none is.
 - **Each step's arithmetic is right.** It uses the other cells of one total, at the ends of the
   ranges given by the printed figures, by no count being negative, or by earlier steps. The steps
   end at the ranges.
-- **True counts in brackets never reach an exposure.** They aren't read as published figures, and
-  unless there's a contradiction, the report is made without them.
+- **True counts in brackets never reach an exposure.** Once they've been read, they're kept apart
+  from the figures, and unless there's a contradiction, the report is made without them.
 - **A contradiction among the printed figures,** once found, is reported in place of the ranges.
 - **Hiding the suggested cells closes every exposure** but those said to remain, and opens no new
   one. Each suggested mark fits its count. The program checks its plan again on every run, and the
@@ -108,14 +113,18 @@ some counts fit every figure and add up as the nests say.
 **Only tested,** by examples and on random releases whose reports are read back from their text.
 Those vary the nests, the marks, `--min-values` and the tables' layout.
 
-- Reading the draft, although it's proved that no `nest:` row is lost.
+- Reading the draft, which includes telling true counts from published ones.
+- That a release within `--max-combinations` gets a full check, and that a larger one keeps to the
+  limit and has a report that says so.
 - The report's text: which steps it prints and in what order, their numbers, the lines that they
   cite, and the changes that it asks for. A test follows each step of every exposure and
   contradiction, using only the draft.
 - That true counts which don't add up are reported.
 - That narrowing and the search for suggestions end.
 - That an exposure gets a suggestion whenever hiding every count that can be hidden would close it.
-  The suggestions may hide more than is needed.
+- That no one suggested cell is needless in a small release, and that a lone exposure in a two-way
+  table gets at most 15. A plan may still be far longer than the shortest, above all in a large
+  table with many dimensions.
 - That the report makes no promise of safety.
 
 **Checked at run time:** a total that doesn't fit in 64 bits stops the check with exit code 2. It
