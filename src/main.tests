@@ -67,6 +67,36 @@ test "the options" with scenarios {
   }
 }
 
+test "a partial check that finds nothing exits with 4, and says what would do" with scenarios {
+  draft = declared + "North,<5\nSouth,<5\nCounty,5"
+  findings = """
+    0 of 2 hidden cells were narrowed to fewer than 3 possible values.
+    Cells are named by area.
+
+    Not pinned down by these deductions:
+      North  1 to 4
+      South  1 to 4
+
+    """
+  warning = """
+    This release has more combinations of categories than --max-combinations. So only its own counts,
+    the totals above them and some cells near those were examined. An exposure may have been missed.
+    A full check needs --max-combinations 3.
+
+    """
+  caution = """
+    This is not a guarantee of privacy. The check adds and subtracts ranges, one total at a time.
+    Stronger methods, other releases or local knowledge may still narrow the hidden counts.
+
+    """
+  (limit, expected) = each(
+    (2, CommandResult { exit_code: 4, stdout: "{findings}\n{warning}\n{caution}" }),
+    (3, CommandResult { exit_code: 0, stdout: "{findings}\n{caution}" }),
+  )
+
+  expect run("--max-combinations {limit} draft.csv", draft) == expected
+}
+
 test "a wrong total is shown in place of any ranges, and exits with 3" with scenarios {
   expect run("draft.csv", declared + "North,<5\nSouth,20\nCounty,30") == CommandResult {
     exit_code: 3,
