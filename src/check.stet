@@ -51,6 +51,8 @@ fn audit_release(release: Release, min_values: MinValues, max_combinations: Int)
     result.0.is_for(release) and result.1.follows_from(result.0, release.entries)
   }
 
+  claim if succeeds and result.0.has_every_combination { result.0.examines_all_of(release) }
+
   // Nothing is exposed just if every hidden figure has room.
   claim if succeeds {
     (grid, found) = result
@@ -78,6 +80,12 @@ fn check(draft: Draft, min_values: MinValues, max_combinations: Int) -> Checked 
   // Consistent tables are never refused.
   claim every people: Population {
     if succeeds and draft.is_true_of(people) { result.verdict is not :inconsistent }
+  }
+
+  // Exit code 0 means that every combination was examined, and that nothing was exposed.
+  claim if succeeds and result.verdict.exit_code == 0 {
+    (grid, found) = audit_release(draft.release, min_values, max_combinations)
+    grid.examines_all_of(draft.release) and found.exposed.is_empty()
   }
 
   // A contradiction is reported in place of the ranges.

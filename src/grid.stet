@@ -184,12 +184,16 @@ pub spec fn Grid.is_for(self, release: Release) -> Bool {
     }
 }
 
+pub spec fn Grid.examines_all_of(self, release: Release) -> Bool {
+  every place: Place {
+    if release.is_combination(place) { @core().has(place) }
+  }
+}
+
 pub fn Grid.new(release: Release, max_combinations: Int) -> Grid {
   proved require release.has_proper_splits()
   claim result.is_for(release)
-  claim every place: Place {
-    if result.has_every_combination and release.is_combination(place) { result.core().has(place) }
-  }
+  claim if result.has_every_combination { result.examines_all_of(release) }
 
   has_every_combination = count_combinations(release) is some(count) and count <= max_combinations
   var grid = Grid { has_every_combination }
