@@ -8,9 +8,6 @@
   that was hidden to cover for a small count is useless once it can be worked out.
 - **What does a reader know about a hidden cell?** Whatever its mark says, such as "1 to 4" for
   `<5`. The draft has to declare that, and nothing is assumed beyond it.
-- **Should a partial check exit with 0?** Above `--max-combinations` it does if it finds nothing,
-  and only the report's text warns. Adding tables by disease, week and race to a draft with an
-  exposure can turn its 1 into a 0. The alternative is an exit code of its own.
 - **Should small counts that no table lists be reported?** Only marked cells are. With 40 for ages
   0-17 and 38 for 0-15, anyone can tell that 2 were 16 or 17, and the check exits with 0. So it does
   for a 2 that's printed by mistake. The alternative is to report any count that's pinned down
@@ -36,6 +33,7 @@
 4. A cell that survives is never described as safe.
 5. If the checker finds that my tables contradict each other, I get the contradiction and no ranges.
 6. If I hide the suggested cells, the exposures that they were said to close are gone.
+7. Exit code 0 means that the check was full and found no exposure.
 
 ## Other rules that a user would notice
 

@@ -29,10 +29,17 @@ together, which it has checked again. Keep the report as confidential as the cou
 | Option | Meaning |
 |-|-|
 | `--min-values N` | A hidden cell is exposed if fewer than N values remain possible. The default is 3. |
-| `--max-combinations N` | Reason about every combination of categories, even those in no table, if there are at most N. The default is 250,000, which takes about 250 MB. Above it, the tables' counts, the totals above them and those totals' parts are always used, and up to N other combinations. That can miss an exposure, and the report says so. |
+| `--max-combinations N` | Reason about every combination of categories, even those in no table, if there are at most N. The default is 250,000, which takes about 250 MB. Above it, the tables' counts, the totals above them and those totals' parts are always used, and up to N other combinations. Such a partial check can miss an exposure. The report says so, and gives the least N for a full check, unless that's too large for the option. |
 
-Pass `-` to read the draft from standard input. The exit code is 0 if no exposure was found, 1 if
-some were, 2 if the draft couldn't be checked, and 3 if its tables contradict each other.
+Pass `-` to read the draft from standard input.
+
+| Exit code | Meaning |
+|-|-|
+| 0 | The check was full, and found no exposure. |
+| 1 | It found some. |
+| 2 | The draft couldn't be checked. |
+| 3 | The tables contradict each other. |
+| 4 | The check was partial, and found no exposure. |
 
 ## Writing a draft
 
@@ -79,8 +86,8 @@ note that a suggestion can't tell their cells from those that you're still free 
 - Attacks that combine several totals at once, as linear programming does, or that use rates,
   percentages or local knowledge.
 - Small counts that aren't marked as hidden, whether they're printed or left out of the tables.
-- Some exposures in a release with more combinations than `--max-combinations`. The exit code can
-  be 0 even so, and adding a table can take a release over the limit.
+- Some exposures in a release with more combinations than `--max-combinations`. The exit code is
+  then never 0. Adding a table can take a release over the limit.
 - Every inconsistency. Give the true counts to catch more.
 
 ## What's proved and what's tested
@@ -99,7 +106,8 @@ some counts fit every figure and add up as the nests say.
   dimensions that some table breaks down.
 - **Narrowing doesn't stop early.** At the end, adding and subtracting ranges in any one of those
   totals narrows nothing further. A hidden cell is exposed just if fewer than `--min-values` values
-  are left, and a checked draft exits with 0 only if none is.
+  are left.
+- **A checked draft exits with 0 only if the check was full** and no hidden cell is exposed.
 - **Each step's arithmetic is right.** It uses the other cells of one total, at the ends of the
   ranges given by the printed figures, by no count being negative, or by earlier steps. The steps
   end at the ranges.
@@ -115,7 +123,7 @@ Those vary the nests, the marks, `--min-values` and the tables' layout.
 
 - Reading the draft, which includes telling true counts from published ones.
 - That a release within `--max-combinations` gets a full check, and that a larger one keeps to the
-  limit and has a report that says so.
+  limit and has a report that says so and gives the least limit that would do.
 - The report's text: which steps it prints and in what order, their numbers, the lines that they
   cite, and the changes that it asks for. A test follows each step of every exposure and
   contradiction, using only the draft.

@@ -11,6 +11,7 @@ pub table Verdict | exit_code: u8 {
   none_found      | 0
   exposed         | 1
   inconsistent    | 3
+  partial         | 4  // none was found, but not every combination was examined
 }
 
 // A script can rely on 0 to mean that nothing was found.
@@ -101,7 +102,9 @@ fn check(draft: Draft, min_values: MinValues, max_combinations: Int) -> Checked 
   claim if succeeds and result.verdict is not :inconsistent {
     (grid, found) = audit_release(draft.release, min_values, max_combinations)
     found.narrowing.outcome is :settled
-      and (result.verdict is :none_found) == found.exposed.is_empty()
+      and (result.verdict is :exposed) != found.exposed.is_empty()
+      and (result.verdict is :none_found)
+        == (found.exposed.is_empty() and grid.has_every_combination)
       and result.report == report.findings(
         draft.release,
         grid,
@@ -131,8 +134,13 @@ fn check(draft: Draft, min_values: MinValues, max_combinations: Int) -> Checked 
   }
 
   advice = advise(release, grid, found, min_values)
-  Checked {
-    verdict: if found.exposed.is_empty() { :none_found } else { :exposed },
-    report: report.findings(release, grid, found, advice, min_values),
+  verdict: Verdict = if not found.exposed.is_empty() {
+    :exposed
+  } else if grid.has_every_combination {
+    :none_found
+  } else {
+    :partial
   }
+
+  Checked { verdict, report: report.findings(release, grid, found, advice, min_values) }
 }

@@ -48,3 +48,21 @@ test "an exposure that hiding can't close says so, and has no plan" {
   text = check_draft(draft, 3, 1000).report
   expect text.count("No further hiding") == 3 and not text.contains("Suggested")
 }
+
+test "a partial check still exits with 1 for an exposure, and with 3 for a contradiction" {
+  expect check_draft(declared + "North,<5\nSouth,20\nCounty,23", 3, 2).verdict.exit_code == 1
+  expect check_draft(declared + "North,<5\nSouth,20\nCounty,30", 3, 2).verdict.exit_code == 3
+}
+
+// Checks a draft with 2 to the power of `dimensions` combinations, and returns the warning's end.
+fn last_line_of_warning(dimensions: Int) -> Text {
+  tables = List.filled_by(dimensions, at => "nest:,d{at},All,A\ntable:,T\nd{at},count\nA,9\n")
+  checked = check_draft(tables.join(""), 3, 0)
+  expect checked.verdict == :partial
+  checked.report.split_text("\n\n").list()[1].lines().last() else ""
+}
+
+test "the limit for a full check is left out if the option can't take it" {
+  expect last_line_of_warning(56) == "A full check needs --max-combinations 72057594037927936."
+  expect last_line_of_warning(each(57, 63, 70)).ends_with("An exposure may have been missed.")
+}

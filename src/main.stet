@@ -7,8 +7,8 @@ import ./check { check_draft }
 import ./mistake { Mistake }
 
 // Checks a draft release of tables for hidden counts that its totals would give away.
-// Exits with 0 if it finds no exposure, 1 if it finds some, 2 if it can't check the draft, and 3 if
-// the tables are inconsistent.
+// Exits with 0 if a full check finds no exposure, 4 if a partial check finds none, 1 if either
+// finds some, 2 if it can't check the draft, and 3 if the tables are inconsistent.
 data Options {
   draft: cli.FileOrDash,             // the draft, as CSV
   min_values: MinValues = 3,         // report a hidden cell with fewer possible values than this

@@ -59,10 +59,12 @@ test "survivors get their ranges and no promise, and exit with 0" with scenarios
 
 test "the options" with scenarios {
   draft = declared + "North,<5\nSouth,<5\nCounty,6"
-  match each(0..4) {
+  match each(0..6) {
     0 => expect run("draft.csv --min-values 4", draft).exit_code == 1
     1 => expect run("draft.csv --min-values 1", draft).exit_code == 2
     2 => expect run("draft.csv --max-combinations 2", draft).stdout.contains("only its own counts")
+    3 => expect run("draft.csv --max-combinations {1 << 56}", draft).exit_code == 0
+    4 => expect run("draft.csv --max-combinations {(1 << 56) + 1}", draft).exit_code == 2
     else => expect run("--help", draft).stdout.contains("--min-values")
   }
 }

@@ -16,7 +16,9 @@ fn World.check(self, is_full: Bool, with_true_counts: Bool = false) -> Checked {
 
 fn World.report(self, is_full: Bool) -> Text {
   checked = @check(is_full)
-  expect checked.verdict == if checked.report.contains("EXPOSED") { :exposed } else { :none_found }
+  clean_code = if is_full { 0 } else { 4 }
+  expect checked.verdict.exit_code
+    == if checked.report.contains("EXPOSED") { 1 } else { clean_code }
   checked.report
 }
 
@@ -91,6 +93,18 @@ test "each hidden cell gets a range that holds its true count, and no promise" (
       or report.starts_with("{exposed.with_commas()} of {ranges.size.with_commas()} hidden cell")
     expect ranges.is_empty() or report.contains("fewer than {world.min_values} possible")
     expect not report.lower_ascii().contains("safe") and report.contains("not a guarantee")
+  }
+}
+
+test "a partial check names the least limit that makes it full" (seed: u64) {
+  world = random_world(seed)
+  warning =
+    world.report(is_full: false).lines().first_where(line => line.starts_with("A full check"))
+  ["A", "full", "check", "needs", "--max-combinations", limit] =
+    words_of(warning else "") else panic("it names a limit")
+  for (shortfall, is_partial) in [(0, false), (1, true)] {
+    report = check_draft(world.draft(), world.min_values, number(limit) - shortfall).report
+    expect report.contains("may have been missed") == is_partial
   }
 }
 

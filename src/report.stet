@@ -3,7 +3,7 @@ import unicode
 import ./advice { Advice }
 import ./arithmetic { Cell }
 import ./audit { Audit, MinValues }
-import ./grid { Grid }
+import ./grid { Grid, count_combinations }
 import ./narrator { Narrator, describe_range, indented }
 import ./narrowing { Narrowing }
 import ./release { Release }
@@ -102,6 +102,15 @@ fn survivors(narrator: Narrator, found: Audit) -> Text {
   "Not pinned down by these deductions:\n" + indented(unicode.format_table(rows, []), 2)
 }
 
+fn partial_warning(release: Release) -> Text {
+  // The option is a Size, so no larger value is worth naming.
+  if count_combinations(release) is some(count) and count <= Size.largest() {
+    return "{partial_check}A full check needs --max-combinations {count}.\n"
+  }
+
+  partial_check
+}
+
 // The report for a release whose ranges settled.
 pub fn findings(
   release: Release,
@@ -120,7 +129,7 @@ pub fn findings(
 
   if not advice.covers.is_empty() { paragraphs.push(plan(narrator, advice)) }
   if not found.survivors.is_empty() { paragraphs.push(survivors(narrator, found)) }
-  if not grid.has_every_combination { paragraphs.push(partial_check) }
+  if not grid.has_every_combination { paragraphs.push(partial_warning(release)) }
   paragraphs.push(caution)
   paragraphs.join("\n")
 }
