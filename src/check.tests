@@ -66,3 +66,79 @@ test "the limit for a full check is left out if the option can't take it" {
   expect last_line_of_warning(56) == "A full check needs --max-combinations 72057594037927936."
   expect last_line_of_warning(each(57, 63, 70)).ends_with("An exposure may have been missed.")
 }
+
+test "a count that July's bulletin printed isn't suggested" {
+  draft = """
+    nest:,period,2026,Jan-Jun,Jul-Dec
+    mark:,<5,1,4
+    table:,July bulletin
+    released:,2026-07-15
+    period,count
+    Jan-Jun,10
+    table:,The year
+    period,count
+    Jul-Dec,<5
+    2026,12
+    """
+  checked = check_draft(draft, 3, 1000)
+  expect checked.verdict == :exposed and checked.report.starts_with("""
+    1 of 1 hidden cell was narrowed to fewer than 3 possible values.
+    Cells are named by period.
+
+    EXPOSED: Jul-Dec is exactly 2
+      Hidden as <5 on line 9, in "The year".
+      Step 1: Jul-Dec is exactly 2
+           12  2026     published on line 10
+        -  10  Jan-Jun  published on line 6
+        =   2
+      So it is exactly 2 (step 1).
+      Worth hiding: 2026 (change 12 to * on line 10).
+
+    Suggested: hide 1 more cell.
+      2026  change 12 to * on line 10
+    The mark * is new, and means at least 5. Declare it with the row  mark:,*,5
+    After that, this check finds no exposure.
+
+    This is not a guarantee
+    """)
+}
+
+test "a released count isn't suggested where a new table prints it too" {
+  draft = """
+    nest:,area,County,North,South
+    mark:,<5,1,4
+    table:,July bulletin
+    released:
+    area,count
+    South,20
+    County,23
+    table:,Annual report
+    area,count
+    North,<5
+    South,20
+    County,23
+    """
+  checked = check_draft(draft, 3, 2)
+  expect checked.verdict == :exposed and checked.report.starts_with("""
+    1 of 1 hidden cell was narrowed to fewer than 3 possible values.
+    Cells are named by area.
+
+    EXPOSED: North is exactly 3
+      Hidden as <5 on line 10, in "Annual report".
+      Step 1: North is exactly 3
+           23  County  published on line 7
+        -  20  South   published on line 6
+        =   3
+      So it is exactly 3 (step 1).
+      No further hiding was found to close this. Merge categories, or use looser marks.
+
+    This release has more combinations
+    """)
+}
+
+test "a count that a released table hid can be exposed by a new one, and hidden there" {
+  bulletin = "table:,July bulletin\nreleased:\narea,count\nNorth,<5 [3]"
+  checked = check_draft(declared + "North,3\n" + bulletin, 3, 1000)
+  expect checked.report.contains(`Hidden as <5 on line 9, in "July bulletin".`)
+  expect checked.report.contains("Worth hiding: North (change 3 to <5 on line 5).")
+}
