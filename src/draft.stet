@@ -47,7 +47,13 @@ pub fn Draft.with_true_counts(self) -> Release? {
 
 // The rows of one table. `settings` has its for: and columns: rows, and `grid` starts with its
 // headings.
-type Section { title: Text, line: Size, settings: List<Row> = [], grid: List<Row> = [] }
+type Section {
+  title: Text,
+  line: Size,
+  is_released: Bool = false,
+  settings: List<Row> = [],
+  grid: List<Row> = [],
+}
 
 fn split_into_sections(take rows: List<Row>) -> List<Section> {
   var sections = List<Section>()
@@ -57,6 +63,14 @@ fn split_into_sections(take rows: List<Row>) -> List<Section> {
       some(:title) => {
         [title] = row.cells else fail row.mistake("table: needs a title, in one cell")
         sections.push(Section { title, line: row.line })
+      }
+      some(:released) => {
+        edit section = sections.last() else fail row.mistake("expected table: before this row")
+        if not section.grid.is_empty() {
+          fail row.mistake("released: has to come before the table's headings")
+        }
+
+        section.is_released = true
       }
       some(:filter) | some(:columns) | none => {
         edit section = sections.last() else fail row.mistake("expected table: before this row")
@@ -181,7 +195,13 @@ fn Draft.add_table(edit self, section: Section) {
       text = row.cells[layout.row_dimensions.size + column]
       (figure, true_count) = read_figure(text, @release.marks, row)
       if true_count is some(count) { @true_counts[@release.entries.size] = count }
-      @release.entries.push(Entry { place, figure, title: section.title, line: row.line })
+      @release.entries.push(Entry {
+        place,
+        figure,
+        title: section.title,
+        line: row.line,
+        is_released: section.is_released,
+      })
     }
   }
 }

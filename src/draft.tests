@@ -33,6 +33,20 @@ test "an entry knows its table and its line" {
   expect entry.title == "T" and entry.line == 7
 }
 
+test "released: is for its own table alone, and the rest of its row is ignored" {
+  settings = each(
+    "released:\nfor:,age,Child",
+    "for:,age,Child\nReleased:,2026-07-15,by post",
+    "released:,July\nfor:,age,Child\nreleased:,August",
+  )
+
+  tables =
+    "table:,T\ncount\n9\ntable:,U\n{settings}\narea,count\nNorth,<5\nSouth,5\ntable:,V\ncount\n9"
+  expect read_draft(declared + tables).release.entries.map(entry => entry.is_released)
+    == [false, true, true, false]
+  expect entries_of(tables)[1] == "North Child <5"
+}
+
 fn complaint(tables: Str) -> Text {
   _ = read_draft(declared + tables) catch e { return "{e.line}: {e.message}" }
   "none"
@@ -56,6 +70,9 @@ test "a mistake in a table's layout" {
     == `5: with no columns:, the headings are dimensions and then "count"`
   expect complaint("table:,T\ncount\n1\nfor:,age,Child")
     == "7: for: and columns: have to come before the table's headings"
+  expect complaint("released:\ntable:,T\ncount\n1") == "4: expected table: before this row"
+  expect complaint("table:,T\ncount\nreleased:\n1")
+    == "6: released: has to come before the table's headings"
 }
 
 test "a mistake in a row of figures" {

@@ -24,8 +24,9 @@ pub spec fn Figure.allows(self, count: Int) -> Bool {
 // Says who is counted, with a category for each of the release's dimensions.
 pub type Place = List<Category>
 
-// A figure where it's printed. Entries with the same place are the same count.
-pub data Entry { place: Place, figure: Figure, title: Text, line: Size }
+// A figure where it's printed. Entries with the same place are the same count. A released one is in
+// a table that's already public.
+pub data Entry { place: Place, figure: Figure, title: Text, line: Size, is_released: Bool }
 
 pub data Release { dimensions: List<Dimension>, marks: List<Mark>, entries: List<Entry> }
 

@@ -11,6 +11,7 @@ pub table Keyword | label: Str {
   title           | "table:"
   filter          | "for:"
   columns         | "columns:"
+  released        | "released:"
 }
 
 // `cells` leaves out the keyword. A row with no keyword is a table's heading or its figures.
