@@ -258,6 +258,15 @@ pub fn advise(release: Release, grid: Grid, first: Audit, min_values: MinValues)
   // Each cover is for a count that's published, and its mark is true of that count.
   claim if succeeds { are_truthful(result.covers, grid, release.entries) }
 
+  // No cover is for a count that the public already has.
+  claim if succeeds and grid.has_entries(release.entries) {
+    every entry in release.entries {
+      if entry.is_released and entry.figure is :published(_) {
+        cover_of(result.covers, grid, entry) is none
+      }
+    }
+  }
+
   if first.exposed.is_empty() {
     return Advice { covers: Map(), new_mark: none, still_exposed: Set() }
   }

@@ -228,8 +228,10 @@ test "the steps can be followed from the published tables alone" (seed: u64, is_
   world.follow_steps(world.report(is_full))
 }
 
-// Makes the changes that a report suggests, each of which has to leave the draft truthful.
+// Makes the changes that a report suggests, each of which has to leave the draft truthful, and be
+// to a count that the public doesn't have yet.
 fn World.follow(edit self, report: Str) {
+  already_public = @already_public()
   for line in report.lines() {
     words = words_of(line)
     if words is ["The", "mark", symbol, "is", "new,", ..] {
@@ -242,7 +244,7 @@ fn World.follow(edit self, report: Str) {
   for line in report.lines() {
     words = words_of(line)
     [name, "change", count, "to", mark, ..] = words else continue
-    expect @meaning(mark).has(@count(name))
+    expect @meaning(mark).has(@count(name)) and not already_public.has(name)
     expect @printed().count(printed => printed == Printed { name, figure: count }) == words.size - 7
     for word in words[7..] {
       edit printed = @lines[number(word) - 1].printed.first_where(
@@ -310,14 +312,26 @@ test "an exposure gets no suggestion only if hiding everything would leave it" (
   report = world.report(is_full: true)
   exposed = exposed_in(report)
 
-  // A count that would itself be exposed stays published.
-  var keep = Set<Text>(), left = world.exposed_after_hiding(keep)
+  // A count that's already public stays published, and so does one that would itself be exposed.
+  var keep = world.already_public(), left = world.exposed_after_hiding(keep)
   while not exposed.has_all(left) {
     keep.add_all(left.difference(exposed))
     left = world.exposed_after_hiding(keep)
   }
 
   expect exposed_in(report, "No further hiding") == left
+}
+
+test "released tables are checked as any others are" (seed: u64, is_full: Bool) {
+  world = random_world(seed)
+  var unreleased = copy world
+  for edit line in unreleased.lines {
+    if line.cells.first() == "released:" { line.cells = [] }
+  }
+
+  (report, plain) = (world.report(is_full), unreleased.report(is_full))
+  expect world.ranges_in(report) == world.ranges_in(plain)
+    and exposed_in(report) == exposed_in(plain)
 }
 
 test "the true counts make no difference to the report" (seed: u64, is_full: Bool) {

@@ -132,7 +132,16 @@ pub fn random_world(seed: u64) -> World {
   table_count = rng.below(5)
   for _ in 0..table_count { world.add_table(edit rng) }
   if table_count == 0 or rng.below(3) == 0 { world.add_list(edit rng) }
+  if rng.below(2) == 0 { world.release_some_tables(edit rng) }
   world
+}
+
+fn World.release_some_tables(edit self, edit rng: random.Rng) {
+  for at in reverse 0..@lines.size {
+    if @lines[at].cells.first() == "table:" and rng.below(2) == 0 {
+      @lines.insert(at + 1, Line { cells: ["released:", "July"] })
+    }
+  }
 }
 
 fn World.add_line(edit self, take cells: List<Text>) { @lines.push(Line { cells }) }
@@ -259,6 +268,20 @@ pub fn World.totals(self) -> List<Total> {
 }
 
 pub fn World.printed(self) -> List<Printed> { @lines.flat_map(line => line.printed) }
+
+// Returns the cells that some released table prints as a number.
+pub fn World.already_public(self) -> Set<Text> {
+  var names = Set<Text>(), is_released = false
+  for line in @lines {
+    if line.cells.first() == "table:" { is_released = false }
+    if line.cells.first() == "released:" { is_released = true }
+    for printed in line.printed {
+      if is_released and not printed.is_hidden() { _ = names.add(printed.name) }
+    }
+  }
+
+  names
+}
 
 pub fn World.random_printed(self, edit rng: random.Rng) -> edit Printed {
   filled = List.filled_by(@lines.size, at => at).filter(at => not @lines[at].printed.is_empty())
