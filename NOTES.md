@@ -12,9 +12,6 @@
   0-17 and 38 for 0-15, anyone can tell that 2 were 16 or 17, and the check exits with 0. So it does
   for a 2 that's printed by mistake. The alternative is to report any count that's pinned down
   inside the small counts' mark.
-- **Should a suggestion name a cell of an earlier release?** It may, and hiding that cell in the
-  draft then passes the check while the public still has it. The alternative is a keyword for a
-  table that's already out.
 - **Should nests be inferred, or look-alike dimensions refused?** Neither is. `All,0-17,18+` and
   `All,0-4,5-17,18+` don't link 0-17 to 0-4 and 5-17 unless All or 18+ is known. Nests for `area`
   and `Area` make two dimensions. Either can lose an exposure with no warning.
@@ -34,6 +31,7 @@
 5. If the checker finds that my tables contradict each other, I get the contradiction and no ranges.
 6. If I hide the suggested cells, the exposures that they were said to close are gone.
 7. Exit code 0 means that the check was full and found no exposure.
+8. No suggestion names a count that a released table prints as a number.
 
 ## Other rules that a user would notice
 
@@ -49,5 +47,7 @@
 - Suggestions favor counts that aren't zero or at the very end of their mark, then those that pair
   up with cells that are hidden already, then those with room on both sides, then smaller ones.
   Needless ones are dropped, unless their number times the number of cells is over 2,000,000.
-- An exposure that would remain with every such count hidden gets no suggestion, and says so.
+- An exposure that would remain even if every count that may be suggested were hidden gets no
+  suggestion, and says so.
+- A count that a released table hid may be suggested where a new table prints it.
 - Counts and their totals have to fit in a signed 64-bit integer, or the draft isn't checked.

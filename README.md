@@ -69,7 +69,10 @@ A draft is one CSV file in UTF-8, which you can keep in a spreadsheet.
 | `table:,TITLE` | Starts a table. Its headings name the dimensions of its rows, and then its columns. It covers the whole of any dimension that it doesn't mention. |
 | `for:,DIMENSION,CATEGORY` | The table covers only this category. |
 | `columns:,DIMENSION` | The columns are categories of this dimension. Without it, there's one, headed `count`. |
+| `released:,…` | The table is already public, so no count that it prints as a number is suggested, even where a new table prints it too. It's checked like any other. The rest of the row, such as a date, is ignored. |
 | `note:,…` | Ignored, like a blank row. |
+
+`for:`, `columns:` and `released:` go between `table:` and the headings.
 
 A figure is a whole number or a mark. You may put the true count in brackets after a mark. It's
 used only to check that the draft adds up.
@@ -78,8 +81,8 @@ Nest each band in the finer ones that make it up. If one table has 0-17 and anot
 5-17, write `nest:,age,0-17,0-4,5-17`. Two ways to split all ages don't say that by themselves.
 
 All of a draft's tables count the same events. To check cases and deaths together, make that a
-dimension: `nest:,outcome,Cases,Died,Survived`. Include earlier releases that overlap, too, but
-note that a suggestion can't tell their cells from those that you're still free to hide.
+dimension: `nest:,outcome,Cases,Died,Survived`. Include earlier releases that overlap, too, and
+give each of their tables a `released:` row.
 
 ## What it doesn't catch
 
@@ -117,11 +120,13 @@ some counts fit every figure and add up as the nests say.
 - **Hiding the suggested cells closes every exposure** but those said to remain, and opens no new
   one. Each suggested mark fits its count. The program checks its plan again on every run, and the
   proof is that it returns only a plan that passed.
+- **No suggested cell is a count that a released table prints as a number.**
 
 **Only tested,** by examples and on random releases whose reports are read back from their text.
 Those vary the nests, the marks, `--min-values` and the tables' layout.
 
-- Reading the draft, which includes telling true counts from published ones.
+- Reading the draft, which includes telling true counts from published ones, and which tables are
+  released.
 - That a release within `--max-combinations` gets a full check, and that a larger one keeps to the
   limit and has a report that says so and gives the least limit that would do.
 - The report's text: which steps it prints and in what order, their numbers, the lines that they

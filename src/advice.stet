@@ -42,15 +42,26 @@ spec fn are_truthful(covers: Covers, grid: Grid, entries: [Entry]) -> Bool {
   }
 }
 
-// Returns each published cell that some mark fits, with the mark that says least about it.
+// The covers are truthful, and none is for a count that a released table prints.
+spec fn are_allowed(covers: Covers, grid: Grid, entries: [Entry]) -> Bool {
+  are_truthful(covers, grid, entries) and every cell, _ in covers {
+    every index in grid.entries_of[cell] {
+      index < entries.size and not entries[index].has_made_count_public()
+    }
+  }
+}
+
+// Returns each published cell that can still be hidden and that some mark fits, with the mark that
+// says least about it.
 fn coverable(grid: Grid, entries: [Entry], marks: [Mark], min_values: MinValues) -> Covers {
-  claim are_truthful(result, grid, entries)
+  claim are_allowed(result, grid, entries)
 
   loosest_first = marks
     .filter(mark => not is_too_tight(mark.range, min_values))
     .sorted_by(mark => mark.range.low - (mark.range.high else Int.max_value()))
   var covers = Map<Cell, Cover>()
   for cell, indexes in grid.entries_of {
+    if indexes.any(index => entries[index].has_made_count_public()) { continue }
     for index in indexes {
       :published(count) = entries[index].figure else continue
       mark = loosest_first.first_where(mark => mark.range.has(count)) else continue
@@ -281,7 +292,7 @@ pub fn advise(release: Release, grid: Grid, first: Audit, min_values: MinValues)
   exposed_at_first = Set.of(first.exposed)
   var hopeless = Set<Cell>()
   loop {
-    invariant are_truthful(candidates, grid, release.entries)
+    invariant are_allowed(candidates, grid, release.entries)
 
     hopeless = Set.of(audit_with(candidates, grid, release.entries, min_values).exposed)
     if exposed_at_first.has_all(hopeless) { break }
@@ -290,7 +301,7 @@ pub fn advise(release: Release, grid: Grid, first: Audit, min_values: MinValues)
 
   var covers = Map<Cell, Cover>(), found = first
   loop {
-    invariant are_truthful(covers, grid, release.entries)
+    invariant are_allowed(covers, grid, release.entries)
     invariant if with_covers(covers, grid, release.entries) returns changed
         and audit(grid, changed, min_values) returns again {
       again.exposed == found.exposed

@@ -28,6 +28,8 @@ pub type Place = List<Category>
 // a table that's already public.
 pub data Entry { place: Place, figure: Figure, title: Text, line: Size, is_released: Bool }
 
+pub fn Entry.has_made_count_public(self) -> Bool { @is_released and @figure is :published(_) }
+
 pub data Release { dimensions: List<Dimension>, marks: List<Mark>, entries: List<Entry> }
 
 pub spec fn Release.has_proper_splits(self) -> Bool {
