@@ -1,3 +1,5 @@
+import ./mistake { Mistake }
+
 // A table's first figure is on line 5.
 const declared = "nest:,area,County,North,South\nmark:,<5,1,4\ntable:,Cases\narea,count\n"
 
@@ -141,4 +143,23 @@ test "a count that a released table hid can be exposed by a new one, and hidden 
   checked = check_draft(declared + "North,3\n" + bulletin, 3, 1000)
   expect checked.report.contains(`Hidden as <5 on line 9, in "July bulletin".`)
   expect checked.report.contains("Worth hiding: North (change 3 to <5 on line 5).")
+}
+
+test "a count can't be hidden under area and printed under Area" {
+  draft = """
+    nest:,area,County,North,South
+    nest:,Area,County,North,South
+    mark:,<5,1,4
+    table:,Districts
+    area,count
+    North,<5
+    South,20
+    table:,The north
+    Area,count
+    North,3
+    """
+  expect check_draft(draft, 3, 1000) fails Mistake {
+    line: 2,
+    message: `the dimensions "area" and "Area" differ only in upper and lower case`,
+  }
 }
