@@ -1,4 +1,5 @@
 // Reads the rows of a draft that hold for all of its tables: the nests and the marks.
+import unicode
 import ./arithmetic { Range }
 import ./nesting { Dimension, Nest, Split }
 import ./release { Mark }
@@ -29,6 +30,15 @@ spec fn is_among(row: Row, nests: Map<Text, List<Nest>>) -> Bool {
 pub fn read_dimensions(rows: [Row]) -> List<Dimension> {
   claim if succeeds {
     every dimension in result { dimension.has_proper_splits() }
+  }
+
+  // No two dimensions have the same name, whatever its case.
+  claim if succeeds {
+    every at, dimension in result {
+      every earlier in 0..at {
+        unicode.fold_full(result[earlier].name) != unicode.fold_full(dimension.name)
+      }
+    }
   }
 
   // No nest is lost.

@@ -13,6 +13,37 @@ test "a bad nest is refused" {
   expect read_dimensions(read_rows(text)) fails Mistake { line: 1, .. }
 }
 
+// The names in each row differ only in case. An accent is more than that.
+const spellings = [
+  ["area", "Area", "AREA"],
+  ["région", "Région", "rÉgion"],
+  ["region", "Region", "regioN"],
+  ["straße", "Straße", "STRASSE"],
+  ["φύλος", "Φύλος", "ΦΎΛΟΣ"],
+]
+
+test "nests are refused just where a name first comes in a second spelling" (
+  picks: List<(u8, u8)>,
+) {
+  var text = "", first_spellings = Map<Int, Text>()
+  for at, (word, spelling) in picks {
+    name = spellings[word % 5][spelling % 3]
+    text.add("nest:,{name},All,Part\n")
+    first = copy first_spellings.get_or_insert(word % 5, name)
+    if first == name {
+      expect read_dimensions(read_rows(text)).map(found => found.name) == first_spellings.values()
+      continue
+    }
+
+    expect read_dimensions(read_rows(text + text)) fails Mistake {
+      line: at + 1,
+      message: "the dimensions \"{first}\" and \"{name}\" differ only in upper and lower case",
+    }
+
+    return
+  }
+}
+
 test "a mark has a lowest count, and may have a highest" {
   expect read_marks(read_rows("mark:,<5,1,4\nmark:,[c],0")) == [
     Mark { symbol: "<5", range: Range { low: 1, high: 4 } },
