@@ -12,9 +12,8 @@
   0-17 and 38 for 0-15, anyone can tell that 2 were 16 or 17, and the check exits with 0. So it does
   for a 2 that's printed by mistake. The alternative is to report any count that's pinned down
   inside the small counts' mark.
-- **Should nests be inferred, or look-alike dimensions refused?** Neither is. `All,0-17,18+` and
-  `All,0-4,5-17,18+` don't link 0-17 to 0-4 and 5-17 unless All or 18+ is known. Nests for `area`
-  and `Area` make two dimensions. Either can lose an exposure with no warning.
+- **Should nests be inferred?** They aren't. `All,0-17,18+` and `All,0-4,5-17,18+` don't link 0-17
+  to 0-4 and 5-17 unless All or 18+ is known. That can lose an exposure with no warning.
 - **May the totals be hidden to keep a plan short?** They're chosen late. Two exposures in a table
   of five dimensions, whose counts were mostly zeros, got 16,194 suggestions, although hiding the
   54 printed totals above them closes both.
@@ -37,6 +36,8 @@
 
 - Names of dimensions, categories and marks have to match exactly, apart from spaces around them.
   Keywords and the heading `count` may be in any case. Only a keyword may end in a colon.
+- Two spellings of a dimension are refused at the first `nest:` row with the second. Case is
+  Unicode's, so `straße` and `STRASSE` are refused too.
 - A blank cell in a table is a mistake, and not a zero. So is a count with a sign or a separator.
 - A nest is refused if its parts count a category twice, or if a category is inside itself.
 - A count that's hidden in one table and published in another is exposed.

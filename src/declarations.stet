@@ -52,9 +52,10 @@ pub fn read_dimensions(rows: [Row]) -> List<Dimension> {
     }
   }
 
-  var nests = Map<Text, List<Nest>>()
+  var nests = Map<Text, List<Nest>>(), spellings = Map<Text, Text>()
   for at, row in rows {
     invariant every done in rows[..at] { done.keyword != :nest or is_among(done, nests) }
+    invariant every name, _ in nests { spellings.get(unicode.fold_full(name)) == name }
 
     if row.keyword != :nest { continue }
     if row.cells.size < 3 or row.cells.has("") {
@@ -65,11 +66,26 @@ pub fn read_dimensions(rows: [Row]) -> List<Dimension> {
       fail row.mistake("\"{name}\" ends in a colon, which only a keyword may do")
     }
 
+    // A second spelling would make a second dimension, and hide what the two give away together.
+    name = row.cells[0]
+    first = spellings.get_or_insert(unicode.fold_full(name), name)
+    if first != name {
+      fail row.mistake(
+        "the dimensions \"{first}\" and \"{name}\" differ only in upper and lower case"
+      )
+    }
+
     nest = Nest { line: row.line, whole: row.cells[1], parts: row.cells[2..] }
-    nests.get_or_insert(row.cells[0], []).push(nest)
+    nests.get_or_insert(name, []).push(nest)
   }
 
-  nests.map((name, its_nests) => Dimension(name, its_nests))
+  dimensions = nests.map((name, its_nests) => Dimension(name, its_nests))
+  prove every at, dimension in dimensions { dimension.name == nests.keys()[at] }
+  prove every dimension in dimensions {
+    spellings.get(unicode.fold_full(dimension.name)) == dimension.name
+  }
+
+  dimensions
 }
 
 fn read_mark(row: Row) -> Mark {
