@@ -4,7 +4,7 @@ import random
 import ./arithmetic { Range, Sum, any_count }
 import ./check { Checked, check_draft }
 import ./samples { narrowed_slowly }
-import ./worlds { Printed, Total, World, random_world, words_of }
+import ./worlds { Printed, Total, World, random_world, sparse_world, words_of }
 
 // Checks the draft with every combination of categories or with as few as may be, and closes up the
 // cells' names in the report so that each is one word.
@@ -280,9 +280,8 @@ test "following the suggestions closes the exposures that it should" (seed: u64,
   }
 }
 
-// Returns the cells that the plain model exposes once every count that a mark fits is hidden, apart
-// from those to keep. NOTES.md says which mark each gets.
-fn World.exposed_after_hiding(take self, keep: Set<Text>) -> Set<Text> {
+// Hides every count that a mark fits, apart from those to keep. NOTES.md says which mark each gets.
+fn World.hiding_all_but(take self, keep: Set<Text>) -> World {
   var world = self
   if world.marks.all((_, range) => range.high is not none) {
     highest = world.marks.values().filter_map(range => range.high).max() else 0
@@ -300,10 +299,13 @@ fn World.exposed_after_hiding(take self, keep: Set<Text>) -> Set<Text> {
     }
   }
 
-  ranges = world.expected_ranges()
-  Set.of(
-    ranges.keys().filter(name => ranges.get(name) is some(range) and not world.has_room(range))
-  )
+  world
+}
+
+// Returns the cells that the plain model exposes.
+fn World.exposed(self) -> Set<Text> {
+  ranges = @expected_ranges()
+  Set.of(ranges.keys().filter(name => ranges.get(name) is some(range) and not @has_room(range)))
 }
 
 // Suggesting nothing would keep every other promise about suggestions.
@@ -313,13 +315,61 @@ test "an exposure gets no suggestion only if hiding everything would leave it" (
   exposed = exposed_in(report)
 
   // A count that's already public stays published, and so does one that would itself be exposed.
-  var keep = world.already_public(), left = world.exposed_after_hiding(keep)
+  var keep = world.already_public(), left = world.hiding_all_but(keep).exposed()
   while not exposed.has_all(left) {
     keep.add_all(left.difference(exposed))
-    left = world.exposed_after_hiding(keep)
+    left = world.hiding_all_but(keep).exposed()
   }
 
   expect exposed_in(report, "No further hiding") == left
+}
+
+fn World.published(self) -> Set<Text> {
+  Set.of(@printed().filter(printed => not printed.is_hidden()).map(printed => printed.name))
+}
+
+// The plain plan hides every printed total above an exposed cell, if it may.
+fn World.after_plain_plan(self) -> World {
+  exposed = @exposed()
+  totals = @totals()
+  var above = Set<Text>()
+  loop {
+    size = above.size
+    for total in totals {
+      if total.parts.any(part => exposed.has(part) or above.has(part)) {
+        _ = above.add(total.whole)
+      }
+    }
+
+    if above.size == size { break }
+  }
+
+  @hiding_all_but(@published().difference(above).union(@already_public()))
+}
+
+fn World.check_length_of_plan(self) {
+  report = @report(is_full: true)
+  var followed = copy self
+  followed.follow(report)
+  left = followed.exposed()
+  expect left == exposed_in(report, "No further hiding")
+
+  plain = @after_plain_plan()
+  if plain.exposed() != left { return }
+  before = @published().size
+  expect before - followed.published().size <= 5 * (before - plain.published().size)
+}
+
+// Hiding everything would keep every other promise about suggestions.
+test "a plan is at most five times as long as a plain one that works" (seed: u64, pick: u8) {
+  shapes: List<List<Int>> = [[9, 6], [8, 6, 3], [3, 3, 3, 3], [5, 4, 3, 2]]
+  world = if shapes.get(pick % 5) is some(shape) {
+    sparse_world(seed, shape)
+  } else {
+    random_world(seed)
+  }
+
+  world.check_length_of_plan()
 }
 
 test "released tables are checked as any others are" (seed: u64, is_full: Bool) {

@@ -5,14 +5,14 @@ import ./arithmetic { Range }
 
 data Nest { whole: Text, parts: List<Text> }
 
-// A dimension. It has up to `most_kinds` kinds of people, and each category has a bit for each kind
-// that it covers. The first category is the overall total.
-data Axis { name: Text, categories: Map<Text, u8>, nests: List<Nest> }
+// A dimension. Each category has a bit for each kind of people that it covers. The first category
+// is the overall total.
+data Axis { name: Text, categories: Map<Text, u16>, nests: List<Nest> }
 
-const most_kinds = 4
+const most_kinds = 4  // in an axis of `random_world`
 
 // Each nest is a whole and its parts, with spaces between them.
-fn axis(name: Str, categories: [(Str, u8)], nests: [Str]) -> Axis {
+fn axis(name: Str, categories: [(Str, u16)], nests: [Str]) -> Axis {
   Axis {
     name,
     categories: Map.of(categories, ((label, bits)) => ("{label}", bits)),
@@ -42,13 +42,13 @@ fn county_axes() -> List<Axis> {
 
 // Splits categories at random, so that nests overlap, repeat, share parts and have just one part.
 fn random_axis(edit rng: random.Rng, name: Str) -> Axis {
-  everyone = u8((1 << (2 + rng.below(most_kinds - 1))) - 1)
+  everyone = u16((1 << (2 + rng.below(most_kinds - 1))) - 1)
   var categories = Map.of_pairs([("{name}{everyone}", everyone)]), nests = List<Nest>()
   for _ in 0..1 + rng.below(5) {
     chosen = categories.entry_list()[if rng.below(3) == 0 { 0 } else { rng.below(categories.size) }]
-    var groups = List.filled(most_kinds, u8(0))
+    var groups = List.filled(most_kinds, u16(0))
     for kind in 0..most_kinds {
-      groups[rng.below(most_kinds)] |= chosen.value & u8(1 << kind)
+      groups[rng.below(most_kinds)] |= chosen.value & u16(1 << kind)
     }
 
     groups.retain(bits => bits != 0)
@@ -71,6 +71,21 @@ fn random_axes(edit rng: random.Rng) -> List<Axis> {
   axes
 }
 
+// Has a category for each of `kinds`. The first two may have a subtotal.
+fn plain_axis(edit rng: random.Rng, name: Str, kinds: Int) -> Axis {
+  var categories = Map.of_pairs([("{name}all", u16((1 << kinds) - 1))])
+  var parts = List.filled_by(kinds, kind => "{name}{kind}"), nests = List<Nest>()
+  for kind, part in parts { categories[part] = u16(1 << kind) }
+  if kinds > 2 and rng.below(4) == 0 {
+    categories["{name}sub"] = 3
+    nests.push(Nest { whole: "{name}sub", parts: parts[..2] })
+    parts = ["{name}sub"] + parts[2..]
+  }
+
+  nests.push(Nest { whole: "{name}all", parts })
+  Axis { name, categories, nests }
+}
+
 pub fn words_of(line: Str) -> List<Text> { line.words().map(word => "{word}") }
 
 // A cell's name is its categories with slashes between them, and no spaces.
@@ -86,19 +101,42 @@ fn combinations(choices: [List<Text>]) -> List<List<Text>> {
   found
 }
 
+fn Axis.covering(self, kind: Int) -> List<Text> {
+  @categories.filter_map((label, bits) => {
+    if ((bits >> kind) & 1) == 1 { some("{label}") } else { none }
+  })
+}
+
 // Returns the count for every cell's name, in a population with up to `most` of each kind.
 fn population(edit rng: random.Rng, axes: [Axis], most: Int) -> Map<Text, Int> {
   var counts = Map<Text, Int>()
   for kinds in 0..most_kinds.pow(axes.size) {
     people = rng.below(most + 1)
-    covering = List.filled_by(axes.size, at => {
-      kind = kinds / most_kinds.pow(at) % most_kinds
-      axes[at].categories.filter_map((label, bits) => {
-        if ((bits >> kind) & 1) == 1 { some("{label}") } else { none }
-      })
-    })
+    covering =
+      List.filled_by(axes.size, at => axes[at].covering(kinds / most_kinds.pow(at) % most_kinds))
 
     for labels in combinations(covering) { counts.get_or_insert(labels.join("/"), 0) += people }
+  }
+
+  counts
+}
+
+// The same for axes with these numbers of kinds, where most counts are 0 and a few are small.
+fn sparse_population(edit rng: random.Rng, axes: [Axis], shape: [Int]) -> Map<Text, Int> {
+  var size = 1
+  for kinds in shape { size *= kinds }
+  var people = List.filled_by(size, _ => if rng.below(10) < 3 { 5 + rng.below(11) } else { 0 })
+  for _ in 0..1 + rng.below(2) { people[rng.below(size)] = 1 + rng.below(4) }
+
+  var counts = Map<Text, Int>()
+  for position, count in people {
+    var rest = position, covering = List<List<Text>>()
+    for at, kinds in shape {
+      covering.push(axes[at].covering(rest % kinds))
+      rest /= kinds
+    }
+
+    for labels in combinations(covering) { counts.get_or_insert(labels.join("/"), 0) += count }
   }
 
   counts
@@ -122,18 +160,53 @@ pub fn random_world(seed: u64) -> World {
   axes = random_axes(edit rng)
   most = 1 + rng.below(12)
   var world = World { axes, counts: population(edit rng, axes, most), min_values: 2 + rng.below(5) }
-  for each_axis in axes {
-    for nest in each_axis.nests {
-      world.add_line(["nest:", each_axis.name, nest.whole] + nest.parts)
-    }
-  }
-
+  world.add_nests()
   world.add_marks(edit rng)
   table_count = rng.below(5)
   for _ in 0..table_count { world.add_table(edit rng) }
   if table_count == 0 or rng.below(3) == 0 { world.add_list(edit rng) }
   if rng.below(2) == 0 { world.release_some_tables(edit rng) }
   world
+}
+
+// A rare disease, in one table that has every total. `shape` has the number of kinds in each
+// dimension. There may be a released table too, with just one of the counts.
+pub fn sparse_world(seed: u64, shape: [Int]) -> World {
+  var rng = random.new(seed)
+  axes = List.filled_by(shape.size, at => plain_axis(edit rng, ["a", "b", "c", "d"][at], shape[at]))
+  counts = sparse_population(edit rng, axes, shape)
+  var world = World { axes, counts, min_values: 2 + rng.below(2) }
+  world.add_nests()
+  world.add_mark("<5", Range { low: 1, high: 4 })
+  if rng.below(2) == 0 {
+    world.add_mark("*", Range { low: 5 * rng.below(2), high: none })
+  }
+
+  names = counts.keys()
+  world.add_small_counts_hidden(names, is_released: false)
+  if rng.below(3) == 0 {
+    world.add_small_counts_hidden([names[rng.below(names.size)]], is_released: true)
+  }
+
+  world
+}
+
+fn World.add_small_counts_hidden(edit self, names: [Text], is_released: Bool) {
+  @add_line(["table:", "List"])
+  if is_released { @add_line(["released:"]) }
+  @add_line(@axes.map(each_axis => each_axis.name) + ["count"])
+  for name in names {
+    figure: Text = if 1 <= @count(name) <= 4 { "<5" } else { "{@count(name)}" }
+    @lines.push(Line { cells: labels_of(name), printed: [Printed { name, figure }] })
+  }
+}
+
+fn World.add_nests(edit self) {
+  for each_axis in copy @axes {
+    for nest in each_axis.nests {
+      @add_line(["nest:", each_axis.name, nest.whole] + nest.parts)
+    }
+  }
 }
 
 fn World.release_some_tables(edit self, edit rng: random.Rng) {
@@ -310,8 +383,8 @@ pub fn World.draft(self, with_true_counts: Bool = false) -> Text {
     .join("")
 }
 
-test "a world's counts add up as its nests say, and fit its figures" (seed: u64) {
-  world = random_world(seed)
+test "a world's counts add up as its nests say, and fit its figures" (seed: u64, is_sparse: Bool) {
+  world = if is_sparse { sparse_world(seed, [4, 3, 2]) } else { random_world(seed) }
   for total in world.totals() {
     expect world.count(total.whole) == total.parts.sum(part => world.count(part))
   }
