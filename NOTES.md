@@ -14,9 +14,6 @@
   inside the small counts' mark.
 - **Should nests be inferred?** They aren't. `All,0-17,18+` and `All,0-4,5-17,18+` don't link 0-17
   to 0-4 and 5-17 unless All or 18+ is known. That can lose an exposure with no warning.
-- **May the totals be hidden to keep a plan short?** They're chosen late. Two exposures in a table
-  of five dimensions, whose counts were mostly zeros, got 16,194 suggestions, although hiding the
-  54 printed totals above them closes both.
 - **May a step leave out its zeros?** It lists every other part of its total. For a rare disease in
   8,000 tracts by 52 weeks, that made a report of 835 MB.
 
@@ -48,6 +45,9 @@
 - Suggestions favor counts that aren't zero or at the very end of their mark, then those that pair
   up with cells that are hidden already, then those with room on both sides, then smaller ones.
   Needless ones are dropped, unless their number times the number of cells is over 2,000,000.
+- A plan that passes five times the plain plan's length keeps those of its earliest cells that
+  protect each other, and hides the totals above the exposures that are left. If that isn't enough,
+  it's the plain plan. Needless cells are dropped from either, as above.
 - An exposure that would remain even if every count that may be suggested were hidden gets no
   suggestion, and says so.
 - A count that a released table hid may be suggested where a new table prints it.

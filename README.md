@@ -26,6 +26,10 @@ Its report on that draft includes:
 One more hidden cell is seldom enough, so the report goes on to list a set of cells to hide
 together, which it has checked again. Keep the report as confidential as the counts.
 
+That plan prefers small counts to totals, up to a point. The *plain plan* is every printed total
+above an exposed cell, at any height, that may be suggested and that a mark fits. Wherever that
+closes the same exposures and opens none, the suggested plan is at most five times as long.
+
 | Option | Meaning |
 |-|-|
 | `--min-values N` | A hidden cell is exposed if fewer than N values remain possible. The default is 3. |
@@ -136,8 +140,9 @@ Those vary the nests, the marks, `--min-values` and the tables' layout.
 - That narrowing and the search for suggestions end.
 - That an exposure gets a suggestion whenever hiding every count that can be hidden would close it.
 - That no one suggested cell is needless in a small release, and that a lone exposure in a two-way
-  table gets at most 15. A plan may still be far longer than the shortest, above all in a large
-  table with many dimensions.
+  table gets at most 15.
+- That a plan is at most five times as long as a plain plan that works. Where the plain plan
+  doesn't, as when a total above the exposure is released, a plan can run to thousands of cells.
 - That the report makes no promise of safety.
 
 **Checked at run time:** a total that doesn't fit in 64 bits stops the check with exit code 2. It

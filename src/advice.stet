@@ -1,5 +1,6 @@
 // Chooses further cells to hide. It hides a figure from each exposure's steps, checks the release
-// again, and goes on until that finds no exposure that hiding could close.
+// again, and goes on until that finds no exposure that hiding could close. If that runs away, it
+// hides the totals above the exposures instead.
 import ./arithmetic { Cell, Range, TooLarge, sums_by_cell }
 import ./audit { Audit, MinValues, audit, is_too_tight }
 import ./grid { Grid }
@@ -201,6 +202,8 @@ fn add_covers(
 // keeps that to a few seconds, and a larger plan is left as it is.
 const max_trimming_work = 2_000_000
 
+fn most_to_trim(grid: Grid) -> Int { max_trimming_work / grid.places.size }
+
 // With the covers in place, a check finds no exposure but these.
 spec fn leaves_only(
   cells: Set<Cell>,
@@ -228,7 +231,28 @@ fn is_enough(
   audit_with(covers, grid, entries, min_values).exposed.all(cell => hopeless.has(cell))
 }
 
-// Removes the covers that later ones have made needless.
+// Removes the covers that would be exposed themselves, and returns what's exposed with the others.
+fn drop_exposed(
+  edit covers: Covers,
+  first: Audit,
+  grid: Grid,
+  entries: [Entry],
+  min_values: MinValues,
+) -> Set<Cell> {
+  claim every cell, cover in covers { (old covers).get(cell) == cover }
+  claim if succeeds {
+    every cell in result { first.exposed.has(cell) }
+  }
+
+  exposed_at_first = Set.of(first.exposed)
+  loop {
+    exposed = Set.of(audit_with(covers, grid, entries, min_values).exposed)
+    if exposed_at_first.has_all(exposed) { return exposed }
+    covers.retain((cell, _) => exposed_at_first.has(cell) or not exposed.has(cell))
+  }
+}
+
+// Removes the covers that later ones have made needless, unless there are too many.
 fn trim(
   edit covers: Covers,
   hopeless: Set<Cell>,
@@ -241,6 +265,7 @@ fn trim(
     identical(covers, old covers) or leaves_only(hopeless, covers, grid, entries, min_values)
   }
 
+  if covers.size > most_to_trim(grid) { return }
   loop {
     size = covers.size
     for cell in covers.keys() {
@@ -251,6 +276,56 @@ fn trim(
 
     if covers.size == size { return }
   }
+}
+
+// The plain plan hides the totals above every exposure. Where that's enough, a plan may be at most
+// this many times as long.
+const max_times_plain = 5
+
+// Returns the candidates that are totals above these cells, at any height.
+fn totals_above(cells: [Cell], candidates: Covers, grid: Grid) -> Covers {
+  claim every cell, cover in result { candidates.get(cell) == cover }
+
+  sums_of = sums_by_cell(grid.places.size, grid.sums)
+  var totals = Map<Cell, Cover>(), above = Set<Cell>(), waiting = copy cells
+  while waiting.pop() is some(cell) {
+    for sum in sums_of[cell] {
+      whole = grid.sums[sum].whole
+      if whole == cell or not above.add(whole) { continue }
+      waiting.push(whole)
+      if candidates.get(whole) is some(cover) { totals[whole] = cover }
+    }
+  }
+
+  totals
+}
+
+// Returns a plan to use in place of one that ran away. Its earliest covers are kept if they protect
+// each other, so that only the exposures which they leave cost their totals.
+fn shortened(
+  runaway: Covers,
+  plain: Covers,
+  hopeless: Set<Cell>,
+  first: Audit,
+  grid: Grid,
+  entries: [Entry],
+  min_values: MinValues,
+) -> Covers {
+  claim if succeeds {
+    every cell, cover in result { runaway.get(cell) == cover or plain.get(cell) == cover }
+  }
+
+  claim if succeeds {
+    identical(result, plain) or leaves_only(hopeless, result, grid, entries, min_values)
+  }
+
+  // This leaves room for all of the plain plan.
+  earliest = Set.of(runaway.keys().first_items((max_times_plain - 1) * plain.size))
+  var covers = copy runaway
+  covers.retain((cell, _) => earliest.has(cell))
+  left = drop_exposed(edit covers, first, grid, entries, min_values).difference(hopeless)
+  for cell, cover in totals_above(left.keys(), plain, grid) { covers[cell] = cover }
+  if is_enough(covers, hopeless, grid, entries, min_values) { covers } else { plain }
 }
 
 // `first` is the audit of the release as it stands.
@@ -289,20 +364,18 @@ pub fn advise(release: Release, grid: Grid, first: Audit, min_values: MinValues)
 
   // What's exposed with every candidate hidden is beyond help. A candidate that would be is
   // dropped.
-  exposed_at_first = Set.of(first.exposed)
-  var hopeless = Set<Cell>()
-  loop {
-    invariant are_allowed(candidates, grid, release.entries)
+  entries = release.entries
+  hopeless = drop_exposed(edit candidates, first, grid, entries, min_values)
 
-    hopeless = Set.of(audit_with(candidates, grid, release.entries, min_values).exposed)
-    if exposed_at_first.has_all(hopeless) { break }
-    candidates.retain((cell, _) => exposed_at_first.has(cell) or not hopeless.has(cell))
-  }
+  plain = totals_above(first.exposed, candidates, grid)
+  is_plain_enough = is_enough(plain, hopeless, grid, entries, min_values)
+  longest = if is_plain_enough { max_times_plain * plain.size } else { Int.max_value() }
 
+  // The search may go past `longest` while trimming could still bring it back.
   var covers = Map<Cell, Cover>(), found = first
-  loop {
-    invariant are_allowed(covers, grid, release.entries)
-    invariant if with_covers(covers, grid, release.entries) returns changed
+  while covers.size <= max(longest, most_to_trim(grid)) {
+    invariant are_allowed(covers, grid, entries)
+    invariant if with_covers(covers, grid, entries) returns changed
         and audit(grid, changed, min_values) returns again {
       again.exposed == found.exposed
     }
@@ -310,13 +383,17 @@ pub fn advise(release: Release, grid: Grid, first: Audit, min_values: MinValues)
     targets = found.exposed.filter(cell => not hopeless.has(cell))
     if targets.is_empty() { break }
     add_covers(edit covers, targets, found, candidates, grid, min_values)
-    found = audit_with(covers, grid, release.entries, min_values)
+    found = audit_with(covers, grid, entries, min_values)
   }
 
-  if covers.size <= max_trimming_work / grid.places.size {
-    trim(edit covers, hopeless, grid, release.entries, min_values)
+  trim(edit covers, hopeless, grid, entries, min_values)
+  if covers.size > longest {
+    covers = shortened(covers, plain, hopeless, first, grid, entries, min_values)
+    prove are_allowed(covers, grid, entries)
+    trim(edit covers, hopeless, grid, entries, min_values)
   }
 
+  prove are_allowed(covers, grid, entries)
   uses_new_mark = covers.any((_, cover) => cover.mark == new_mark)
   Advice { covers, new_mark: if uses_new_mark { new_mark } else { none }, still_exposed: hopeless }
 }

@@ -1,6 +1,7 @@
 import random
+import ./check { check_draft }
 import ./draft { read_draft }
-import ./worlds { random_world }
+import ./worlds { random_world, sparse_world }
 
 const declared = """
   nest:,area,County,North,South,West
@@ -125,4 +126,29 @@ test "no suggested cell is needless" (seed: u64) {
     _ = fewer.swap_remove(cell)
     expect audit_with(fewer, grid, release.entries, 3).exposed.size > advice.still_exposed.size
   }
+}
+
+test "where one exposure's search runs away, another still gets small counts" {
+  rare = sparse_world(6, [8, 6, 3, 2]).draft().replace("List\n", "List\nfor:,disease,Rare\n")
+  common = """
+    nest:,disease,Any,Rare,Common
+    nest:,area,County,North,South,West
+    nest:,age,All,Child,Adult
+    table:,T
+    for:,disease,Common
+    columns:,age
+    area,Child,Adult,All
+    North,<5,12,14
+    South,14,30,44
+    West,25,33,58
+    County,41,75,116
+    """
+  plan = check_draft(rare + common, 3, 0).report.lines().filter(line => line.contains("  change "))
+  for_common = plan.filter(line => line.contains("Common"))
+  for_rare = plan.filter(line => line.contains("Rare"))
+  expect for_common.size == 3
+    and not for_common.any(line => line.contains("County") or line.contains("All"))
+
+  // The names of the rare disease's totals end in "all".
+  expect not for_rare.is_empty() and for_rare.all(line => line.contains("all / "))
 }
