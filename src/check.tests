@@ -163,3 +163,50 @@ test "a count can't be hidden under area and printed under Area" {
     message: `the dimensions "area" and "Area" differ only in upper and lower case`,
   }
 }
+
+// Returns the first step for a county with these parts, without the report's indent.
+fn first_step(parts: Str, figures: Str) -> Text {
+  draft = "nest:,area,County,{parts}\nmark:,<5,1,4\ntable:,Cases\narea,count\n{figures.replace(" ", "\n")}"
+  lines = check_draft(draft, 3, 1000).report.lines()
+  start = lines.find_where(line => line.contains("Step 1")) else panic("it has a step")
+  rows = lines[start..].find_where(line => line.contains("So it is")) else panic("it concludes")
+  lines[start..start + rows].map(line => line[2..]).join("\n")
+}
+
+test "five parts that are published as 0 share a row" {
+  expect first_step("A,B,C,D,E,F,G", "A,0 B,<5 C,0 D,20 E,0 F,0 G,0 County,23") == """
+    Step 1: B is exactly 3
+         23  County   published on line 12
+      -  20  D        published on line 8
+      -   0  5 parts  each published as 0
+      =   3
+    """
+  expect first_step("A,B,C,D,E,F", "A,0 B,0 C,0 D,0 E,0 F,7 County,<5") == """
+    Step 1: County is exactly 7
+         7  F        published on line 10
+      +  0  5 parts  each published as 0
+      =  7
+    """
+}
+
+test "five parts that can't be negative share a row, and four zeros don't" {
+  expect first_step("A,B,C,D,E,F,G,H,I,J,K", "B,<5 D,20 H,0 I,0 J,0 K,0 County,22") == """
+    Step 1: B is at most 2
+         22  County   published on line 11
+      -  20  D        published on line 6
+      -   0  H        published on line 7
+      -   0  I        published on line 8
+      -   0  J        published on line 9
+      -   0  K        published on line 10
+      -   0  5 parts  at least: no count is negative
+      =   2
+    """
+}
+
+test "a shared row that comes first has no sign" {
+  expect first_step("A,B,C,D,E", "A,0 B,0 C,0 D,0 E,0 County,<5") == """
+    Step 1: County is exactly 0
+         0  5 parts  each published as 0
+      =  0
+    """
+}
