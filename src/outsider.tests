@@ -139,16 +139,54 @@ fn World.cited(self, name: Str, text: Str, steps: [Followed]) -> Followed {
   known
 }
 
+const as_unknown = "at least: no count is negative"
+
+// Returns the parts that should share a row in a step with these rows, by that row's reason.
+fn World.sharing(self, parts: [Text], rows: [Text]) -> Map<Text, List<Text>> {
+  printed = @printed()
+  var groups = Map<Text, List<Text>>()
+  groups["each published as 0"] = parts.filter(name => printed.has(Printed { name, figure: "0" }))
+  groups[as_unknown] = parts.filter(name => {
+    not printed.any(figure => figure.name == name)
+      and rows.all(row => not row.contains(" {name} ") or row.ends_with(as_unknown))
+  })
+
+  groups.retain((_, names) => names.size >= 5)
+  groups
+}
+
+// Returns the parts that share rows, or none unless the rows are just the other cells of this
+// total. `listed` has the cells that have rows of their own.
+fn World.shared_parts(self, total: Total, name: Str, listed: [Text], rows: [Text]) -> List<Text>? {
+  is_whole = total.whole == name
+  if not is_whole and not total.parts.has(name) { return none }
+  others = total.parts.filter(part => part != name)
+  groups = @sharing(others, rows)
+  shared = groups.values().flat_map(names => names)
+  own_rows = others.filter(part => not shared.has(part))
+  if listed != if is_whole { own_rows } else { [total.whole] + own_rows } { return none }
+
+  // Only the first row has no sign, and the shared ones come last.
+  sign = if is_whole { "+" } else { "-" }
+  if rows[0].starts_with(sign) or not rows[1..].all(row => row.starts_with(sign)) { return none }
+  expected = groups.map((reason, names) => words_of("0 {names.size} parts {reason}"))
+  if rows[listed.size..].map(row => words_of(row.trim_prefix(sign))) != expected { return none }
+  shared
+}
+
 // Checks a step's heading and the rows of its arithmetic. Its cells have to be those of one total.
 fn World.follow_step(self, lines: [Text], steps: [Followed], totals: [Total]) -> Followed {
   heading = words_of(lines[0])
   expect number(heading[1]) == steps.size + 1
   var step = Followed { name: heading[2], range: range_of_words(heading[4..]) }
-  var added = List<Text>(), subtracted = List<Text>(), total = 0
-  for line in lines[1..lines.size - 1] {
+  rows = lines[1..lines.size - 1]
+  var listed = List<Text>(), total = 0
+  for line in rows {
     var words = words_of(line)
     is_added = words[0] != "-"
     if words[0] is "-" | "+" { _ = words.remove(0) }
+    expect not line.ends_with(as_unknown) or heading.has(if is_added { "least" } else { "most" })
+    if words[2] == "parts" { continue }
     (value, name) = (number(words[0]), words[1])
     known = @cited(name, words[2..].join(" "), steps)
     step.rests_on.add_all(known.rests_on)
@@ -163,16 +201,14 @@ fn World.follow_step(self, lines: [Text], steps: [Followed], totals: [Total]) ->
     }
 
     total += if is_added { value } else { -value }
-    if is_added { added.push(name) } else { subtracted.push(name) }
+    listed.push(name)
   }
 
   expect words_of(lines[lines.size - 1]) == ["=", "{total}"]
   expect number(heading[heading.size - 1]) == total
-  expect totals.any(nest => {
-    (nest.whole == step.name and nest.parts == added and subtracted.is_empty())
-      or (added == [nest.whole] and nest.parts.sorted() == (subtracted + [step.name]).sorted())
-  })
-
+  shared = totals.filter_map(nest => @shared_parts(nest, step.name, listed, rows))
+  expect not shared.is_empty()
+  step.rests_on.extend(shared[0].map(name => "{name} at least 0"))
   step
 }
 
@@ -226,6 +262,15 @@ fn World.follow_steps(self, report: Str) {
 test "the steps can be followed from the published tables alone" (seed: u64, is_full: Bool) {
   world = random_world(seed)
   world.follow_steps(world.report(is_full))
+}
+
+test "many zeros share a row, and the steps can still be followed" (seed: u64, is_miscopied: Bool) {
+  var rng = random.new(seed)
+  var world =
+    sparse_world(seed, [5 + rng.below(11), 1 + rng.below(3)].first_items(1 + rng.below(2)))
+  world.withhold_some_zeros(edit rng)
+  if is_miscopied { world.random_printed(edit rng).figure = "{rng.below(9)}" }
+  world.follow_steps(world.check(is_full: true).report)
 }
 
 // Makes the changes that a report suggests, each of which has to leave the draft truthful, and be

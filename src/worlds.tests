@@ -201,6 +201,20 @@ fn World.add_small_counts_hidden(edit self, names: [Text], is_released: Bool) {
   }
 }
 
+// In a sparse world, hides a few zeros if a mark fits them, and may leave out many.
+pub fn World.withhold_some_zeros(edit self, edit rng: random.Rng) {
+  can_hide = @marks.get("*") is some(range) and range.has(0)
+  share_left_out = rng.below(4)
+  for edit line in @lines {
+    if line.printed.first()?.figure != "0" or line.cells.all(cell => cell.ends_with("all")) { continue }
+    if rng.below(4) < share_left_out {
+      line = Line { cells: [] }
+    } else if can_hide and rng.below(8) == 0 {
+      line.printed[0].figure = "*"
+    }
+  }
+}
+
 fn World.add_nests(edit self) {
   for each_axis in copy @axes {
     for nest in each_axis.nests {
