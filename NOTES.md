@@ -14,8 +14,6 @@
   inside the small counts' mark.
 - **Should nests be inferred?** They aren't. `All,0-17,18+` and `All,0-4,5-17,18+` don't link 0-17
   to 0-4 and 5-17 unless All or 18+ is known. That can lose an exposure with no warning.
-- **May a step leave out its zeros?** It lists every other part of its total. For a rare disease in
-  8,000 tracts by 52 weeks, that made a report of 835 MB.
 
 ## Rules that must always hold
 
@@ -39,6 +37,8 @@
 - A nest is refused if its parts count a category twice, or if a category is inside itself.
 - A count that's hidden in one table and published in another is exposed.
 - Steps are numbered through the whole report. Each is printed once, and later ones cite it.
+- A row that zeros share is named like `7,968 parts`. A step's total never joins one, and nor does a
+  0 that comes from a mark or from an earlier step.
 - Only the first contradiction is reported. If it needed the true counts, the report says so.
 - A suggestion uses the draft's loosest mark that fits the count. If every mark has a highest count,
   it may propose a new one for all counts above those. A count that no mark fits isn't suggested.

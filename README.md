@@ -23,6 +23,9 @@ Its report on that draft includes:
       So it is exactly 2 (step 2).
       Worth hiding: North / 0-17 / 2026 (change 12 to * on line 10).
 
+In a step, five or more parts that are published as 0 share one row, and so do five or more that
+count as 0 only because no count is negative.
+
 One more hidden cell is seldom enough, so the report goes on to list a set of cells to hide
 together, which it has checked again. Keep the report as confidential as the counts.
 
@@ -134,8 +137,8 @@ Those vary the nests, the marks, `--min-values` and the tables' layout.
 - That a release within `--max-combinations` gets a full check, and that a larger one keeps to the
   limit and has a report that says so and gives the least limit that would do.
 - The report's text: which steps it prints and in what order, their numbers, the lines that they
-  cite, and the changes that it asks for. A test follows each step of every exposure and
-  contradiction, using only the draft.
+  cite, the zeros that share a row, and the changes that it asks for. A test follows each step of
+  every exposure and contradiction, using only the draft.
 - That true counts which don't add up are reported.
 - That narrowing and the search for suggestions end.
 - That an exposure gets a suggestion whenever hiding every count that can be hidden would close it.

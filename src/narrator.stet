@@ -1,7 +1,7 @@
 // Puts cells, ranges and steps into words. Steps are numbered through a whole report, and each is
 // written out only the first time that it's needed.
 import unicode
-import ./arithmetic { Bound, Cell, Range }
+import ./arithmetic { Bound, Cell, Range, Sum }
 import ./grid { Grid }
 import ./release { Entry, Release }
 import ./trail { Circle, Limit, Side, StepId, Term, Trail }
@@ -22,6 +22,21 @@ fn describe_bound(bound: Bound) -> Text {
 table qualifier(side: Side) -> Str {
   :low  => "at least"
   :high => "at most"
+}
+
+// Why a part counts as 0 in a step. Many parts of one kind share a row, and those rows come in this
+// order.
+table Zero  | reason: Str {
+  published | "each published as 0"
+  unlisted  | "at least: no count is negative"
+}
+
+const min_parts_to_share = 5
+
+table sign(is_subtracted: Bool, is_first: Bool) -> Str {
+  true  | _     => "-"
+  false | true  => ""
+  false | false => "+"
 }
 
 pub fn indented(text: Str, by_spaces: Size) -> Text {
@@ -75,7 +90,6 @@ fn Narrator.source(self, limit: Limit) -> Text {
 // Returns the row of a step's arithmetic that shows this term: its number, its cell and its source.
 fn Narrator.term_row(self, term: Term, is_first: Bool) -> List<Text> {
   limit = term.limits[0]
-  sign = if term.is_subtracted { "-" } else if is_first { "" } else { "+" }
   var sources = term.limits.map(end => @source(end))
   sources.dedup()
   is_exact = term.limits.size == 2
@@ -83,15 +97,48 @@ fn Narrator.term_row(self, term: Term, is_first: Bool) -> List<Text> {
     or (limit.step is some(id) and @trail.steps[id].bound.relation is :exactly)
   source = sources.join(", and ")
   reason = if is_exact { source } else { "{qualifier(limit.side)}: {source}" }
-  [sign, "{limit.value}", @name(limit.cell), reason]
+  [sign(term.is_subtracted, is_first), "{limit.value}", @name(limit.cell), reason]
+}
+
+// Returns none unless the term is for one of the sum's parts, and may share a row.
+fn Narrator.kind_of_zero(self, term: Term, sum: Sum) -> Zero? {
+  cell = term.limits[0].cell
+  if cell == sum.whole or term.limits.any(limit => limit.step is not none) { return none }
+  indexes = @grid.entries_of[cell]
+  if indexes.is_empty() { return :unlisted }
+  if indexes.any(index => @release.entries[index].figure == :published(0)) {
+    :published
+  } else {
+    none
+  }
+}
+
+// Returns the rows of a step's arithmetic, apart from its result.
+fn Narrator.term_rows(self, id: StepId) -> List<List<Text>> {
+  step = @trail.steps[id]
+  sum = @trail.sums[step.sum]
+  terms = @trail.terms(id)
+  kinds = terms.map(term => @kind_of_zero(term, sum))
+  sharing = Zero.all.filter(zero => kinds.count(kind => kind == zero) >= min_parts_to_share)
+  var rows = List<List<Text>>()
+  for at, term in terms {
+    if kinds[at] is some(zero) and sharing.has(zero) { continue }
+    rows.push(@term_row(term, rows.is_empty()))
+  }
+
+  for zero in sharing {
+    parts = kinds.count(kind => kind == zero).with_noun("part")
+    rows.push([sign(step.bound.cell != sum.whole, rows.is_empty()), "0", parts, zero.reason])
+  }
+
+  rows
 }
 
 fn Narrator.tell_step(edit self, id: StepId) -> Text {
   number = @numbers.size + 1
   @numbers[id] = number
   bound = @trail.steps[id].bound
-  terms = @trail.terms(id)
-  var rows = List.filled_by(terms.size, at => @term_row(terms[at], at == 0))
+  var rows = @term_rows(id)
   rows.push(["=", "{bound.value}"])
   "Step {number}: {@name(bound.cell)} is {describe_bound(bound)}\n"
     + indented(unicode.format_table(rows, [:left, :right]), 2)

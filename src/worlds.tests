@@ -201,12 +201,15 @@ fn World.add_small_counts_hidden(edit self, names: [Text], is_released: Bool) {
   }
 }
 
-// In a sparse world, hides a few zeros if a mark fits them, and may leave out many.
+// In a sparse world, hides a few zeros if a mark fits them, and may leave out many. A released
+// count stays, since it's its table's only row.
 pub fn World.withhold_some_zeros(edit self, edit rng: random.Rng) {
   can_hide = @marks.get("*") is some(range) and range.has(0)
   share_left_out = rng.below(4)
+  already_public = @already_public()
   for edit line in @lines {
-    if line.printed.first()?.figure != "0" or line.cells.all(cell => cell.ends_with("all")) { continue }
+    printed = line.printed.first() else continue
+    if printed.figure != "0" or already_public.has(printed.name) { continue }
     if rng.below(4) < share_left_out {
       line = Line { cells: [] }
     } else if can_hide and rng.below(8) == 0 {
