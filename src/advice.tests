@@ -1,4 +1,5 @@
 import random
+import ./arithmetic { any_count }
 import ./check { check_draft }
 import ./draft { read_draft }
 import ./worlds { random_world, sparse_world }
@@ -151,4 +152,35 @@ test "where one exposure's search runs away, another still gets small counts" {
 
   // The names of the rare disease's totals end in "all".
   expect not for_rare.is_empty() and for_rare.all(line => line.contains("all / "))
+}
+
+test "the plain plan is used whole if its totals only protect each other" {
+  release = read_draft(
+    declared + """
+      area,count
+      Ash,<5
+      Birch,20
+      Cedar,<5
+      Dale,30
+      North,22
+      South,33
+      nest:,area,North,Ash,Birch
+      nest:,area,South,Cedar,Dale
+      table:,July
+      released:
+      area,count
+      West,0
+      County,55
+      """
+  ).release
+  grid = Grid(release, 1000)
+  first = audit(grid, release.entries, 3)
+  candidates = coverable(grid, release.entries, [Mark { symbol: "*", range: any_count }], 3)
+  plain = totals_above(first.exposed, candidates, grid)
+  expect plain.values().map(cover => cover.count).sorted() == [22, 33]
+
+  // Hiding Dale closes Cedar's exposure. But North, which is above Ash, can't be hidden alone.
+  var runaway = copy candidates
+  runaway.retain((_, cover) => cover.count == 30)
+  expect shortened(runaway, plain, Set(), first, grid, release.entries, 3) == plain
 }
