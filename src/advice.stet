@@ -261,6 +261,7 @@ fn trim(
   min_values: MinValues,
 ) {
   claim every cell, cover in covers { (old covers).get(cell) == cover }
+  claim covers.size <= old covers.size
   claim if succeeds {
     identical(covers, old covers) or leaves_only(hopeless, covers, grid, entries, min_values)
   }
@@ -357,24 +358,24 @@ pub fn advise(release: Release, grid: Grid, first: Audit, min_values: MinValues)
     return Advice { covers: Map(), new_mark: none, still_exposed: Set() }
   }
 
+  entries = release.entries
   new_mark = mark_to_add(release.marks)
   var marks = release.marks
   if new_mark is some(mark) { marks.push(mark) }
-  var candidates = coverable(grid, release.entries, marks, min_values)
+  var candidates = coverable(grid, entries, marks, min_values)
 
   // What's exposed with every candidate hidden is beyond help. A candidate that would be is
   // dropped.
-  entries = release.entries
   hopeless = drop_exposed(edit candidates, first, grid, entries, min_values)
 
   plain = totals_above(first.exposed, candidates, grid)
-  is_plain_enough = is_enough(plain, hopeless, grid, entries, min_values)
-  longest = if is_plain_enough { max_times_plain * plain.size } else { Int.max_value() }
+  var longest = max_times_plain * plain.size
 
   // The search may go past `longest` while trimming could still bring it back.
   var covers = Map<Cell, Cover>(), found = first
   while covers.size <= max(longest, most_to_trim(grid)) {
     invariant are_allowed(covers, grid, entries)
+    invariant covers.size <= longest or leaves_only(hopeless, plain, grid, entries, min_values)
     invariant if with_covers(covers, grid, entries) returns changed
         and audit(grid, changed, min_values) returns again {
       again.exposed == found.exposed
@@ -382,8 +383,14 @@ pub fn advise(release: Release, grid: Grid, first: Audit, min_values: MinValues)
 
     targets = found.exposed.filter(cell => not hopeless.has(cell))
     if targets.is_empty() { break }
+    size = covers.size
     add_covers(edit covers, targets, found, candidates, grid, min_values)
     found = audit_with(covers, grid, entries, min_values)
+
+    // Most searches never pass `longest`, so the plain plan is checked only as one does.
+    if size <= longest < covers.size and not is_enough(plain, hopeless, grid, entries, min_values) {
+      longest = Int.max_value()
+    }
   }
 
   trim(edit covers, hopeless, grid, entries, min_values)
