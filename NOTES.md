@@ -2,18 +2,12 @@
 
 ## Open questions about the spec
 
-- **How tight is "too tightly"?** The spec gives no number. A hidden cell counts as exposed when
-  fewer than 3 values remain possible, and `--min-values` changes that.
-- **Are large hidden counts protected too?** Every hidden cell is held to the same rule, since one
-  that was hidden to cover for a small count is useless once it can be worked out.
-- **What does a reader know about a hidden cell?** Whatever its mark says, such as "1 to 4" for
-  `<5`. The draft has to declare that, and nothing is assumed beyond it.
-- **Should small counts that no table lists be reported?** Only marked cells are. With 40 for ages
-  0-17 and 38 for 0-15, anyone can tell that 2 were 16 or 17, and the check exits with 0. So it does
-  for a 2 that's printed by mistake. The alternative is to report any count that's pinned down
-  inside the small counts' mark.
-- **Should nests be inferred?** They aren't. `All,0-17,18+` and `All,0-4,5-17,18+` don't link 0-17
-  to 0-4 and 5-17 unless All or 18+ is known. That can lose an exposure with no warning.
+- **Should categories that differ only in case be refused, as dimensions are?** They aren't. With
+  nests for `County,North,South` and `County,north,south`, a count that's hidden under one spelling
+  and printed under the other passes.
+- **Should a plan have a bound where the plain plan doesn't work?** It has none. If the overall
+  total of a sparse table of five dimensions is released, two exposures can still get thousands of
+  suggestions.
 
 ## Rules that must always hold
 
@@ -29,6 +23,14 @@
 
 ## Other rules that a user would notice
 
+- A hidden cell is pinned down too tightly if fewer than 3 values remain possible, unless
+  `--min-values` gives another number.
+- Large hidden cells are held to that too, since one that covers for a small count is useless once
+  it can be worked out.
+- A reader knows just what a mark says about a hidden cell, such as "1 to 4" for `<5`.
+- Nests aren't inferred. `All,0-17,18+` and `All,0-4,5-17,18+` don't link 0-17 to 0-4 and 5-17
+  unless All or 18+ is known.
+- Only marked cells are reported, and not a small count that's printed or that no table lists.
 - Names of dimensions, categories and marks have to match exactly, apart from spaces around them.
   Keywords and the heading `count` may be in any case. Only a keyword may end in a colon.
 - Two spellings of a dimension are refused at the first `nest:` row with the second. Case is

@@ -96,6 +96,7 @@ give each of their tables a `released:` row.
 - Attacks that combine several totals at once, as linear programming does, or that use rates,
   percentages or local knowledge.
 - Small counts that aren't marked as hidden, whether they're printed or left out of the tables.
+- Exposures that depend on a nest that you didn't write. Nests aren't inferred.
 - Some exposures in a release with more combinations than `--max-combinations`. The exit code is
   then never 0. Adding a table can take a release over the limit.
 - Every inconsistency. Give the true counts to catch more.
@@ -114,6 +115,7 @@ some counts fit every figure and add up as the nests say.
 - **The totals used are those of the nests.** None is made up, and none above a count in your
   tables is left out. A full check examines every combination of the categories, for the
   dimensions that some table breaks down.
+- **No two dimensions have names that differ only in upper and lower case.**
 - **Narrowing doesn't stop early.** At the end, adding and subtracting ranges in any one of those
   totals narrows nothing further. A hidden cell is exposed just if fewer than `--min-values` values
   are left.
