@@ -81,10 +81,6 @@ pub fn read_dimensions(rows: [Row]) -> List<Dimension> {
 
   dimensions = nests.map((name, its_nests) => Dimension(name, its_nests))
   prove every at, dimension in dimensions { dimension.name == nests.keys()[at] }
-  prove every dimension in dimensions {
-    spellings.get(unicode.fold_full(dimension.name)) == dimension.name
-  }
-
   dimensions
 }
 

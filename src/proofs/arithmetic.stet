@@ -203,7 +203,7 @@ pub proof fn stays_exhausted(sum: Sum, before: [Range], after: [Range]) {
 
   // None of the three totals that the sum's bounds come from has changed.
   sum_same(sum.parts, part => low_at(after, part), part => low_at(before, part))
-  sum_same(sum.parts, part => high_at(after, part), part => high_at(before, part))
+  sum_same(sum.parts, part => high_at(after, part), part => high_at(before, part))  // the highs
   sum_same(sum.parts, part => unlimited_at(after, part), part => unlimited_at(before, part))
 }
 
