@@ -2,24 +2,29 @@
 
 ## Open questions about the spec
 
-- **Should categories that differ only in case be refused, as dimensions are?** They aren't. With
-  nests for `County,North,South` and `County,north,south`, a count that's hidden under one spelling
-  and printed under the other passes.
-- **Should a plan have a bound where the plain plan doesn't work?** It has none. If the overall
-  total of a sparse table of five dimensions is released, two exposures can still get thousands of
-  suggestions.
+- **Should an old leak of a hidden cell block every later release?** It does. Only a count that no
+  table lists is excused when the released tables alone give it away. If they give away a cell that
+  one of them hid, `--publish` exits with 1 for as long as they're in the draft.
 
 ## Rules that must always hold
 
 1. If the tables are consistent, every range is in whole numbers and contains the true count.
-2. The steps of an exposure use only what would be published, and their arithmetic is right.
-3. If adding and subtracting ranges, one total at a time, pins a hidden cell down, I'm told.
-   Above `--max-combinations`, I'm told that an exposure may have been missed.
+2. The steps of an exposure use only what would be published, and their arithmetic is right. That
+   goes for a count that no table lists too.
+3. If adding and subtracting ranges, one total at a time, pins a hidden cell down, I'm told. With
+   a `hide:` row, the same goes for a small count that no table lists, unless the released tables
+   alone say as much. Above `--max-combinations`, I'm told that an exposure may have been missed.
 4. A cell that survives is never described as safe.
 5. If the checker finds that my tables contradict each other, I get the contradiction and no ranges.
 6. If I hide the suggested cells, the exposures that they were said to close are gone.
-7. Exit code 0 means that the check was full and found no exposure.
+7. Exit code 0 means that the check was full and found no exposure. With `--publish`, that's said of
+   the printed tables.
 8. No suggestion names a count that a released table prints as a number.
+9. Whatever `--publish` prints is true of my counts, and passes a full check with the same options
+   and any `hide:` row put back.
+10. It never holds a note, a true count in brackets, or a small count as a number that no released
+    table printed.
+11. If `--publish` refuses a draft, standard output stays empty.
 
 ## Other rules that a user would notice
 
@@ -30,11 +35,17 @@
 - A reader knows just what a mark says about a hidden cell, such as "1 to 4" for `<5`.
 - Nests aren't inferred. `All,0-17,18+` and `All,0-4,5-17,18+` don't link 0-17 to 0-4 and 5-17
   unless All or 18+ is known.
-- Only marked cells are reported, and not a small count that's printed or that no table lists.
+- Without a `hide:` row, only marked cells are reported, and not a small count that's printed or
+  that no table lists.
+- Exposed counts that no table lists come in the order of the nests' categories, if the check is
+  full. A partial check works out what the released tables alone say from the same totals as the
+  rest, so it may take an old leak for a new one.
+- `--publish` prints the whole of a `released:` row, and every figure that it doesn't hide as it was
+  typed, even `007`. It doesn't change a cell that's hidden already to a looser mark.
 - Names of dimensions, categories and marks have to match exactly, apart from spaces around them.
   Keywords and the heading `count` may be in any case. Only a keyword may end in a colon.
-- Two spellings of a dimension are refused at the first `nest:` row with the second. Case is
-  Unicode's, so `straße` and `STRASSE` are refused too.
+- Two spellings of a dimension, or of a category in one dimension, are refused at the first `nest:`
+  row with the second. Case is Unicode's, so `straße` and `STRASSE` are refused too.
 - A blank cell in a table is a mistake, and not a zero. So is a count with a sign or a separator.
 - A nest is refused if its parts count a category twice, or if a category is inside itself.
 - A count that's hidden in one table and published in another is exposed.
