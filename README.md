@@ -71,7 +71,7 @@ A draft is one CSV file in UTF-8, which you can keep in a spreadsheet.
 
 | Row | Meaning |
 |-|-|
-| `nest:,DIMENSION,TOTAL,PART,…` | The parts make up the total, with no gap or overlap, so list them all in one row. A part can have its own nest. A second nest for the same total is another way to split it, as with age bands that overlap. Each dimension needs one overall total, even if no table prints it. Dimensions whose names differ only in upper and lower case are refused. |
+| `nest:,DIMENSION,TOTAL,PART,…` | The parts make up the total, with no gap or overlap, so list them all in one row. A part can have its own nest. A second nest for the same total is another way to split it, as with age bands that overlap. Each dimension needs one overall total, even if no table prints it. Dimensions whose names differ only in upper and lower case are refused, and so are such categories of one dimension. |
 | `mark:,SYMBOL,LOWEST,HIGHEST` | A symbol for a hidden cell, and everything a reader could tell from it. If zeros are always printed, the lowest is at least 1. Leave out the highest if there's none. |
 | `table:,TITLE` | Starts a table. Its headings name the dimensions of its rows, and then its columns. It covers the whole of any dimension that it doesn't mention. |
 | `for:,DIMENSION,CATEGORY` | The table covers only this category. |

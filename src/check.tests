@@ -164,6 +164,24 @@ test "a count can't be hidden under area and printed under Area" {
   }
 }
 
+test "a count can't be hidden under North and printed under north" {
+  draft = """
+    nest:,area,County,North,South
+    mark:,<5,1,4
+    nest:,area,County,north,Rest
+    table:,Cases
+    area,count
+    North,<5
+    table:,Outbreak notice
+    area,count
+    north,2
+    """
+  expect check_draft(draft, 3, 1000) fails Mistake {
+    line: 3,
+    message: `the categories "North" and "north" differ only in upper and lower case`,
+  }
+}
+
 // Returns the first step for a county with these parts, without the report's indent.
 fn first_step(parts: Str, figures: Str) -> Text {
   draft = "nest:,area,County,{parts}\nmark:,<5,1,4\ntable:,Cases\narea,count\n{figures.replace(" ", "\n")}"

@@ -26,6 +26,17 @@ spec fn is_among(row: Row, nests: Map<Text, List<Nest>>) -> Bool {
     and any nest in its_nests { nest.whole == row.cells[1] and nest.parts == row.cells[2..] }
 }
 
+// A second spelling would make a second dimension or category, and hide what the two give away
+// together. `spellings` has the first of each, by its case folding.
+fn add_spellings(edit spellings: Map<Text, Text>, names: [Text], noun: Str, row: Row) {
+  for name in names {
+    first = spellings.get_or_insert(unicode.fold_full(name), name)
+    if first != name {
+      fail row.mistake("the {noun} \"{first}\" and \"{name}\" differ only in upper and lower case")
+    }
+  }
+}
+
 // Reads each row like `nest:,district,County,North,South`.
 pub fn read_dimensions(rows: [Row]) -> List<Dimension> {
   claim if succeeds {
@@ -37,6 +48,17 @@ pub fn read_dimensions(rows: [Row]) -> List<Dimension> {
     every at, dimension in result {
       every earlier in 0..at {
         unicode.fold_full(result[earlier].name) != unicode.fold_full(dimension.name)
+      }
+    }
+  }
+
+  // Nor have two categories of one dimension.
+  claim if succeeds {
+    every dimension in result {
+      every at, label in dimension.labels {
+        every earlier in 0..at {
+          unicode.fold_full(dimension.labels[earlier]) != unicode.fold_full(label)
+        }
       }
     }
   }
@@ -53,6 +75,7 @@ pub fn read_dimensions(rows: [Row]) -> List<Dimension> {
   }
 
   var nests = Map<Text, List<Nest>>(), spellings = Map<Text, Text>()
+  var category_spellings = Map<Text, Map<Text, Text>>()
   for at, row in rows {
     invariant every done in rows[..at] { done.keyword != :nest or is_among(done, nests) }
     invariant every name, _ in nests { spellings.get(unicode.fold_full(name)) == name }
@@ -66,14 +89,10 @@ pub fn read_dimensions(rows: [Row]) -> List<Dimension> {
       fail row.mistake("\"{name}\" ends in a colon, which only a keyword may do")
     }
 
-    // A second spelling would make a second dimension, and hide what the two give away together.
     name = row.cells[0]
-    first = spellings.get_or_insert(unicode.fold_full(name), name)
-    if first != name {
-      fail row.mistake(
-        "the dimensions \"{first}\" and \"{name}\" differ only in upper and lower case"
-      )
-    }
+    add_spellings(edit spellings, [name], "dimensions", row)
+    edit its_spellings = category_spellings.get_or_insert(name, Map())
+    add_spellings(edit its_spellings, row.cells[1..], "categories", row)
 
     nest = Nest { line: row.line, whole: row.cells[1], parts: row.cells[2..] }
     nests.get_or_insert(name, []).push(nest)

@@ -44,6 +44,35 @@ test "nests are refused just where a name first comes in a second spelling" (
   }
 }
 
+test "categories are refused just where one comes in a second spelling in its dimension" (
+  picks: List<(Bool, u8, u8)>,
+) {
+  var text = "", first_spellings = Map<(Bool, Int), Text>()
+  for at, (is_age, word, spelling) in picks {
+    label = spellings[word % 5][spelling % 3]
+    text.add("nest:,{if is_age { "age" } else { "area" }},All,{label}\n")
+    first = copy first_spellings.get_or_insert((is_age, word % 5), label)
+    if first == label {
+      expect read_dimensions(read_rows(text)).any(found => found.labels.has(label))
+      continue
+    }
+
+    expect read_dimensions(read_rows(text + text)) fails Mistake {
+      line: at + 1,
+      message: "the categories \"{first}\" and \"{label}\" differ only in upper and lower case",
+    }
+
+    return
+  }
+}
+
+test "two spellings are refused in one row, and as a total" {
+  rest = each("County,East,east", "north,Ash,Birch", "North,NORTH")
+  expect read_dimensions(
+    read_rows("nest:,area,County,North,South\nnest:,area,{rest}")
+  ) fails Mistake { line: 2, .. }
+}
+
 test "a mark has a lowest count, and may have a highest" {
   expect read_marks(read_rows("mark:,<5,1,4\nmark:,[c],0")) == [
     Mark { symbol: "<5", range: Range { low: 1, high: 4 } },
