@@ -73,6 +73,7 @@ A draft is one CSV file in UTF-8, which you can keep in a spreadsheet.
 |-|-|
 | `nest:,DIMENSION,TOTAL,PART,…` | The parts make up the total, with no gap or overlap, so list them all in one row. A part can have its own nest. A second nest for the same total is another way to split it, as with age bands that overlap. Each dimension needs one overall total, even if no table prints it. Dimensions whose names differ only in upper and lower case are refused, and so are such categories of one dimension. |
 | `mark:,SYMBOL,LOWEST,HIGHEST` | A symbol for a hidden cell, and everything a reader could tell from it. If zeros are always printed, the lowest is at least 1. Leave out the highest if there's none. |
+| `hide:,SYMBOL,LOWEST,HIGHEST` | Counts from the lowest to the highest are *small*. Each one that's printed as a number is read as this mark, with its true count in brackets, unless a released table prints that cell as a number. The mark has to fit every small count, and may be looser, as in `hide:,*,1,4`. A draft has at most one such row. |
 | `table:,TITLE` | Starts a table. Its headings name the dimensions of its rows, and then its columns. It covers the whole of any dimension that it doesn't mention. |
 | `for:,DIMENSION,CATEGORY` | The table covers only this category. |
 | `columns:,DIMENSION` | The columns are categories of this dimension. Without it, there's one, headed `count`. |

@@ -19,7 +19,7 @@ pub fn Range.is_exact(self) -> Bool { @high == @low }
 
 pub fn Range.is_empty(self) -> Bool { @high is some(high) and high < @low }
 
-pub spec fn Range.is_inside(self, outer: Range) -> Bool {
+pub fn Range.is_inside(self, outer: Range) -> Bool {
   @low >= outer.low
     and if outer.high is some(limit) { @high is some(high) and high <= limit } else { true }
 }

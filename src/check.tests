@@ -45,6 +45,12 @@ test "true counts that don't add up are a contradiction" {
     == report.true_counts_used.trim()
 }
 
+test "small counts that a hide: row hides still have to add up" {
+  figures = each("North,2\nSouth,3\nCounty,6", "North,2\nNorth,3")
+  expect last_line_of_contradiction("{declared}{figures}\nhide:,<5,1,4")
+    == report.true_counts_used.trim()
+}
+
 test "an exposure that hiding can't close says so, and has no plan" {
   draft = "nest:,area,County,A,B,C\nmark:,<5,1,4\ntable:,T\narea,count\nA,<5\nB,<5\nC,<5\nCounty,4"
   text = check_draft(draft, 3, 1000).report

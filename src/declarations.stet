@@ -1,4 +1,5 @@
-// Reads the rows of a draft that hold for all of its tables: the nests and the marks.
+// Reads the rows of a draft that hold for all of its tables: the nests, the marks and the rule for
+// small counts.
 import unicode
 import ./arithmetic { Range }
 import ./nesting { Dimension, Nest, Split }
@@ -134,4 +135,40 @@ pub fn read_marks(rows: [Row]) -> List<Mark> {
   }
 
   marks
+}
+
+// The counts in `small` are hidden by `mark`.
+pub data HideRule { small: Range, mark: Mark }
+
+// Reads the row like `hide:,<5,1,4`, if there is one.
+pub fn read_hide_rule(rows: [Row], marks: [Mark]) -> HideRule? {
+  // The mark is declared, and is true of every small count.
+  claim if succeeds and result is some(rule) {
+    marks.has(rule.mark) and rule.small.is_inside(rule.mark.range)
+  }
+
+  var rule: HideRule? = none
+  for row in rows {
+    if row.keyword != :hide { continue }
+    if rule is not none { fail row.mistake("the draft already has a hide: row") }
+
+    usage = row.mistake("hide: needs a mark, the lowest small count and the highest")
+    [symbol, lowest, highest] = row.cells else fail usage
+    low = read_count(lowest, row) else fail usage
+    high = read_count(highest, row) else fail usage
+    if high < low {
+      fail row.mistake("the highest small count is below the lowest")
+    }
+
+    small = Range { low, high }
+    mark = marks.first_where(mark => mark.symbol == symbol)
+      else fail row.mistake("no mark: declares \"{symbol}\"")
+    if not small.is_inside(mark.range) {
+      fail row.mistake("the mark \"{symbol}\" doesn't fit every count from {low} to {high}")
+    }
+
+    rule = HideRule { small, mark }
+  }
+
+  rule
 }

@@ -1,6 +1,7 @@
 // Reads a draft: its declarations, and then each of its tables.
 import unicode
-import ./declarations { read_count, read_dimensions, read_marks }
+import ./arithmetic { Range }
+import ./declarations { HideRule, read_count, read_dimensions, read_hide_rule, read_marks }
 import ./mistake { Mistake }
 import ./nesting { Category, Dimension }
 import ./release { Entry, Figure, Mark, Place, Population, Release, count_in }
@@ -8,7 +9,11 @@ import ./rows { Row, read_rows }
 
 // The true counts are kept out of the release, so that no deduction about it can use them. They're
 // listed by the position of their entry.
-pub type Draft { pub readonly release: Release, true_counts: Map<Size, Int> }
+pub type Draft {
+  pub readonly release: Release,
+  pub readonly small: Range? = none,  // the counts that its hide: row is for
+  true_counts: Map<Size, Int>,
+}
   claim @release.has_proper_splits()
 
   // A figure with a true count is hidden by one of the draft's marks, like any other.
@@ -59,7 +64,7 @@ fn split_into_sections(take rows: List<Row>) -> List<Section> {
   var sections = List<Section>()
   for row in take rows {
     match row.keyword {
-      some(:note) | some(:nest) | some(:mark) => {}
+      some(:note) | some(:nest) | some(:mark) | some(:hide) => {}
       some(:title) => {
         [title] = row.cells else fail row.mistake("table: needs a title, in one cell")
         sections.push(Section { title, line: row.line })
@@ -206,14 +211,52 @@ fn Draft.add_table(edit self, section: Section) {
   }
 }
 
+// Reads each small count as the rule's mark, with the count in brackets, unless it's public
+// already.
+fn Draft.hide_small_counts(edit self, rule: HideRule) {
+  proved require @release.marks.has(rule.mark) and rule.small.is_inside(rule.mark.range)
+
+  // Just those counts are hidden, and each is kept as its entry's true count.
+  claim @release.entries.size == old @release.entries.size
+  claim every index, entry in old @release.entries {
+    if entry.figure is :published(count)
+        and rule.small.has(count)
+        and not (old @release).has_made_public(entry.place) {
+      @release.entries[index] == Entry { ..entry, figure: :hidden(rule.mark) }
+        and @true_counts.get(index) == count
+    } else {
+      @release.entries[index] == entry and @true_counts.get(index) == (old @true_counts).get(index)
+    }
+  }
+
+  claim @small == rule.small and @release.hides(rule.small)
+
+  @small = rule.small
+  var public = Set<Place>()
+  for entry in @release.entries {
+    if entry.has_made_count_public() { _ = public.add(entry.place) }
+  }
+
+  for index in 0..@release.entries.size {
+    :published(count) = @release.entries[index].figure else continue
+    if not rule.small.has(count) or public.has(@release.entries[index].place) { continue }
+    @true_counts[index] = count
+    @release.entries[index].figure = :hidden(rule.mark)
+  }
+}
+
 pub fn read_draft(text: Str) -> Draft {
+  claim if succeeds and result.small is some(small) { result.release.hides(small) }
+
   rows = read_rows(text)
   release = Release { dimensions: read_dimensions(rows), marks: read_marks(rows), entries: [] }
+  rule = read_hide_rule(rows, release.marks)
   var draft = Draft { release, true_counts: Map() }
   for section in split_into_sections(rows) { draft.add_table(section) }
   if draft.release.entries.is_empty() {
     fail Mistake { line: 1, message: "the draft has no table:" }
   }
 
+  if rule is some(given) { draft.hide_small_counts(given) }
   draft
 }

@@ -103,3 +103,58 @@ test "any space may come between a mark and its true count" {
   space = each("", " ", "\u{a0}", "\u{202f}")
   expect entries_of("table:,T\narea,count\nNorth,{space}<5{space}[3]{space}") == ["North All <5"]
 }
+
+test "a small count is read as the hide: row's mark, with its true count" {
+  table_rows = "table:,T\ncolumns:,age\narea,Child,Adult\n"
+  rule = "hide:,<5,1,4\n"
+  draft = read_draft(
+    declared + each(
+      "{rule}{table_rows}North,0,1\nSouth,004,5",
+      "{table_rows}North,0,1\n{rule}South,004,5",
+      "{table_rows}North,0,1\nSouth,004,5\nHIDE:,<5,1,4,,",
+    )
+  )
+
+  expect draft.small == Range { low: 1, high: 4 }
+  expect draft.release.entries.map(entry => entry.figure is :hidden(_))
+    == [false, true, true, false]
+  expect draft.true_counts == Map.of_pairs([(Size(1), 1), (Size(2), 4)])
+}
+
+test "the hide: row's mark may be looser, and come later" {
+  expect entries_of("hide:,*,0,2\nmark:,*,0\ntable:,T\narea,count\nNorth,0\nSouth,<5\nCounty,3")
+    == ["North All *", "South All <5", "County All 3"]
+}
+
+test "a small count stays a number only if a released table prints that cell as one" {
+  expect entries_of("""
+    hide:,<5,1,4
+    table:,The year
+    area,count
+    North,2
+    South,2
+    County,4
+    table:,July
+    released:
+    area,count
+    North,2
+    South,<5 [2]
+    """)
+    == ["North All 2", "South All <5", "County All <5", "North All 2", "South All <5"]
+}
+
+test "a mistake in a hide: row" {
+  tables = "\ntable:,T\ncount\n9"
+  for rest in ["", "<5", "<5,1", "<5,1,4,4", "<5,,4", "<5,-1,4", "<5,1,x", "<5,1,4.0"] {
+    expect complaint("hide:,{rest}{tables}")
+      == "4: hide: needs a mark, the lowest small count and the highest"
+  }
+
+  expect complaint("hide:,<5,1,4\nhide:,<5,1,4{tables}") == "5: the draft already has a hide: row"
+  expect complaint("hide:,<5,3,2{tables}") == "4: the highest small count is below the lowest"
+  expect complaint("hide:,*,1,4{tables}") == `4: no mark: declares "*"`
+  expect complaint("hide:,,1,4{tables}") == `4: no mark: declares ""`
+  expect complaint("hide:,<5,0,4{tables}") == `4: the mark "<5" doesn't fit every count from 0 to 4`
+  expect complaint("hide:,<5,1,5{tables}") == `4: the mark "<5" doesn't fit every count from 1 to 5`
+  expect complaint("hide:,<5,2,2{tables}") == "none"
+}

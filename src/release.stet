@@ -36,6 +36,18 @@ pub spec fn Release.has_proper_splits(self) -> Bool {
   every dimension in @dimensions { dimension.has_proper_splits() }
 }
 
+// Some released table prints the count at this place as a number.
+pub spec fn Release.has_made_public(self, place: Place) -> Bool {
+  any entry in @entries { entry.place == place and entry.has_made_count_public() }
+}
+
+// No small count is printed as a number, unless the public has it already.
+pub spec fn Release.hides(self, small: Range) -> Bool {
+  every entry in @entries {
+    if entry.figure is :published(count) and small.has(count) { @has_made_public(entry.place) }
+  }
+}
+
 // Some table breaks this dimension down.
 pub spec fn Release.breaks_down(self, dimension: Int) -> Bool {
   0 <= dimension < @dimensions.size

@@ -12,6 +12,7 @@ pub table Keyword | label: Str {
   filter          | "for:"
   columns         | "columns:"
   released        | "released:"
+  hide            | "hide:"
 }
 
 // `cells` leaves out the keyword. A row with no keyword is a table's heading or its figures.
