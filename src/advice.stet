@@ -2,7 +2,7 @@
 // again, and goes on until that finds no exposure that hiding could close. If that runs away, it
 // hides the totals above the exposures instead.
 import ./arithmetic { Cell, Range, TooLarge, sums_by_cell }
-import ./audit { Audit, MinValues, audit, is_too_tight }
+import ./audit { Audit, MinValues, Policy, audit, is_too_tight }
 import ./grid { Grid }
 import ./release { Entry, Figure, Mark, Release }
 
@@ -130,8 +130,8 @@ spec fn is_covered(after: Entry, before: Entry, cover: Cover?) -> Bool {
     }
 }
 
-fn audit_with(covers: Covers, grid: Grid, entries: [Entry], min_values: MinValues) -> Audit {
-  found = audit(grid, with_covers(covers, grid, entries), min_values)
+fn audit_with(covers: Covers, grid: Grid, entries: [Entry], policy: Policy) -> Audit {
+  found = audit(grid, with_covers(covers, grid, entries), policy)
   if found.narrowing.outcome is not :settled { panic("hiding figures adds no contradiction") }
   found
 }
@@ -210,10 +210,10 @@ spec fn leaves_only(
   covers: Covers,
   grid: Grid,
   entries: [Entry],
-  min_values: MinValues,
+  policy: Policy,
 ) -> Bool {
   if with_covers(covers, grid, entries) returns changed {
-    if audit(grid, changed, min_values) returns found {
+    if audit(grid, changed, policy) returns found {
       every cell in found.exposed { cells.has(cell) }
     }
   }
@@ -224,11 +224,11 @@ fn is_enough(
   hopeless: Set<Cell>,
   grid: Grid,
   entries: [Entry],
-  min_values: MinValues,
+  policy: Policy,
 ) -> Bool {
-  claim if succeeds and result { leaves_only(hopeless, covers, grid, entries, min_values) }
+  claim if succeeds and result { leaves_only(hopeless, covers, grid, entries, policy) }
 
-  audit_with(covers, grid, entries, min_values).exposed.all(cell => hopeless.has(cell))
+  audit_with(covers, grid, entries, policy).exposed.all(cell => hopeless.has(cell))
 }
 
 // Removes the covers that would be exposed themselves, and returns what's exposed with the others.
@@ -237,7 +237,7 @@ fn drop_exposed(
   first: Audit,
   grid: Grid,
   entries: [Entry],
-  min_values: MinValues,
+  policy: Policy,
 ) -> Set<Cell> {
   claim every cell, cover in covers { (old covers).get(cell) == cover }
   claim if succeeds {
@@ -246,24 +246,18 @@ fn drop_exposed(
 
   exposed_at_first = Set.of(first.exposed)
   loop {
-    exposed = Set.of(audit_with(covers, grid, entries, min_values).exposed)
+    exposed = Set.of(audit_with(covers, grid, entries, policy).exposed)
     if exposed_at_first.has_all(exposed) { return exposed }
     covers.retain((cell, _) => exposed_at_first.has(cell) or not exposed.has(cell))
   }
 }
 
 // Removes the covers that later ones have made needless, unless there are too many.
-fn trim(
-  edit covers: Covers,
-  hopeless: Set<Cell>,
-  grid: Grid,
-  entries: [Entry],
-  min_values: MinValues,
-) {
+fn trim(edit covers: Covers, hopeless: Set<Cell>, grid: Grid, entries: [Entry], policy: Policy) {
   claim every cell, cover in covers { (old covers).get(cell) == cover }
   claim covers.size <= old covers.size
   claim if succeeds {
-    identical(covers, old covers) or leaves_only(hopeless, covers, grid, entries, min_values)
+    identical(covers, old covers) or leaves_only(hopeless, covers, grid, entries, policy)
   }
 
   if covers.size > most_to_trim(grid) { return }
@@ -272,7 +266,7 @@ fn trim(
     for cell in covers.keys() {
       var fewer = copy covers
       _ = fewer.swap_remove(cell)
-      if is_enough(fewer, hopeless, grid, entries, min_values) { covers = fewer }
+      if is_enough(fewer, hopeless, grid, entries, policy) { covers = fewer }
     }
 
     if covers.size == size { return }
@@ -310,35 +304,35 @@ fn shortened(
   first: Audit,
   grid: Grid,
   entries: [Entry],
-  min_values: MinValues,
+  policy: Policy,
 ) -> Covers {
   claim if succeeds {
     every cell, cover in result { runaway.get(cell) == cover or plain.get(cell) == cover }
   }
 
   claim if succeeds {
-    identical(result, plain) or leaves_only(hopeless, result, grid, entries, min_values)
+    identical(result, plain) or leaves_only(hopeless, result, grid, entries, policy)
   }
 
   // This leaves room for all of the plain plan.
   earliest = Set.of(runaway.keys().first_items((max_times_plain - 1) * plain.size))
   var covers = copy runaway
   covers.retain((cell, _) => earliest.has(cell))
-  left = drop_exposed(edit covers, first, grid, entries, min_values).difference(hopeless)
+  left = drop_exposed(edit covers, first, grid, entries, policy).difference(hopeless)
   for cell, cover in totals_above(left.keys(), plain, grid) { covers[cell] = cover }
-  if is_enough(covers, hopeless, grid, entries, min_values) { covers } else { plain }
+  if is_enough(covers, hopeless, grid, entries, policy) { covers } else { plain }
 }
 
 // `first` is the audit of the release as it stands.
-pub fn advise(release: Release, grid: Grid, first: Audit, min_values: MinValues) -> Advice {
+pub fn advise(release: Release, grid: Grid, first: Audit, policy: Policy) -> Advice {
   require first.narrowing.outcome is :settled
-  proved require if audit(grid, release.entries, min_values) returns found {
+  proved require if audit(grid, release.entries, policy) returns found {
     first.exposed == found.exposed
   }
 
   // The covers close every exposure but those that are said to remain, and open no new one.
   claim if succeeds {
-    leaves_only(result.still_exposed, result.covers, grid, release.entries, min_values)
+    leaves_only(result.still_exposed, result.covers, grid, release.entries, policy)
       and every cell in result.still_exposed { first.exposed.has(cell) }
   }
 
@@ -362,11 +356,11 @@ pub fn advise(release: Release, grid: Grid, first: Audit, min_values: MinValues)
   new_mark = mark_to_add(release.marks)
   var marks = release.marks
   if new_mark is some(mark) { marks.push(mark) }
-  var candidates = coverable(grid, entries, marks, min_values)
+  var candidates = coverable(grid, entries, marks, policy.min_values)
 
   // What's exposed with every candidate hidden is beyond help. A candidate that would be is
   // dropped.
-  hopeless = drop_exposed(edit candidates, first, grid, entries, min_values)
+  hopeless = drop_exposed(edit candidates, first, grid, entries, policy)
 
   plain = totals_above(first.exposed, candidates, grid)
   var longest = max_times_plain * plain.size
@@ -375,29 +369,29 @@ pub fn advise(release: Release, grid: Grid, first: Audit, min_values: MinValues)
   var covers = Map<Cell, Cover>(), found = first
   while covers.size <= max(longest, most_to_trim(grid)) {
     invariant are_allowed(covers, grid, entries)
-    invariant covers.size <= longest or leaves_only(hopeless, plain, grid, entries, min_values)
+    invariant covers.size <= longest or leaves_only(hopeless, plain, grid, entries, policy)
     invariant if with_covers(covers, grid, entries) returns changed
-        and audit(grid, changed, min_values) returns again {
+        and audit(grid, changed, policy) returns again {
       again.exposed == found.exposed
     }
 
     targets = found.exposed.filter(cell => not hopeless.has(cell))
     if targets.is_empty() { break }
     size = covers.size
-    add_covers(edit covers, targets, found, candidates, grid, min_values)
-    found = audit_with(covers, grid, entries, min_values)
+    add_covers(edit covers, targets, found, candidates, grid, policy.min_values)
+    found = audit_with(covers, grid, entries, policy)
 
     // Most searches never pass `longest`, so the plain plan is checked only as one does.
-    if size <= longest < covers.size and not is_enough(plain, hopeless, grid, entries, min_values) {
+    if size <= longest < covers.size and not is_enough(plain, hopeless, grid, entries, policy) {
       longest = Int.max_value()
     }
   }
 
-  trim(edit covers, hopeless, grid, entries, min_values)
+  trim(edit covers, hopeless, grid, entries, policy)
   if covers.size > longest {
-    covers = shortened(covers, plain, hopeless, first, grid, entries, min_values)
+    covers = shortened(covers, plain, hopeless, first, grid, entries, policy)
     prove are_allowed(covers, grid, entries)
-    trim(edit covers, hopeless, grid, entries, min_values)
+    trim(edit covers, hopeless, grid, entries, policy)
   }
 
   prove are_allowed(covers, grid, entries)

@@ -12,10 +12,12 @@ const declared = """
 
   """
 
+const usual = Policy { min_values: 3 }
+
 fn advice_for(rest: Str) -> Advice {
   release = read_draft(declared + rest).release
   grid = Grid(release, 1000)
-  advise(release, grid, audit(grid, release.entries, 3), 3)
+  advise(release, grid, audit(grid, release.entries, usual), usual)
 }
 
 fn covers_in(advice: Advice) -> List<Text> {
@@ -113,19 +115,19 @@ test "a lone exposure costs a handful of cells, however many areas there are" (s
 
   release = read_draft(draft).release
   grid = Grid(release, 1000)
-  min_values: MinValues = 2 + rng.below(3)
-  advice = advise(release, grid, audit(grid, release.entries, min_values), min_values)
+  policy = Policy { min_values: 2 + rng.below(3) }
+  advice = advise(release, grid, audit(grid, release.entries, policy), policy)
   expect 3 <= advice.covers.size <= 15 and advice.still_exposed.is_empty()
 }
 
 test "no suggested cell is needless" (seed: u64) {
   release = read_draft(random_world(seed).draft()).release
   grid = Grid(release, 1000)
-  advice = advise(release, grid, audit(grid, release.entries, 3), 3)
+  advice = advise(release, grid, audit(grid, release.entries, usual), usual)
   for cell in advice.covers.keys() {
     var fewer = copy advice.covers
     _ = fewer.swap_remove(cell)
-    expect audit_with(fewer, grid, release.entries, 3).exposed.size > advice.still_exposed.size
+    expect audit_with(fewer, grid, release.entries, usual).exposed.size > advice.still_exposed.size
   }
 }
 
@@ -174,7 +176,7 @@ test "the plain plan is used whole if its totals only protect each other" {
       """
   ).release
   grid = Grid(release, 1000)
-  first = audit(grid, release.entries, 3)
+  first = audit(grid, release.entries, usual)
   candidates = coverable(grid, release.entries, [Mark { symbol: "*", range: any_count }], 3)
   plain = totals_above(first.exposed, candidates, grid)
   expect plain.values().map(cover => cover.count).sorted() == [22, 33]
@@ -182,5 +184,5 @@ test "the plain plan is used whole if its totals only protect each other" {
   // Hiding Dale closes Cedar's exposure. But North, which is above Ash, can't be hidden alone.
   var runaway = copy candidates
   runaway.retain((_, cover) => cover.count == 30)
-  expect shortened(runaway, plain, Set(), first, grid, release.entries, 3) == plain
+  expect shortened(runaway, plain, Set(), first, grid, release.entries, usual) == plain
 }

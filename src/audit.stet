@@ -8,6 +8,9 @@ import ./trail { replayed }
 // How many values have to stay possible for each hidden count.
 pub type MinValues = Int where it >= 2, "must be at least 2"
 
+// What counts as an exposure.
+pub data Policy { min_values: MinValues }
+
 pub fn is_too_tight(range: Range, min_values: MinValues) -> Bool {
   range.high is some(high) and high - range.low < min_values - 1
 }
@@ -35,7 +38,7 @@ pub spec fn Audit.follows_from(self, grid: Grid, entries: [Entry]) -> Bool {
     }
 }
 
-pub fn audit(grid: Grid, entries: [Entry], min_values: MinValues) -> Audit {
+pub fn audit(grid: Grid, entries: [Entry], policy: Policy) -> Audit {
   // If the true counts fit the printed figures and add up, they're in the ranges.
   claim every counts: List<Int> {
     if succeeds and grid.agrees_with(entries, counts) and grid.sums.all(sum => sum.holds(counts)) {
@@ -64,15 +67,17 @@ pub fn audit(grid: Grid, entries: [Entry], min_values: MinValues) -> Audit {
 
   // A cell survives if its range has at least `min_values` values, and is exposed if it hasn't.
   claim if succeeds {
-    (every cell in result.survivors { has_room(result.narrowing.ranges[cell], min_values) })
-      and every cell in result.exposed { not has_room(result.narrowing.ranges[cell], min_values) }
+    (every cell in result.survivors { has_room(result.narrowing.ranges[cell], policy.min_values) })
+      and every cell in result.exposed {
+        not has_room(result.narrowing.ranges[cell], policy.min_values)
+      }
   }
 
   narrowing = narrow(grid.given_ranges(entries), grid.sums)
   var exposed = List<Cell>(), survivors = List<Cell>()
   for cell, indexes in grid.entries_of {
     if not indexes.any(index => entries[index].figure is :hidden(_)) { continue }
-    if is_too_tight(narrowing.ranges[cell], min_values) {
+    if is_too_tight(narrowing.ranges[cell], policy.min_values) {
       exposed.push(cell)
     } else {
       survivors.push(cell)

@@ -12,7 +12,7 @@ const declared = """
 // Returns the ranges of the exposed cells, and those of the survivors.
 fn findings(tables: Str, min_values: MinValues = 3, max_combinations: Int = 1000) -> (Text, Text) {
   release = read_draft(declared + tables).release
-  found = audit(Grid(release, max_combinations), release.entries, min_values)
+  found = audit(Grid(release, max_combinations), release.entries, Policy { min_values })
   expect found.narrowing.outcome == :settled
   (ranges_of(found.exposed, found), ranges_of(found.survivors, found))
 }

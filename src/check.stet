@@ -1,6 +1,6 @@
 // The whole check, from a draft's text to its report.
 import ./advice { advise }
-import ./audit { Audit, MinValues, audit, has_room }
+import ./audit { Audit, MinValues, Policy, audit, has_room }
 import ./draft { Draft, read_draft }
 import ./grid { Grid, truth_fits_grid }
 import ./narrowing { narrow }
@@ -26,16 +26,18 @@ spec fn has_room_at(place: [Size], grid: Grid, found: Audit, min_values: Int) ->
 pub fn check_draft(text: Str, min_values: MinValues, max_combinations: Int) -> Checked {
   // The claims on `check` hold for whatever draft is read.
   claim if read_draft(text) returns draft {
-    if succeeds { result == check(draft, min_values, max_combinations) }
+    if succeeds {
+      result == check(draft, Policy { min_values }, max_combinations)
+    }
   } else {
     fails
   }
 
-  check(read_draft(text), min_values, max_combinations)
+  check(read_draft(text), Policy { min_values }, max_combinations)
 }
 
 // Returns the audit of a release, which has none of the true counts in brackets.
-fn audit_release(release: Release, min_values: MinValues, max_combinations: Int) -> (Grid, Audit) {
+fn audit_release(release: Release, policy: Policy, max_combinations: Int) -> (Grid, Audit) {
   proved require release.has_proper_splits()
 
   // Each range has its true count.
@@ -58,12 +60,12 @@ fn audit_release(release: Release, min_values: MinValues, max_combinations: Int)
   claim if succeeds {
     (grid, found) = result
     found.exposed.is_empty() == every entry in release.entries {
-      entry.figure is :published(_) or has_room_at(entry.place, grid, found, min_values)
+      entry.figure is :published(_) or has_room_at(entry.place, grid, found, policy.min_values)
     }
   }
 
   grid = Grid(release, max_combinations)
-  found = audit(grid, release.entries, min_values)
+  found = audit(grid, release.entries, policy)
   prove every people: Population {
     if release.is_true_of(people) {
       found.narrowing.outcome is :settled and every cell, place in grid.places {
@@ -77,7 +79,7 @@ fn audit_release(release: Release, min_values: MinValues, max_combinations: Int)
   (grid, found)
 }
 
-fn check(draft: Draft, min_values: MinValues, max_combinations: Int) -> Checked {
+fn check(draft: Draft, policy: Policy, max_combinations: Int) -> Checked {
   // Consistent tables are never refused.
   claim every people: Population {
     if succeeds and draft.is_true_of(people) { result.verdict is not :inconsistent }
@@ -85,13 +87,13 @@ fn check(draft: Draft, min_values: MinValues, max_combinations: Int) -> Checked 
 
   // Exit code 0 means that every combination was examined, and that nothing was exposed.
   claim if succeeds and result.verdict.exit_code == 0 {
-    (grid, found) = audit_release(draft.release, min_values, max_combinations)
+    (grid, found) = audit_release(draft.release, policy, max_combinations)
     grid.examines_all_of(draft.release) and found.exposed.is_empty()
   }
 
   // A contradiction is reported in place of the ranges.
   claim if succeeds {
-    (grid, found) = audit_release(draft.release, min_values, max_combinations)
+    (grid, found) = audit_release(draft.release, policy, max_combinations)
     if found.narrowing.outcome is not :settled {
       result.verdict is :inconsistent
         and report.contradiction(draft.release, grid, found.narrowing) == result.report
@@ -100,7 +102,7 @@ fn check(draft: Draft, min_values: MinValues, max_combinations: Int) -> Checked 
 
   // Otherwise the verdict and the report come from the release alone, and not from the true counts.
   claim if succeeds and result.verdict is not :inconsistent {
-    (grid, found) = audit_release(draft.release, min_values, max_combinations)
+    (grid, found) = audit_release(draft.release, policy, max_combinations)
     found.narrowing.outcome is :settled
       and (result.verdict is :exposed) != found.exposed.is_empty()
       and (result.verdict is :none_found)
@@ -109,13 +111,13 @@ fn check(draft: Draft, min_values: MinValues, max_combinations: Int) -> Checked 
         draft.release,
         grid,
         found,
-        advise(draft.release, grid, found, min_values),
-        min_values,
+        advise(draft.release, grid, found, policy),
+        policy,
       )
   }
 
   release = draft.release
-  (grid, found) = audit_release(release, min_values, max_combinations)
+  (grid, found) = audit_release(release, policy, max_combinations)
   if report.contradiction(release, grid, found.narrowing) is some(contradiction) {
     return Checked { verdict: :inconsistent, report: contradiction }
   }
@@ -133,7 +135,7 @@ fn check(draft: Draft, min_values: MinValues, max_combinations: Int) -> Checked 
     }
   }
 
-  advice = advise(release, grid, found, min_values)
+  advice = advise(release, grid, found, policy)
   verdict: Verdict = if not found.exposed.is_empty() {
     :exposed
   } else if grid.has_every_combination {
@@ -142,5 +144,5 @@ fn check(draft: Draft, min_values: MinValues, max_combinations: Int) -> Checked 
     :partial
   }
 
-  Checked { verdict, report: report.findings(release, grid, found, advice, min_values) }
+  Checked { verdict, report: report.findings(release, grid, found, advice, policy) }
 }

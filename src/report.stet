@@ -2,7 +2,7 @@
 import unicode
 import ./advice { Advice }
 import ./arithmetic { Cell }
-import ./audit { Audit, MinValues }
+import ./audit { Audit, Policy }
 import ./grid { Grid, count_combinations }
 import ./narrator { Narrator, describe_range, indented }
 import ./narrowing { Narrowing }
@@ -31,7 +31,7 @@ fn naming(release: Release) -> Text {
   "Cells are named by {release.dimensions.map(dimension => dimension.name).join(" / ")}.\n"
 }
 
-fn summary(found: Audit, min_values: MinValues) -> Text {
+fn summary(found: Audit, policy: Policy) -> Text {
   hidden = found.exposed.size + found.survivors.size
   if hidden == 0 {
     return "The draft has no hidden cells, so there was nothing to narrow.\n"
@@ -39,7 +39,7 @@ fn summary(found: Audit, min_values: MinValues) -> Text {
 
   verb = if found.exposed.size == 1 { "was" } else { "were" }
   "{found.exposed.size.with_commas()} of {hidden.with_noun("hidden cell", "hidden cells")} {verb} "
-    + "narrowed to fewer than {min_values} possible values.\n"
+    + "narrowed to fewer than {policy.min_values} possible values.\n"
 }
 
 // Says where a cell is published, and what to print there instead.
@@ -117,12 +117,12 @@ pub fn findings(
   grid: Grid,
   found: Audit,
   advice: Advice,
-  min_values: MinValues,
+  policy: Policy,
 ) -> Text {
   require found.narrowing.outcome is :settled
 
   var narrator = Narrator(release, grid, found.narrowing.trail)
-  var paragraphs: List<Text> = [summary(found, min_values) + naming(release)]
+  var paragraphs: List<Text> = [summary(found, policy) + naming(release)]
   for cell in found.exposed {
     paragraphs.push(exposure(edit narrator, cell, found.narrowing, advice))
   }
