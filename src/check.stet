@@ -1,6 +1,6 @@
 // The whole check, from a draft's text to its report.
 import ./advice { advise }
-import ./audit { Audit, MinValues, Policy, audit, has_room }
+import ./audit { Audit, MinValues, Policy, audit, has_just_new_leaks, has_room }
 import ./draft { Draft, read_draft }
 import ./grid { Grid, truth_fits_grid }
 import ./narrowing { narrow }
@@ -27,13 +27,14 @@ pub fn check_draft(text: Str, min_values: MinValues, max_combinations: Int) -> C
   // The claims on `check` hold for whatever draft is read.
   claim if read_draft(text) returns draft {
     if succeeds {
-      result == check(draft, Policy { min_values }, max_combinations)
+      result == check(draft, Policy { min_values, small: draft.small }, max_combinations)
     }
   } else {
     fails
   }
 
-  check(read_draft(text), Policy { min_values }, max_combinations)
+  draft = read_draft(text)
+  check(draft, Policy { min_values, small: draft.small }, max_combinations)
 }
 
 // Returns the audit of a release, which has none of the true counts in brackets.
@@ -56,11 +57,22 @@ fn audit_release(release: Release, policy: Policy, max_combinations: Int) -> (Gr
 
   claim if succeeds and result.0.has_every_combination { result.0.examines_all_of(release) }
 
-  // Nothing is exposed just if every hidden figure has room.
+  // Nothing is exposed just if every hidden figure has room, and with a hide: row, no count that's
+  // in no table is exposed either.
   claim if succeeds {
     (grid, found) = result
-    found.exposed.is_empty() == every entry in release.entries {
-      entry.figure is :published(_) or has_room_at(entry.place, grid, found, policy.min_values)
+    has_unlisted = policy.small is not none
+      and any cell in found.exposed { grid.entries_of.get(cell) is some([]) }
+    found.exposed.is_empty()
+      == (not has_unlisted and every entry in release.entries {
+        entry.figure is :published(_) or has_room_at(entry.place, grid, found, policy.min_values)
+      })
+  }
+
+  claim if succeeds {
+    (grid, found) = result
+    if found.narrowing.outcome is :settled {
+      has_just_new_leaks(found.exposed, found.narrowing.ranges, grid, release.entries, policy)
     }
   }
 

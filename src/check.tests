@@ -234,3 +234,121 @@ test "a shared row that comes first has no sign" {
       =  0
     """
 }
+
+test "a small count that no table lists is reported after the hidden cells, and planned for" {
+  draft = """
+    nest:,area,County,North,South
+    nest:,age,All ages,0-17,18+
+    nest:,period,2026,Jan-Jun,Jul-Dec
+    mark:,<5,1,4
+    hide:,<5,1,4
+    table:,July bulletin
+    released:,2026-07-15
+    for:,period,Jan-Jun
+    area,count
+    North,10
+    South,16
+    table:,Cases in the year
+    area,count
+    North,12
+    South,30
+    table:,South by age
+    for:,area,South
+    age,count
+    0-17,3
+    18+,27
+    """
+  expect check_draft(draft, 3, 1000) == Checked {
+    verdict: :exposed,
+    report: """
+      1 of 1 hidden cell was narrowed to fewer than 3 possible values.
+      Exposed small counts that no table lists: 1
+      Cells are named by area / age / period.
+
+      EXPOSED: South / 0-17 / 2026 is exactly 3
+        Hidden as <5 on line 19, in "South by age".
+        Step 1: South / 0-17 / 2026 is exactly 3
+             30  South / All ages / 2026  published on line 15
+          -  27  South / 18+ / 2026       published on line 20
+          =   3
+        So it is exactly 3 (step 1).
+        Worth hiding: South / All ages / 2026 (change 30 to * on line 15).
+
+      EXPOSED: North / All ages / Jul-Dec is exactly 2
+        Listed in no table.
+        Step 2: North / All ages / Jul-Dec is exactly 2
+             12  North / All ages / 2026     published on line 14
+          -  10  North / All ages / Jan-Jun  published on line 10
+          =   2
+        So it is exactly 2 (step 2).
+        Worth hiding: North / All ages / 2026 (change 12 to * on line 14).
+
+      Suggested: hide 2 more cells, all together.
+        North / All ages / 2026  change 12 to * on line 14
+        South / All ages / 2026  change 30 to * on line 15
+      The mark * is new, and means at least 5. Declare it with the row  mark:,*,5
+      After that, this check finds no exposure.
+
+      This is not a guarantee of privacy. The check adds and subtracts ranges, one total at a time.
+      Stronger methods, other releases or local knowledge may still narrow the hidden counts.
+
+      """,
+  }
+}
+
+test "a count that the released tables gave away by themselves isn't reported" {
+  draft = """
+    nest:,area,County,North,South
+    nest:,period,2026,Jan-Jun,Jul-Dec
+    mark:,<5,1,4
+    hide:,<5,1,4
+    table:,July bulletin
+    released:
+    for:,period,Jan-Jun
+    area,count
+    North,10
+    South,16
+    table:,North's year
+    released:
+    area,count
+    North,12
+    table:,Cases in the year
+    area,count
+    North,12
+    South,30
+    """
+  expect check_draft(draft, 3, 1000) == Checked {
+    verdict: :none_found,
+    report: """
+      0 of 0 hidden cells were narrowed to fewer than 3 possible values.
+      Exposed small counts that no table lists: 0
+      Cells are named by area / period.
+
+      This is not a guarantee of privacy. The check adds and subtracts ranges, one total at a time.
+      Stronger methods, other releases or local knowledge may still narrow the hidden counts.
+
+      """,
+  }
+}
+
+// North is in no table. Returns the report's EXPOSED lines.
+fn exposures_of_north(rest: Str) -> List<Text> {
+  checked = check_draft("{declared}County,23\n{rest}", 3, 1000)
+  lines = checked.report.lines().filter(line => line.starts_with("EXPOSED: North"))
+  lines.map(line => "{line}")
+}
+
+test "a count that no table lists is exposed only if few values remain, and all are small" {
+  rule = "\nhide:,<5,1,4"
+  expect exposures_of_north("South,20") == []
+  expect exposures_of_north("South,20{rule}") == ["EXPOSED: North is exactly 3"]
+  expect exposures_of_north("South,x\nmark:,x,19,20{rule}") == ["EXPOSED: North is 3 to 4"]
+  expect exposures_of_north("South,x\nmark:,x,{each("18,19", "22,23", "19,21")}{rule}") == []
+  expect exposures_of_north("South,{each(18, 23)}{rule}") == []
+}
+
+test "an old leak is exposed if a new table narrows it further, whatever was in its brackets" {
+  july = "mark:,x,19,20\nhide:,<5,1,4\ntable:,July\nreleased:\narea,count\nCounty,23\nSouth,x [20]"
+  expect exposures_of_north(july) == []
+  expect exposures_of_north("South,20\n{july}") == ["EXPOSED: North is exactly 3"]
+}

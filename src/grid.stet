@@ -59,6 +59,8 @@ pub spec fn Grid.has_sum(self, place: Place, dimension: Int, split: Split) -> Bo
   }
 }
 
+pub fn Grid.is_listed(self, cell: Cell) -> Bool { not @entries_of[cell].is_empty() }
+
 // Returns -1 if the place has no cell.
 pub spec fn Grid.cell_at(self, place: [Size]) -> Int { @cells.get(place) else -1 }
 
@@ -398,6 +400,23 @@ pub fn Grid.given_ranges(self, entries: [Entry]) -> List<Range> {
   claim @is_told(entries, result)
 
   @entries_of.map(indexes => range_told_by(indexes, entries))
+}
+
+// The same, by just the tables that are already public.
+pub fn Grid.released_ranges(self, entries: [Entry]) -> List<Range> {
+  claim result.size == @entries_of.size and every cell, range in result {
+    every count: Int {
+      range.has(count)
+        == (count >= 0 and every index in @entries_of[cell] {
+          index < entries.size
+            and (not entries[index].is_released or entries[index].figure.allows(count))
+        })
+    }
+  }
+
+  @entries_of.map(indexes => {
+    range_told_by(indexes.filter(index => entries[index].is_released), entries)
+  })
 }
 
 fn range_told_by(indexes: [Size], entries: [Entry]) -> Range {

@@ -31,15 +31,20 @@ fn naming(release: Release) -> Text {
   "Cells are named by {release.dimensions.map(dimension => dimension.name).join(" / ")}.\n"
 }
 
-fn summary(found: Audit, policy: Policy) -> Text {
-  hidden = found.exposed.size + found.survivors.size
-  if hidden == 0 {
+fn summary(grid: Grid, found: Audit, policy: Policy) -> Text {
+  exposed = found.exposed.count(cell => grid.is_listed(cell))
+  hidden = exposed + found.survivors.size
+  if hidden == 0 and policy.small is none {
     return "The draft has no hidden cells, so there was nothing to narrow.\n"
   }
 
-  verb = if found.exposed.size == 1 { "was" } else { "were" }
-  "{found.exposed.size.with_commas()} of {hidden.with_noun("hidden cell", "hidden cells")} {verb} "
+  verb = if exposed == 1 { "was" } else { "were" }
+  text = "{exposed.with_commas()} of {hidden.with_noun("hidden cell", "hidden cells")} {verb} "
     + "narrowed to fewer than {policy.min_values} possible values.\n"
+  if policy.small is none { return text }
+
+  unlisted = found.exposed.size - exposed
+  "{text}Exposed small counts that no table lists: {unlisted.with_commas()}\n"
 }
 
 // Says where a cell is published, and what to print there instead.
@@ -82,8 +87,9 @@ fn plan(narrator: Narrator, advice: Advice) -> Text {
 }
 
 fn exposure(edit narrator: Narrator, cell: Cell, narrowing: Narrowing, advice: Advice) -> Text {
-  var details = ""
-  for entry in narrator.entries(cell) {
+  entries = narrator.entries(cell)
+  var details: Text = if entries.is_empty() { "Listed in no table.\n" } else { "" }
+  for entry in entries {
     :hidden(mark) = entry.figure else continue
     details.add("Hidden as {mark.symbol} on line {entry.line}, in \"{entry.title}\".\n")
   }
@@ -122,7 +128,7 @@ pub fn findings(
   require found.narrowing.outcome is :settled
 
   var narrator = Narrator(release, grid, found.narrowing.trail)
-  var paragraphs: List<Text> = [summary(found, policy) + naming(release)]
+  var paragraphs: List<Text> = [summary(grid, found, policy) + naming(release)]
   for cell in found.exposed {
     paragraphs.push(exposure(edit narrator, cell, found.narrowing, advice))
   }
