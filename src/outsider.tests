@@ -4,7 +4,9 @@ import random
 import ./arithmetic { Range, Sum, any_count }
 import ./check { Checked, check_draft }
 import ./samples { narrowed_slowly }
-import ./worlds { Printed, Total, World, random_world, sparse_world, words_of }
+import ./worlds {
+  Printed, Total, World, random_world, random_world_with_rule, sparse_world, words_of,
+}
 
 // Checks the draft with every combination of categories or with as few as may be, and closes up the
 // cells' names in the report so that each is one word.
@@ -51,7 +53,7 @@ fn World.ranges_in(self, report: Str) -> Map<Text, Range> {
 }
 
 // Narrows every cell there could be, by the plain model and with sums straight from the nests.
-fn World.expected_ranges(self) -> Map<Text, Range> {
+fn World.narrowed_by(self, figures: [Printed]) -> Map<Text, Range> {
   names = @counts.keys()
   cells: Map<Text, Size> = Map.of_pairs(List.filled_by(names.size, at => (names[at], at)))
   sums = @totals().map(total => Sum {
@@ -60,15 +62,47 @@ fn World.expected_ranges(self) -> Map<Text, Range> {
   })
 
   var given = List.filled(names.size, any_count)
-  for printed in @printed() {
+  for printed in figures {
     edit range = given[cell_of(cells, printed.name)]
     range = range.overlap(@meaning(printed.figure))
   }
 
   ranges = narrowed_slowly(given, sums)
   expect not ranges.any(range => range.is_empty())
+  Map.of(names, name => (name, ranges[cell_of(cells, name)]))
+}
+
+fn range_of(ranges: Map<Text, Range>, name: Str) -> Range {
+  ranges.get(name) else panic("no such cell")
+}
+
+// Returns the ranges that a full check should give: those of the hidden cells, and of the exposed
+// counts that no table lists.
+fn World.expected_ranges(self) -> Map<Text, Range> {
+  ranges = @narrowed_by(@printed())
   hidden = @printed().filter(printed => printed.is_hidden())
-  Map.of(hidden, printed => (printed.name, ranges[cell_of(cells, printed.name)]))
+  var expected = Map.of(hidden, printed => (printed.name, range_of(ranges, printed.name)))
+  small = @small else return expected
+
+  before = @narrowed_by(@released())
+  for name in @unlisted() {
+    range = range_of(ranges, name)
+    high = range.high else continue
+    values = List.filled_by(high - range.low + 1, at => range.low + at)
+    earlier = range_of(before, name)
+    if values.size < @min_values
+        and values.all(value => small.has(value))
+        and earlier.has(earlier.low + values.size) {
+      expected[name] = range
+    }
+  }
+
+  expected
+}
+
+// Tries a random release both as it is and with a hide: row.
+fn either_world(seed: u64) -> World {
+  if each(false, true) { random_world_with_rule(seed) } else { random_world(seed) }
 }
 
 fn cell_of(cells: Map<Text, Size>, name: Str) -> Size { cells.get(name) else panic("no such cell") }
@@ -94,6 +128,46 @@ test "each hidden cell gets a range that holds its true count, and no promise" (
     expect ranges.is_empty() or report.contains("fewer than {world.min_values} possible")
     expect not report.lower_ascii().contains("safe") and report.contains("not a guarantee")
   }
+}
+
+// Checks what the report on a draft with a hide: row says, and returns its unlisted exposures.
+fn World.check_unlisted(self, is_full: Bool) -> Set<Text> {
+  report = @report(is_full)
+  ranges = @ranges_in(report)
+  if is_full { expect ranges == @expected_ranges() }
+  for name, range in ranges {
+    expect range.has(@count(name))
+    expect report.contains("EXPOSED: {name} is") == not @has_room(range)
+  }
+
+  hidden = Set.of(@printed().filter(printed => printed.is_hidden()).map(printed => printed.name))
+  exposed = exposed_in(report, "Hidden as")
+  unlisted = exposed_in(report, "Listed in no table.")
+  expect exposed_in(report).keys() == exposed.keys() + unlisted.keys()
+  expect Set.of(ranges.keys()) == hidden.union(unlisted) and Set.of(@unlisted()).has_all(unlisted)
+  expect report.starts_with("{exposed.size} of {hidden.size} hidden cell")
+  expect report.lines()[1] == "Exposed small counts that no table lists: {unlisted.size}"
+  unlisted
+}
+
+test "with a hide: row, just the right unlisted counts are exposed" (seed: u64, is_full: Bool) {
+  _ = random_world_with_rule(seed).check_unlisted(is_full)
+}
+
+// The seeds are fixed so that these can be counted.
+test "random releases have both new leaks and old ones" {
+  var new_leaks = 0, old_leaks = 0
+  for seed in 0..200 {
+    var world = random_world_with_rule(u64(seed))
+    reported = world.check_unlisted(is_full: true)
+    world.lines.retain(line => line.cells.first() != "released:")
+    if not reported.is_empty() { new_leaks += 1 }
+    if world.exposed().any(name => world.unlisted().has(name) and not reported.has(name)) {
+      old_leaks += 1
+    }
+  }
+
+  expect new_leaks >= 10 and old_leaks >= 3
 }
 
 test "a partial check names the least limit that makes it full" (seed: u64) {
@@ -260,7 +334,7 @@ fn World.follow_steps(self, report: Str) {
 }
 
 test "the steps can be followed from the published tables alone" (seed: u64, is_full: Bool) {
-  world = random_world(seed)
+  world = either_world(seed)
   world.follow_steps(world.report(is_full))
 }
 
@@ -307,7 +381,7 @@ fn exposed_in(report: Str, saying: Str = "") -> Set<Text> {
 }
 
 test "following the suggestions closes the exposures that it should" (seed: u64, is_full: Bool) {
-  var world = random_world(seed)
+  var world = either_world(seed)
   before = world.report(is_full)
   expect before.count("EXPOSED") == before.count("Worth hiding") + before.count("No further hiding")
   world.follow(before)
@@ -355,7 +429,7 @@ fn World.exposed(self) -> Set<Text> {
 
 // Suggesting nothing would keep every other promise about suggestions.
 test "an exposure gets no suggestion only if hiding everything would leave it" (seed: u64) {
-  world = random_world(seed)
+  world = either_world(seed)
   report = world.report(is_full: true)
   exposed = exposed_in(report)
 
@@ -417,6 +491,15 @@ test "a plan is at most five times as long as a plain one that works" (seed: u64
   world.check_length_of_plan()
 }
 
+test "that bound holds where the exposures are in no table" (seed: u64, pick: u8) {
+  shapes: List<List<Int>> = [[9, 6], [8, 6, 3], [3, 3, 3, 3]]
+  shape = shapes.get(pick % 4) else return random_world_with_rule(seed).check_length_of_plan()
+  var world = sparse_world(seed, shape), rng = random.new(seed)
+  world.leave_out_small_counts(edit rng)
+  world.add_hide_rule(edit rng)
+  world.check_length_of_plan()
+}
+
 test "released tables are checked as any others are" (seed: u64, is_full: Bool) {
   world = random_world(seed)
   var unreleased = copy world
@@ -430,7 +513,7 @@ test "released tables are checked as any others are" (seed: u64, is_full: Bool) 
 }
 
 test "the true counts make no difference to the report" (seed: u64, is_full: Bool) {
-  world = random_world(seed)
+  world = either_world(seed)
   expect world.check(is_full, with_true_counts: true) == world.check(is_full)
 }
 

@@ -142,7 +142,8 @@ fn sparse_population(edit rng: random.Rng, axes: [Axis], shape: [Int]) -> Map<Te
   counts
 }
 
-pub data Printed { name: Text, figure: Text }
+// A figure as the public would see it. If the hide: row hid it, the draft has its count instead.
+pub data Printed { name: Text, figure: Text, is_hidden_by_rule: Bool = false }
 
 // A line of the draft. Its figures come after its other cells.
 pub data Line { cells: List<Text>, printed: List<Printed> = [] }
@@ -153,6 +154,7 @@ pub data World {
   min_values: Int,
   marks: Map<Text, Range> = Map(),
   lines: List<Line> = [],
+  small: Range? = none,
 }
 
 pub fn random_world(seed: u64) -> World {
@@ -216,6 +218,42 @@ pub fn World.withhold_some_zeros(edit self, edit rng: random.Rng) {
       line.printed[0].figure = "*"
     }
   }
+}
+
+// Adds a hide: row for some of the counts that one of the marks fits, anywhere in the draft.
+pub fn World.add_hide_rule(edit self, edit rng: random.Rng) {
+  mark = @marks.entry_list()[if rng.below(3) == 0 { rng.below(@marks.size) } else { 0 }]
+  most = mark.value.high else mark.value.low + 6
+  low = min(mark.value.low + rng.below(4) / 3, most)
+  high = max(most - rng.below(4) / 3, low)
+  @small = Range { low, high }
+  @lines.insert(rng.below(@lines.size + 1), Line { cells: ["hide:", mark.key, "{low}", "{high}"] })
+
+  already_public = @already_public()
+  for edit line in @lines {
+    for edit printed in line.printed {
+      count = printed.figure.to_int() else continue
+      if low <= count <= high and not already_public.has(printed.name) {
+        printed = Printed { name: printed.name, figure: mark.key, is_hidden_by_rule: true }
+      }
+    }
+  }
+}
+
+// In a sparse world, leaves about half of the hidden counts out of the first table.
+pub fn World.leave_out_small_counts(edit self, edit rng: random.Rng) {
+  for edit line in @lines {
+    if line.cells.first() == "released:" { return }
+    if line.printed.any(printed => printed.is_hidden()) and rng.below(2) == 0 {
+      line = Line { cells: [] }
+    }
+  }
+}
+
+pub fn random_world_with_rule(seed: u64) -> World {
+  var world = random_world(seed), rng = random.new(seed)
+  world.add_hide_rule(edit rng)
+  world
 }
 
 fn World.add_nests(edit self) {
@@ -359,18 +397,32 @@ pub fn World.totals(self) -> List<Total> {
 
 pub fn World.printed(self) -> List<Printed> { @lines.flat_map(line => line.printed) }
 
-// Returns the cells that some released table prints as a number.
-pub fn World.already_public(self) -> Set<Text> {
-  var names = Set<Text>(), is_released = false
+// Returns the figures of the released tables.
+pub fn World.released(self) -> List<Printed> {
+  var figures = List<Printed>(), is_released = false
   for line in @lines {
     if line.cells.first() == "table:" { is_released = false }
     if line.cells.first() == "released:" { is_released = true }
-    for printed in line.printed {
-      if is_released and not printed.is_hidden() { _ = names.add(printed.name) }
-    }
+    if is_released { figures.extend(line.printed) }
   }
 
-  names
+  figures
+}
+
+// Returns the cells that some released table prints as a number.
+pub fn World.already_public(self) -> Set<Text> {
+  Set.of(@released().filter(printed => not printed.is_hidden()).map(printed => printed.name))
+}
+
+// Returns the combinations that a full check examines and that no table lists.
+pub fn World.unlisted(self) -> List<Text> {
+  listed = Set.of(@printed().map(printed => printed.name))
+  choices = List.filled_by(@axes.size, at => {
+    labels = @axes[at].categories.keys()
+    if listed.any(name => labels_of(name)[at] != labels[0]) { labels } else { [labels[0]] }
+  })
+
+  combinations(choices).map(labels => labels.join("/")).filter(name => not listed.has(name))
 }
 
 pub fn World.random_printed(self, edit rng: random.Rng) -> edit Printed {
@@ -391,6 +443,7 @@ pub fn World.draft(self, with_true_counts: Bool = false) -> Text {
   @lines
     .map(line => {
       figures = line.printed.map(printed => {
+        if printed.is_hidden_by_rule { return "{@count(printed.name)}" }
         shows_count = with_true_counts and printed.is_hidden()
         if shows_count { "{printed.figure} [{@count(printed.name)}]" } else { printed.figure }
       })
