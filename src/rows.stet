@@ -1,4 +1,4 @@
-// Splits a draft's CSV into rows, and tidies away what a spreadsheet adds.
+// Splits a draft's CSV into rows, tidies away what a spreadsheet adds, and writes rows out again.
 import csv
 import printf
 import unicode
@@ -48,4 +48,17 @@ pub fn read_rows(text: Str) -> List<Row> {
     is_blank = row.keyword is none and row.cells.is_empty()
     if not is_blank and row.keyword != :note { rows.push(row) }
   }
+}
+
+// Returns the rows as CSV, with an empty line between a table and whatever is above it.
+pub fn write_rows(rows: [Row]) -> Text {
+  var text = ""
+  for row in rows {
+    if row.keyword == :title and not text.is_empty() { text.add("\n") }
+    var cells = row.cells
+    if row.keyword is some(keyword) { cells.insert(0, keyword.label) }
+    csv.add_exact_row(edit text, cells, ',', line_ending: :lf)
+  }
+
+  text
 }

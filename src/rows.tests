@@ -18,3 +18,20 @@ test "a misspelled keyword and bad CSV give their line" {
 
   expect read_rows("a\n\"b") fails Mistake { line: 2, message: "a quote isn't closed" }
 }
+
+test "rows are written tidily, with quotes only where CSV needs them" {
+  rows = read_rows("TABLE:,\"A, b\",,\r\n\r\n\" x \",,\"6\"\" y\",\r\nTable:,U\r\nreleased:,,")
+  expect write_rows(rows) == "table:,\"A, b\"\nx,,\"6\"\" y\"\n\ntable:,U\nreleased:\n"
+}
+
+test "rows that are written are read back the same" (lines: List<(Keyword?, List<Text>)>) {
+  var text = ""
+  for (keyword, cells) in lines {
+    first: Text = keyword?.label else "North"
+    csv.add_exact_row(edit text, [first] + cells, ',')
+  }
+
+  rows = read_rows(text)
+  expect read_rows(write_rows(rows)).map(row => Row { ..row, line: 0 })
+    == rows.map(row => Row { ..row, line: 0 })
+}
