@@ -74,7 +74,7 @@ fn coverable(grid: Grid, entries: [Entry], marks: [Mark], min_values: MinValues)
 }
 
 // Returns the entries as they would be with each covered cell's published figures hidden.
-fn with_covers(covers: Covers, grid: Grid, entries: [Entry]) -> List<Entry> {
+pub fn with_covers(covers: Covers, grid: Grid, entries: [Entry]) -> List<Entry> {
   claim if covers.is_empty() { identical(result, entries) }
   claim if grid.has_entries(entries) {
     result.size == entries.size and every index, entry in entries {

@@ -38,7 +38,7 @@ pub fn check_draft(text: Str, min_values: MinValues, max_combinations: Int) -> C
 }
 
 // Returns the audit of a release, which has none of the true counts in brackets.
-fn audit_release(release: Release, policy: Policy, max_combinations: Int) -> (Grid, Audit) {
+pub fn audit_release(release: Release, policy: Policy, max_combinations: Int) -> (Grid, Audit) {
   proved require release.has_proper_splits()
 
   // Each range has its true count.
@@ -91,7 +91,37 @@ fn audit_release(release: Release, policy: Policy, max_combinations: Int) -> (Gr
   (grid, found)
 }
 
-fn check(draft: Draft, policy: Policy, max_combinations: Int) -> Checked {
+// Returns the report on a contradiction among the printed figures, or else with the true counts.
+pub fn find_contradiction(draft: Draft, grid: Grid, found: Audit) -> Text? {
+  proved require grid.is_for(draft.release)
+
+  claim if succeeds and found.narrowing.outcome is not :settled {
+    result is not none and result == report.contradiction(draft.release, grid, found.narrowing)
+  }
+
+  claim every people: Population {
+    if succeeds and draft.is_true_of(people) and found.narrowing.outcome is :settled {
+      result is none
+    }
+  }
+
+  if report.contradiction(draft.release, grid, found.narrowing) is some(contradiction) {
+    return contradiction
+  }
+
+  revealed = try draft.with_true_counts()
+  narrowing = narrow(grid.given_ranges(revealed.entries), grid.sums)
+  prove every people: Population {
+    if draft.is_true_of(people) { narrowing.outcome is :settled }
+  } by {
+    truth_fits_grid(revealed, grid, people)
+  }
+
+  contradiction = try report.contradiction(revealed, grid, narrowing)
+  contradiction + report.true_counts_used
+}
+
+pub fn check(draft: Draft, policy: Policy, max_combinations: Int) -> Checked {
   // Consistent tables are never refused.
   claim every people: Population {
     if succeeds and draft.is_true_of(people) { result.verdict is not :inconsistent }
@@ -130,21 +160,8 @@ fn check(draft: Draft, policy: Policy, max_combinations: Int) -> Checked {
 
   release = draft.release
   (grid, found) = audit_release(release, policy, max_combinations)
-  if report.contradiction(release, grid, found.narrowing) is some(contradiction) {
+  if find_contradiction(draft, grid, found) is some(contradiction) {
     return Checked { verdict: :inconsistent, report: contradiction }
-  }
-
-  if draft.with_true_counts() is some(revealed) {
-    narrowing = narrow(grid.given_ranges(revealed.entries), grid.sums)
-    prove every people: Population {
-      if draft.is_true_of(people) { narrowing.outcome is :settled }
-    } by {
-      truth_fits_grid(revealed, grid, people)
-    }
-
-    if report.contradiction(revealed, grid, narrowing) is some(contradiction) {
-      return Checked { verdict: :inconsistent, report: contradiction + report.true_counts_used }
-    }
   }
 
   advice = advise(release, grid, found, policy)

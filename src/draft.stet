@@ -30,6 +30,8 @@ pub spec fn Draft.is_true_of(self, people: Population) -> Bool {
   }
 }
 
+pub fn Draft.has_true_counts(self) -> Bool { not @true_counts.is_empty() }
+
 // Returns the release as it would be if the true counts were published, or none if there are none.
 pub fn Draft.with_true_counts(self) -> Release? {
   claim (result is none) == @true_counts.is_empty()

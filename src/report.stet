@@ -108,13 +108,12 @@ fn survivors(narrator: Narrator, found: Audit) -> Text {
   "Not pinned down by these deductions:\n" + indented(unicode.format_table(rows, []), 2)
 }
 
-fn partial_warning(release: Release) -> Text {
-  // The option is a Size, so no larger value is worth naming.
-  if count_combinations(release) is some(count) and count <= Size.largest() {
-    return "{partial_check}A full check needs --max-combinations {count}.\n"
-  }
+// The option is a Size, so no larger value is worth naming.
+pub fn limit_for_full_check(release: Release) -> Size? { Size.of(try count_combinations(release)) }
 
-  partial_check
+fn partial_warning(release: Release) -> Text {
+  limit = limit_for_full_check(release) else return partial_check
+  "{partial_check}A full check needs --max-combinations {limit}.\n"
 }
 
 // The report for a release whose ranges settled.

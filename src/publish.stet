@@ -1,0 +1,122 @@
+// Turns a draft into the tables to publish, with its hide: rule and the whole plan applied.
+import ./advice { advise, with_covers }
+import ./audit { MinValues, Policy }
+import ./check { Verdict, audit_release, check, find_contradiction }
+import ./draft { Draft, read_draft }
+import ./narrator { Narrator }
+import ./release { Entry, Mark, Population, Release }
+import ./report { limit_for_full_check }
+import ./rows { Row, read_rows, write_rows }
+
+// The failure for a draft that was checked, and mustn't be published. The reason is one line.
+pub data Refusal { verdict: Verdict, reason: Text } where verdict is not :none_found
+
+// Returns a draft's rows with these entries' marks in place of its figures, and no hide: row.
+fn rows_to_publish(take rows: List<Row>, entries: [Entry], new_mark: Mark?) -> List<Row> {
+  var published = rows, done = 0
+  published.retain(row => row.keyword != :hide)
+  for edit row in published {
+    // A row's entries are its last cells, in order.
+    count = entries[done..].find_where(entry => entry.line != row.line) else entries.size - done
+    for at, entry in entries[done..done + count] {
+      if entry.figure is :hidden(mark) { row.cells[row.cells.size - count + at] = mark.symbol }
+    }
+
+    done += count
+  }
+
+  if new_mark is some(mark) {
+    last = published.find_last_where(row => row.keyword == :mark)
+      else panic("there's no exposure without a mark")
+    published.insert(last + 1, Row { ..published[last], cells: [mark.symbol, "{mark.range.low}"] })
+  }
+
+  published
+}
+
+// The two have the same nests and cells, and no figure says more than the one in `original`.
+fn says_no_more(printed: Release, original: Release) -> Bool {
+  claim every people: Population {
+    if result and original.is_true_of(people) { printed.is_true_of(people) }
+  }
+
+  if printed.dimensions != original.dimensions { return false }
+  if printed.entries.size != original.entries.size { return false }
+  for index, entry in original.entries {
+    after = printed.entries[index]
+    if after.place != entry.place or not entry.figure.range().is_inside(after.figure.range()) {
+      return false
+    }
+  }
+
+  true
+}
+
+// `text` is what would be printed, with any hide: row put back. A small count that was left as a
+// number would then be read as having a true count, just as one in brackets is.
+fn is_fit_to_publish(text: Str, draft: Draft, policy: Policy, max_combinations: Int) -> Bool {
+  printed = read_draft(text) catch _ { return false }
+  printed.small == draft.small
+    and not printed.has_true_counts()
+    and says_no_more(printed.release, draft.release)
+    and check(printed, policy, max_combinations).verdict is :none_found
+}
+
+fn hide_row(rows: [Row]) -> Text { write_rows(rows.filter(row => row.keyword == :hide)) }
+
+pub fn publish_draft(text: Str, min_values: MinValues, max_combinations: Int) -> Text {
+  // With any hide: row put back, the result has no true count, passes a full check with the same
+  // options, and is true of whatever counts the draft is.
+  claim if succeeds {
+    draft = read_draft(text)
+    printed = read_draft(result + hide_row(read_rows(text)))
+    printed.small == draft.small
+      and not printed.has_true_counts()
+      and check(printed, Policy { min_values, small: draft.small }, max_combinations).verdict
+        is :none_found
+      and every people: Population {
+        if draft.is_true_of(people) { printed.release.is_true_of(people) }
+      }
+  }
+
+  draft = read_draft(text)
+  release = draft.release
+  policy = Policy { min_values, small: draft.small }
+  (grid, found) = audit_release(release, policy, max_combinations)
+  if find_contradiction(draft, grid, found) is not none {
+    fail Refusal {
+      verdict: :inconsistent,
+      reason: "the tables contradict each other or their nesting. Leave out --publish to see how",
+    }
+  }
+
+  advice = advise(release, grid, found, policy)
+  if found.exposed.first_where(cell => advice.still_exposed.has(cell)) is some(cell) {
+    name = Narrator(release, grid, found.narrowing.trail).name(cell)
+    fail Refusal {
+      verdict: :exposed,
+      reason: "{name} would still be exposed. Leave out --publish to see how",
+    }
+  }
+
+  if not grid.has_every_combination {
+    hint =
+      limit_for_full_check(release).map(limit => ". A full check needs --max-combinations {limit}")
+    fail Refusal {
+      verdict: :partial,
+      reason: "the check was partial, so an exposure may have been missed{hint else ""}",
+    }
+  }
+
+  rows = read_rows(text)
+  rule = hide_row(rows)
+  entries = with_covers(advice.covers, grid, release.entries)
+  tables = write_rows(rows_to_publish(rows, entries, advice.new_mark))
+
+  // These go straight to the public, so they're checked again from their text.
+  if not is_fit_to_publish(tables + rule, draft, policy, max_combinations) {
+    panic("the plan leaves no exposure, and the tables are written as it says")
+  }
+
+  tables
+}

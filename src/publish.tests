@@ -1,0 +1,202 @@
+import ./mistake { Mistake }
+
+// A table's first figure is on line 5.
+const declared = "nest:,area,County,North,South\nmark:,<5,1,4\ntable:,Cases\narea,count\n"
+
+fn published(draft: Str) -> Text { publish_draft(draft, 3, 1000) }
+
+test "the rule and the plan are applied, and what's confidential goes" {
+  draft = """
+    note:,"Internal: South has 3 children, all at one school",,
+    Nest:,area,County,North,South,West
+    nest:,age,All ages,0-17,18+,
+    nest:,period,2026,Jan-Jun,Jul-Dec,
+    mark:,<5,1,4,
+    hide:,<5,1,4,
+    ,,,,
+    ,,,,
+    table:,July bulletin,,,
+    released:,2026-07-15,,,
+    for:,period,Jan-Jun,,
+    area,count,,,
+    North,10,,,
+    South,16,,,
+    West,<5 [2],,,
+    TABLE:,"Cases in the year, by area",,,
+    area,count,,,
+     North ,12,,,
+    note:,Checked twice,,,
+    "South",30,,,
+    table:,South by age,,,
+    for:,area,South,,
+    age,count,,,
+    0-17,3,,,
+    18+,27,,,
+
+    """
+  expect published(draft.replace("\n", "\r\n")) == """
+    nest:,area,County,North,South,West
+    nest:,age,All ages,0-17,18+
+    nest:,period,2026,Jan-Jun,Jul-Dec
+    mark:,<5,1,4
+    mark:,*,5
+
+    table:,July bulletin
+    released:,2026-07-15
+    for:,period,Jan-Jun
+    area,count
+    North,10
+    South,16
+    West,<5
+
+    table:,"Cases in the year, by area"
+    area,count
+    North,*
+    South,*
+
+    table:,South by age
+    for:,area,South
+    age,count
+    0-17,<5
+    18+,27
+
+    """
+}
+
+test "a looser mark is used, and a small count that's already public stays" {
+  expect published("""
+    nest:,area,County,North,South,West
+    nest:,age,All ages,0-17,18-64,65+
+    mark:,*,1
+    hide:,*,1,4
+    table:,Cases by area and age
+    columns:,age
+    area,0-17,18-64,65+,All ages
+    North,1,1,1,3
+    South,20,31,14,65
+    West,2,40,25,67
+    County,23,72,40,135
+    table:,Outbreak notice
+    released:
+    area,age,count
+    West,0-17,2
+    """)
+    == """
+      nest:,area,County,North,South,West
+      nest:,age,All ages,0-17,18-64,65+
+      mark:,*,1
+
+      table:,Cases by area and age
+      columns:,age
+      area,0-17,18-64,65+,All ages
+      North,*,*,*,*
+      South,*,*,*,*
+      West,2,40,25,67
+      County,23,72,40,135
+
+      table:,Outbreak notice
+      released:
+      area,age,count
+      West,0-17,2
+
+      """
+}
+
+test "rows keep their order, and a label that looks like a figure is left alone" {
+  expect published("""
+    table:,Ages 2 and 3 [2]
+    age,Count
+    2,3
+    mark:,<5,1,4
+    3,020
+    hide:,<5,1,4
+    table:,Both
+    released:,July,,by post
+    count
+    023
+    nest:,age,2-3,2,3
+    """)
+    == """
+      table:,Ages 2 and 3 [2]
+      age,Count
+      2,<5
+      mark:,<5,1,4
+      mark:,*,5
+      3,*
+
+      table:,Both
+      released:,July,,by post
+      count
+      023
+      nest:,age,2-3,2,3
+
+      """
+}
+
+test "without a hide: row, only the plan is applied" {
+  expect published(declared + "North,2\nSouth,20").ends_with("North,2\nSouth,20\n")
+  expect published(declared + "North,<5 [2]\nSouth,20\nCounty,22")
+    .ends_with("North,<5\nSouth,*\nCounty,22\n")
+}
+
+test "the first exposure that would remain is named, even if the check was partial" {
+  draft = """
+    nest:,area,County,South,North,West
+    nest:,age,All ages,0-17,18-64,65+
+    mark:,<5,1,4
+    hide:,<5,1,4
+    table:,Cases by area and age
+    columns:,age
+    area,0-17,18-64,65+,All ages
+    South,20,31,3,54
+    North,1,1,1,3
+    West,12,40,25,77
+    County,33,72,29,134
+    """
+  expect publish_draft(draft, 3, each(0, 1000)) fails Refusal {
+    verdict: :exposed,
+    reason: "North / 0-17 would still be exposed. Leave out --publish to see how",
+  }
+}
+
+test "a partial check is refused, even if its plan would close all that it found" {
+  figures = each("North,2\nSouth,30", "North,2\nSouth,30\nCounty,32")
+  expect publish_draft("{declared}{figures}\nhide:,<5,1,4", 3, 2) fails Refusal {
+    verdict: :partial,
+    reason: "the check was partial, so an exposure may have been missed. "
+      + "A full check needs --max-combinations 3",
+  }
+}
+
+test "a contradiction is refused, even if only the true counts show it" {
+  figures = each("North,<5\nSouth,20\nCounty,30", "North,2\nSouth,3\nCounty,6\nhide:,<5,1,4")
+  expect publish_draft(declared + figures, 3, each(0, 1000)) fails Refusal {
+    verdict: :inconsistent,
+    ..,
+  }
+}
+
+test "a mistake gives its line in the draft" {
+  expect published("note:\n\n{declared}North,2\nhide:,<5,1,5") fails Mistake { line: 8, .. }
+}
+
+test "the last check refuses tables that are untrue, exposed, or give a count away" {
+  rule = "\nmark:,*,5\nhide:,<5,1,4"
+  draft = read_draft("{declared}North,2\nSouth,20\nCounty,22{rule}")
+  policy = Policy { min_values: 3, small: draft.small }
+  expect is_fit_to_publish("{declared}North,<5\nSouth,*\nCounty,22{rule}", draft, policy, 3)
+  expect not is_fit_to_publish("{declared}North,<5\nSouth,*\nCounty,22{rule}", draft, policy, 2)
+  rest = each(
+    "North,<5\nSouth,20\nCounty,22{rule}",
+    "North,2\nSouth,*\nCounty,22{rule}",
+    "North,<5\nSouth,* [20]\nCounty,22{rule}",
+    "North,<5\nSouth,*\nCounty,23{rule}",
+    "South,<5\nNorth,*\nCounty,22{rule}",
+    "North,<5\nSouth,*{rule}",
+    "North,<5\nSouth,?\nCounty,22{rule}",
+    "North,<5\nSouth,*\nCounty,22\nmark:,*,5",
+    "North,<5\nSouth,*\nCounty,22{rule}\nnest:,area,South,Ash,Birch",
+  )
+
+  expect not is_fit_to_publish(declared + rest, draft, policy, 1000)
+}
