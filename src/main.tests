@@ -133,3 +133,62 @@ test "a draft that can't be checked exits with 2" with scenarios {
   expect run(name, draft)
     == CommandResult { exit_code: 2, stderr: "hidden-counts: {name}: {message}\n" }
 }
+
+test "--publish prints the tables, and the caution on standard error" with scenarios {
+  draft = declared + "North,3\nSouth,20\nCounty,23\nhide:,<5,1,4"
+  expect run(each("--publish draft.csv", "- --publish"), draft) == CommandResult {
+    stdout: """
+      nest:,area,County,North,South
+      mark:,<5,1,4
+      mark:,*,5
+
+      table:,Cases
+      area,count
+      North,<5
+      South,*
+      County,23
+
+      """,
+    stderr: """
+      This is not a guarantee of privacy. The check adds and subtracts ranges, one total at a time.
+      Stronger methods, other releases or local knowledge may still narrow the hidden counts.
+
+      """,
+  }
+}
+
+test "a draft that --publish refuses gets one line, and no tables" with scenarios {
+  rule = "\nhide:,<5,1,4"
+  cases: List<(Text, Text, u8, Text)> = [
+    (
+      "",
+      "North,2\nSouth,30\nhide:,<5,1,5",
+      2,
+      `line 7: the mark "<5" doesn't fit every count from 1 to 5`,
+    ),
+    ("", "North,{Int.max_value()}\nSouth,1{rule}", 2, "its counts are too large to add up"),
+    (
+      "--max-combinations 2",
+      "North,2\nSouth,30\nCounty,33{rule}",
+      3,
+      "the tables contradict each other or their nesting. Leave out --publish to see how",
+    ),
+    (
+      "--min-values 5",
+      "North,2\nSouth,30{rule}",
+      1,
+      "North would still be exposed. Leave out --publish to see how",
+    ),
+    (
+      "--max-combinations 2",
+      "North,2\nSouth,30{rule}",
+      4,
+      "the check was partial, so an exposure may have been missed. "
+        + "A full check needs --max-combinations 3",
+    ),
+  ]
+
+  (options, figures, exit_code, message) = cases[each(0..5)]
+  expect run("--publish {options} draft.csv", declared + figures)
+    == CommandResult { exit_code, stderr: "hidden-counts: draft.csv: {message}\n" }
+}

@@ -8,7 +8,7 @@ import ./narrator { Narrator, describe_range, indented }
 import ./narrowing { Narrowing }
 import ./release { Release }
 
-const caution = """
+pub const caution = """
   This is not a guarantee of privacy. The check adds and subtracts ranges, one total at a time.
   Stronger methods, other releases or local knowledge may still narrow the hidden counts.
 

@@ -36,8 +36,19 @@ sed 's/County,23/County,24/' draft.csv > miscounted.csv
 expect_exit 3 "$PROGRAM" miscounted.csv
 expect_text out INCONSISTENT
 
+# From plain counts to tables that pass, with the rule put back.
+{ sed 's/<5 \[3\]/3/' draft.csv; echo 'hide:,<5,1,4'; } > plain.csv
+expect_exit 0 "$PROGRAM" --publish plain.csv
+expect_text out 'North,<5'
+expect_text err 'not a guarantee'
+{ cat out; echo 'hide:,<5,1,4'; } > next.csv
+expect_exit 0 "$PROGRAM" next.csv
+expect_exit 3 "$PROGRAM" --publish miscounted.csv
+[ ! -s out ]
+
 expect_exit 2 "$PROGRAM" missing.csv
 expect_exit 2 "$PROGRAM"
 
 # A report that can't be written mustn't pass for a clean one.
 [ ! -c /dev/full ] || expect_exit 2 sh -c '"$PROGRAM" revised.csv > /dev/full'
+[ ! -c /dev/full ] || expect_exit 2 sh -c '"$PROGRAM" --publish plain.csv > /dev/full'
