@@ -3,6 +3,7 @@
 import random
 import ./arithmetic { Range, Sum, any_count }
 import ./check { Checked, check_draft }
+import ./publish { Refusal, publish_draft }
 import ./samples { narrowed_slowly }
 import ./worlds {
   Printed, Total, World, random_world, random_world_with_rule, sparse_world, words_of,
@@ -515,6 +516,58 @@ test "released tables are checked as any others are" (seed: u64, is_full: Bool) 
 test "the true counts make no difference to the report" (seed: u64, is_full: Bool) {
   world = either_world(seed)
   expect world.check(is_full, with_true_counts: true) == world.check(is_full)
+}
+
+// Returns the tables as they'd be typed by hand from the report.
+fn World.typed_for_the_public(self, report: Str) -> Text {
+  var followed = copy self
+  followed.follow(report)
+  var lines = followed.lines
+  if followed.marks.size > @marks.size {
+    new_mark = lines.pop() else panic("it was added last")
+    last = lines.find_last_where(line => line.cells.first() == "mark:") else panic("it has a mark")
+    lines.insert(last + 1, new_mark)
+  }
+
+  var text = ""
+  for line in lines {
+    cells = line.cells + line.printed.map(printed => printed.figure)
+    if cells.is_empty() or cells[0] == "hide:" { continue }
+    if cells[0] == "table:" { text.add("\n") }
+    text.add("{cells.join(",").trim_suffix(",")}\n")
+  }
+
+  text
+}
+
+test "--publish prints what following the report would give, or says why not" (
+  seed: u64,
+  with_true_counts: Bool,
+) {
+  world = either_world(seed)
+  is_full = each(true, false)
+  report = world.report(is_full)
+  left = exposed_in(report, "No further hiding").keys()
+  limit = if is_full { world.counts.size } else { 0 }
+  tables = publish_draft(world.draft(with_true_counts), world.min_values, limit) catch Refusal(e) {
+    if left.first() is some(name) {
+      expect e.verdict == :exposed and e.reason.replace(" / ", "/").starts_with("{name} would")
+    } else {
+      expect e.verdict == :partial and not is_full
+    }
+
+    return
+  }
+
+  expect is_full and left.is_empty()
+  expect tables == world.typed_for_the_public(report)
+
+  // The plain model finds nothing in them, and publishing them again changes nothing.
+  var followed = copy world
+  followed.follow(report)
+  expect followed.exposed().is_empty()
+  rule = world.lines.filter(line => line.cells.first() == "hide:").map(line => line.cells.join(","))
+  expect publish_draft(tables + rule.join(""), world.min_values, limit) == tables
 }
 
 // Checks a draft that may be wrong, and returns the report. `shown` has the figures that it may
