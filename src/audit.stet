@@ -93,6 +93,14 @@ fn exposed_unlisted(ranges: [Range], grid: Grid, entries: [Entry], policy: Polic
   small = policy.small else return []
   var pinned = List<Cell>()
   for cell, range in ranges {
+    invariant every other: Cell {
+      pinned.has(other)
+        == (other < cell
+          and not grid.is_listed(other)
+          and not has_room(ranges[other], policy.min_values)
+          and ranges[other].is_inside(small))
+    }
+
     if not grid.is_listed(cell)
         and is_too_tight(range, policy.min_values)
         and range.is_inside(small) {

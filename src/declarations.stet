@@ -27,9 +27,22 @@ spec fn is_among(row: Row, nests: Map<Text, List<Nest>>) -> Bool {
     and any nest in its_nests { nest.whole == row.cells[1] and nest.parts == row.cells[2..] }
 }
 
+// Each category in these nests has the first spelling that its dimension gave it.
+spec fn are_spelled_by(nests: [Nest], spellings: Map<Text, Text>) -> Bool {
+  every nest in nests {
+    spellings.get(unicode.fold_full(nest.whole)) == nest.whole
+      and every part in nest.parts { spellings.get(unicode.fold_full(part)) == part }
+  }
+}
+
 // A second spelling would make a second dimension or category, and hide what the two give away
 // together. `spellings` has the first of each, by its case folding.
 fn add_spellings(edit spellings: Map<Text, Text>, names: [Text], noun: Str, row: Row) {
+  claim every folded, first in old spellings { spellings.get(folded) == first }
+  claim if succeeds {
+    every name in names { spellings.get(unicode.fold_full(name)) == name }
+  }
+
   for name in names {
     first = spellings.get_or_insert(unicode.fold_full(name), name)
     if first != name {
@@ -80,6 +93,9 @@ pub fn read_dimensions(rows: [Row]) -> List<Dimension> {
   for at, row in rows {
     invariant every done in rows[..at] { done.keyword != :nest or is_among(done, nests) }
     invariant every name, _ in nests { spellings.get(unicode.fold_full(name)) == name }
+    invariant every name, its_nests in nests {
+      category_spellings.get(name) is some(known) and are_spelled_by(its_nests, known)
+    }
 
     if row.keyword != :nest { continue }
     if row.cells.size < 3 or row.cells.has("") {
@@ -101,6 +117,11 @@ pub fn read_dimensions(rows: [Row]) -> List<Dimension> {
 
   dimensions = nests.map((name, its_nests) => Dimension(name, its_nests))
   prove every at, dimension in dimensions { dimension.name == nests.keys()[at] }
+  prove every dimension in dimensions {
+    category_spellings.get(dimension.name) is some(known)
+      and every label in dimension.labels { known.get(unicode.fold_full(label)) == label }
+  }
+
   dimensions
 }
 

@@ -239,7 +239,21 @@ fn Draft.hide_small_counts(edit self, rule: HideRule) {
     if entry.has_made_count_public() { _ = public.add(entry.place) }
   }
 
+  prove every place: Place { public.has(place) == @release.has_made_public(place) }
   for index in 0..@release.entries.size {
+    invariant @release.entries.size == old @release.entries.size
+    invariant every at, entry in old @release.entries {
+      if at < index
+          and entry.figure is :published(count)
+          and rule.small.has(count)
+          and not public.has(entry.place) {
+        @release.entries[at] == Entry { ..entry, figure: :hidden(rule.mark) }
+          and @true_counts.get(at) == count
+      } else {
+        @release.entries[at] == entry and @true_counts.get(at) == (old @true_counts).get(at)
+      }
+    }
+
     :published(count) = @release.entries[index].figure else continue
     if not rule.small.has(count) or public.has(@release.entries[index].place) { continue }
     @true_counts[index] = count

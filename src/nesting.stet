@@ -5,6 +5,10 @@ import ./mistake { Mistake }
 // A line of the draft, which says that `parts` make up `whole`, with no gap and no overlap.
 pub data Nest { line: Size, whole: Text, parts: List<Text> }
 
+pub spec fn Nest.names(self, label: Str) -> Bool {
+  @whole == label or any part in @parts { part == label }
+}
+
 // The position of a category in its dimension's `labels`.
 pub type Category = Size
 
@@ -57,6 +61,13 @@ pub fn Dimension.new(name: Str, nests: [Nest]) -> Dimension {
       and every index, nest in nests { result.splits[index].matches(nest, result.labels) }
   }
 
+  // Each category comes from a nest.
+  claim if succeeds {
+    every label in result.labels {
+      any nest in nests { nest.names(label) }
+    }
+  }
+
   claim if succeeds { result.name == name and result.has_proper_splits() }
 
   var dimension = Dimension { name }
@@ -89,6 +100,7 @@ fn Dimension.find_or_add(edit self, label: Str) -> Category {
 fn Dimension.add_split(edit self, nest: Nest) {
   claim (old @labels).is_prefix_of(@labels) and (old @splits).is_prefix_of(@splits)
   claim @splits.size == old @splits.size + 1 and @splits[old @splits.size].matches(nest, @labels)
+  claim every label in @labels { (old @labels).has(label) or nest.names(label) }
 
   var split = Split { whole: @find_or_add(nest.whole), parts: [] }
   for at, label in nest.parts {
