@@ -41,6 +41,19 @@ pub spec fn Audit.follows_from(self, grid: Grid, entries: [Entry]) -> Bool {
 
 // Returns the ranges that a reader could work out before the new tables came.
 fn narrowed_by_released(grid: Grid, entries: [Entry]) -> List<Range> {
+  // They rule out no counts that fit the released tables, so no new leak passes for an old one.
+  claim every counts: List<Int> {
+    if succeeds
+        and are_within(counts, grid.released_ranges(entries))
+        and grid.sums.all(sum => sum.holds(counts)) {
+      are_within(counts, result)
+    }
+  }
+
+  claim if succeeds {
+    is_narrowed_fully(result, grid.released_ranges(entries), grid.sums)
+  }
+
   narrowing = narrow(grid.released_ranges(entries), grid.sums)
   if narrowing.outcome is not :settled { panic("leaving tables out adds no contradiction") }
   narrowing.ranges
