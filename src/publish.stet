@@ -34,7 +34,8 @@ fn rows_to_publish(take rows: List<Row>, entries: [Entry], new_mark: Mark?) -> L
   published
 }
 
-// The two have the same nests and cells, and no figure says more than the one in `original`.
+// The two have the same nests and cells, of which the same are released, and no figure says more
+// than the one in `original`.
 fn says_no_more(printed: Release, original: Release) -> Bool {
   claim every people: Population {
     if result and original.is_true_of(people) { printed.is_true_of(people) }
@@ -44,9 +45,8 @@ fn says_no_more(printed: Release, original: Release) -> Bool {
   if printed.entries.size != original.entries.size { return false }
   for index, entry in original.entries {
     after = printed.entries[index]
-    if after.place != entry.place or not entry.figure.range().is_inside(after.figure.range()) {
-      return false
-    }
+    if after.place != entry.place or after.is_released != entry.is_released { return false }
+    if not entry.figure.range().is_inside(after.figure.range()) { return false }
   }
 
   true

@@ -193,6 +193,7 @@ test "the last check refuses tables that are untrue, exposed, or give a count aw
     "North,<5\nSouth,*\nCounty,23{rule}",
     "South,<5\nNorth,*\nCounty,22{rule}",
     "North,<5\nSouth,*{rule}",
+    "North,<5\nSouth,*\ntable:,July\nreleased:\narea,count\nCounty,22{rule}",
     "North,<5\nSouth,?\nCounty,22{rule}",
     "North,<5\nSouth,*\nCounty,22\nmark:,*,5",
     "North,<5\nSouth,*\nCounty,22{rule}\nnest:,area,South,Ash,Birch",
