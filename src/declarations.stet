@@ -117,6 +117,8 @@ pub fn read_dimensions(rows: [Row]) -> List<Dimension> {
 
   dimensions = nests.map((name, its_nests) => Dimension(name, its_nests))
   prove every at, dimension in dimensions { dimension.name == nests.keys()[at] }
+
+  // Each category is the first spelling of its case folding, so no two have the same folding.
   prove every dimension in dimensions {
     category_spellings.get(dimension.name) is some(known)
       and every label in dimension.labels { known.get(unicode.fold_full(label)) == label }

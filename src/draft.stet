@@ -241,7 +241,6 @@ fn Draft.hide_small_counts(edit self, rule: HideRule) {
 
   prove every place: Place { public.has(place) == @release.has_made_public(place) }
   for index in 0..@release.entries.size {
-    invariant @release.entries.size == old @release.entries.size
     invariant every at, entry in old @release.entries {
       if at < index
           and entry.figure is :published(count)
