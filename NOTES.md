@@ -4,7 +4,7 @@
 
 - **Should an old leak of a hidden cell block every later release?** It does. Only a count that no
   table lists is excused when the released tables alone give it away. If they give away a cell that
-  one of them hid, `--publish` exits with 1 for as long as they're in the draft.
+  any table hides, even one of their own, `--publish` exits with 1 for as long as it's in the draft.
 
 ## Rules that must always hold
 

@@ -5,7 +5,8 @@ tables would give away.
 
 It starts from what the public would see, and narrows the range of each hidden count, one total at
 a time, until nothing changes. For each count that's pinned down too tightly, it shows the
-arithmetic and another cell worth hiding. **A cell that survives is not guaranteed safe.**
+arithmetic and another cell worth hiding. It can also hide your small counts and those cells for
+you, and print the tables to publish. **A cell that survives is not guaranteed safe.**
 
 ## Running it
 
@@ -35,6 +36,7 @@ closes the same exposures and opens none, the suggested plan is at most five tim
 
 | Option | Meaning |
 |-|-|
+| `--publish` | Print the tables to publish, in place of the report. See "Publishing" below. |
 | `--min-values N` | A hidden cell is exposed if fewer than N values remain possible. The default is 3. |
 | `--max-combinations N` | Reason about every combination of categories, even those in no table, if there are at most N. The default is 250,000, which takes about 250 MB. Above it, the tables' counts, the totals above them and those totals' parts are always used, and up to N other combinations. Such a partial check can miss an exposure. The report says so, and gives the least N for a full check, unless that's too large for the option. |
 
@@ -92,11 +94,42 @@ All of a draft's tables count the same events. To check cases and deaths togethe
 dimension: `nest:,outcome,Cases,Died,Survived`. Include earlier releases that overlap, too, and
 give each of their tables a `released:` row.
 
+## Counts that no table lists
+
+July's bulletin and the year's table give away the second half-year, even if no table prints it.
+With a `hide:` row, a combination of categories that no table lists is exposed if all of these hold:
+
+- Fewer than `--min-values` values remain.
+- All of them are small.
+- The released tables alone would leave it more values, so an old leak isn't reported.
+
+The report's second line counts these. They come after the hidden cells' exposures, and say
+`Listed in no table.` They count for the exit code, the plan and its bound, and are never listed as
+survivors. A dimension that no table breaks down isn't examined.
+
+## Publishing
+
+    out/hidden-counts --publish draft.csv > public.csv
+
+This prints your draft with any `hide:` rule and the whole suggested plan applied, and gives the
+report's closing caution on standard error. True counts in brackets go, and so do `hide:`, `note:`
+and blank rows. The other rows keep their order, with an empty line before each table, and a new
+mark's row follows the last `mark:` row. Cells are trimmed, and keywords are in lower case.
+
+The result is also the start of your next draft. Put the `hide:` row back, and give each table that
+went out a `released:` row.
+
+Exit code 0 says that a full check finds no exposure in the printed tables. Otherwise nothing is
+printed, and one line on standard error says why. The code is 2 or 3 as above. Failing those, it's 1
+if an exposure would remain after the plan, and the line names the first. Failing that, it's 4.
+
 ## What it doesn't catch
 
 - Attacks that combine several totals at once, as linear programming does, or that use rates,
   percentages or local knowledge.
-- Small counts that aren't marked as hidden, whether they're printed or left out of the tables.
+- Without a `hide:` row, small counts that aren't marked as hidden, whether they're printed or left
+  out of the tables.
+- Anything confidential in a title, a label or the rest of a `released:` row. `--publish` keeps them.
 - Exposures that depend on a nest that you didn't write. Nests aren't inferred.
 - Some exposures in a release with more combinations than `--max-combinations`. The exit code is
   then never 0. Adding a table can take a release over the limit.
@@ -116,11 +149,16 @@ some counts fit every figure and add up as the nests say.
 - **The totals used are those of the nests.** None is made up, and none above a count in your
   tables is left out. A full check examines every combination of the categories, for the
   dimensions that some table breaks down.
-- **No two dimensions have names that differ only in upper and lower case.**
+- **No two dimensions have names that differ only in upper and lower case,** and nor have two
+  categories of one dimension.
+- **A `hide:` rule hides just the small counts** that no released table prints as numbers, with a
+  mark that fits them, and keeps each as a true count.
 - **Narrowing doesn't stop early.** At the end, adding and subtracting ranges in any one of those
   totals narrows nothing further. A hidden cell is exposed just if fewer than `--min-values` values
   are left.
-- **A checked draft exits with 0 only if the check was full** and no hidden cell is exposed.
+- **An examined count that no table lists is exposed just if** it meets the three conditions above.
+  What the released tables alone leave is narrowed as truly and as fully as the rest.
+- **A report comes with exit code 0 only if the check was full** and nothing is exposed.
 - **Each step's arithmetic is right.** It uses the other cells of one total, at the ends of the
   ranges given by the printed figures, by no count being negative, or by earlier steps. The steps
   end at the ranges.
@@ -131,12 +169,14 @@ some counts fit every figure and add up as the nests say.
   one. Each suggested mark fits its count. The program checks its plan again on every run, and the
   proof is that it returns only a plan that passed.
 - **No suggested cell is a count that a released table prints as a number.**
+- **`--publish` writes only tables that passed the last check below,** and exits with 0 only once
+  they're written, or for `--help`.
 
 **Only tested,** by examples and on random releases whose reports are read back from their text.
-Those vary the nests, the marks, `--min-values` and the tables' layout.
+Those vary the nests, the marks, the `hide:` row, `--min-values` and the tables' layout.
 
-- Reading the draft, which includes telling true counts from published ones, and which tables are
-  released.
+- Reading the draft, which includes telling true counts from published ones, which tables are
+  released, and what the `hide:` row says.
 - That a release within `--max-combinations` gets a full check, and that a larger one keeps to the
   limit and has a report that says so and gives the least limit that would do.
 - The report's text: which steps it prints and in what order, their numbers, the lines that they
@@ -150,8 +190,17 @@ Those vary the nests, the marks, `--min-values` and the tables' layout.
 - That a plan is at most five times as long as a plain plan that works. Where the plain plan
   doesn't, as when a total above the exposure is released, a plan can run to thousands of cells.
 - That the report makes no promise of safety.
+- That `--publish` prints just the draft with the rule and the plan applied, and no note. That it
+  refuses only the drafts that it should, with the right code and line.
 
-**Checked at run time:** a total that doesn't fit in 64 bits stops the check with exit code 2. It
-isn't proved that the program never panics, which exits with 101 and prints no report.
+**Checked at run time:**
 
-A table of 211,603 figures, with 12,992 exposures, takes about 2 seconds.
+- On every call, `--publish` reads its tables back from their text, with any `hide:` row put back,
+  before it prints them. They have to pass a full check with the same options, be true of any counts
+  that the draft is true of, and hold no true count in brackets and no small count as a number that
+  no released table printed. If they didn't, it would panic.
+- A total that doesn't fit in 64 bits stops the check with exit code 2.
+
+It isn't proved that the program never panics, which exits with 101 and prints no report or tables.
+
+A table of 211,603 figures, with 12,992 exposures, takes about 2 seconds to check or to publish.
