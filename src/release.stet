@@ -38,7 +38,9 @@ pub spec fn Release.has_proper_splits(self) -> Bool {
 
 // Some released table prints the count at this place as a number.
 pub spec fn Release.has_made_public(self, place: Place) -> Bool {
-  any entry in @entries { entry.place == place and entry.has_made_count_public() }
+  any entry in @entries {
+    entry.place == place and entry.is_released and entry.figure is :published(_)
+  }
 }
 
 // No small count is printed as a number, unless the public has it already.
