@@ -2,9 +2,10 @@
 
 ## Open questions about the spec
 
-- **Should an old leak of a hidden cell block every later release?** It does. Only a count that no
-  table lists is excused when the released tables alone give it away. If they give away a cell that
-  any table hides, even one of their own, `--publish` exits with 1 for as long as it's in the draft.
+- **May `keep:` publish a small count?** It may not. A kept count has to go out as its number (rule
+  13), and a small count that no released table printed mustn't (rule 10). So if a `keep:` table
+  gives such a count as a number, the draft is refused with 2 and that line. It's refused without
+  `--publish` too, since the report would be about tables that can't go out.
 
 ## Rules that must always hold
 
@@ -25,6 +26,8 @@
 10. It never holds a note, a true count in brackets, or a small count as a number that no released
     table printed.
 11. If `--publish` refuses a draft, standard output stays empty.
+12. No suggestion names a kept count, which is one that a table with a `keep:` row gives as a number.
+13. Whatever `--publish` prints has every kept count as its number, in each table that gave it as one.
 
 ## Other rules that a user would notice
 
@@ -48,7 +51,9 @@
   row with the second. Case is Unicode's, so `straße` and `STRASSE` are refused too.
 - A blank cell in a table is a mistake, and not a zero. So is a count with a sign or a separator.
 - A nest is refused if its parts count a category twice, or if a category is inside itself.
-- A count that's hidden in one table and published in another is exposed.
+- A count that's hidden in one table and published in another is exposed. If it's kept, that
+  exposure gets no suggestion, and the mark isn't changed to the number.
+- A kept count isn't public yet, so what it gives away is never excused as an old leak.
 - Steps are numbered through the whole report. Each is printed once, and later ones cite it.
 - A row that zeros share is named like `7,968 parts`. A step's total never joins one, and nor does a
   0 that comes from a mark or from an earlier step.
