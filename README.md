@@ -123,6 +123,10 @@ Exit code 0 says that a full check finds no exposure in the printed tables. Othe
 printed, and one line on standard error says why. The code is 2 or 3 as above. Failing those, it's 1
 if an exposure would remain after the plan, and the line names the first. Failing that, it's 4.
 
+If the released tables alone give away a cell that any table hides, even one of their own,
+`--publish` exits with 1 for as long as that cell is in the draft. You have to deal with it by hand.
+Only a count that no table lists is excused as an old leak.
+
 ## What it doesn't catch
 
 - Attacks that combine several totals at once, as linear programming does, or that use rates,

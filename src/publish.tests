@@ -201,3 +201,12 @@ test "the last check refuses tables that are untrue, exposed, or give a count aw
 
   expect not is_fit_to_publish(declared + rest, draft, policy, 1000)
 }
+
+test "a hidden cell that the released tables alone give away is refused" {
+  july = "table:,July\nreleased:\narea,count\nSouth,20\nCounty,22"
+  draft = each("{declared}North,<5\n{july}", "{declared}South,20\n{july}\nNorth,<5")
+  expect published(draft + each("", "\nhide:,<5,1,4")) fails Refusal {
+    verdict: :exposed,
+    reason: "North would still be exposed. Leave out --publish to see how",
+  }
+}
