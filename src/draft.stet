@@ -58,6 +58,7 @@ type Section {
   title: Text,
   line: Size,
   is_released: Bool = false,
+  is_kept: Bool = false,
   settings: List<Row> = [],
   grid: List<Row> = [],
 }
@@ -78,6 +79,15 @@ fn split_into_sections(take rows: List<Row>) -> List<Section> {
         }
 
         section.is_released = true
+      }
+      some(:keep) => {
+        edit section = sections.last() else fail row.mistake("expected table: before this row")
+        if not section.grid.is_empty() {
+          fail row.mistake("keep: has to come before the table's headings")
+        }
+
+        if not row.cells.is_empty() { fail row.mistake("keep: has to be alone in its row") }
+        section.is_kept = true
       }
       some(:filter) | some(:columns) | none => {
         edit section = sections.last() else fail row.mistake("expected table: before this row")
@@ -208,6 +218,7 @@ fn Draft.add_table(edit self, section: Section) {
         title: section.title,
         line: row.line,
         is_released: section.is_released,
+        is_kept: section.is_kept and figure is :published(_),
       })
     }
   }

@@ -47,6 +47,22 @@ test "released: is for its own table alone, and the rest of its row is ignored" 
   expect entries_of(tables)[1] == "North Child <5"
 }
 
+test "keep: is for the numbers of its own table alone" {
+  settings = each(
+    "keep:\nfor:,age,Child",
+    "for:,age,Child\nKEEP:,,",
+    "keep:\nfor:,age,Child\n Keep: ",
+    "keep:\nreleased:,July\nfor:,age,Child",
+  )
+
+  tables = "table:,T\ncount\n9\ntable:,U\n{settings}\narea,count\nNorth,{each("<5", "<5 [2]")}\n"
+    + "South,5\ntable:,V\ncount\n9"
+  entries = read_draft(declared + tables).release.entries
+  expect entries.map(entry => entry.is_kept) == [false, false, true, false]
+  expect entries[2].is_released == settings.contains("released:")
+  expect entries_of(tables) == ["County All 9", "North Child <5", "South Child 5", "County All 9"]
+}
+
 fn complaint(tables: Str) -> Text {
   _ = read_draft(declared + tables) catch e { return "{e.line}: {e.message}" }
   "none"
@@ -157,4 +173,16 @@ test "a mistake in a hide: row" {
   expect complaint("hide:,<5,0,4{tables}") == `4: the mark "<5" doesn't fit every count from 0 to 4`
   expect complaint("hide:,<5,1,5{tables}") == `4: the mark "<5" doesn't fit every count from 1 to 5`
   expect complaint("hide:,<5,2,2{tables}") == "none"
+}
+
+test "a mistake in a keep: row" {
+  expect complaint("keep:\ntable:,T\ncount\n1") == "4: expected table: before this row"
+  expect complaint("table:,T\ncount\nkeep:\n1")
+    == "6: keep: has to come before the table's headings"
+  expect complaint(
+    "table:,T\narea,count\nNorth,12\nkeep:{each("", "\nSouth,30", "\ntable:,U\ncount\n1")}"
+  ) == "7: keep: has to come before the table's headings"
+  expect complaint("table:,T\nkeep:,{each("South", ",South", "keep:")}\narea,count\nSouth,30")
+    == "5: keep: has to be alone in its row"
+  expect complaint("table:,T\nkeep: South\narea,count\nSouth,30").starts_with("5: ")
 }

@@ -11,10 +11,11 @@ import ./rows { Row, read_rows, write_rows }
 // The failure for a draft that was checked, and mustn't be published. The reason is one line.
 pub data Refusal { verdict: Verdict, reason: Text } where verdict is not :none_found
 
-// Returns a draft's rows with these entries' marks in place of its figures, and no hide: row.
+// Returns a draft's rows with these entries' marks in place of its figures, and no hide: or keep:
+// row.
 fn rows_to_publish(take rows: List<Row>, entries: [Entry], new_mark: Mark?) -> List<Row> {
   var published = rows, done = 0
-  published.retain(row => row.keyword != :hide)
+  published.retain(row => row.keyword != :hide and row.keyword != :keep)
   for edit row in published {
     // A row's entries are its last cells, in order.
     count = entries[done..].find_where(entry => entry.line != row.line) else entries.size - done

@@ -210,3 +210,19 @@ test "a hidden cell that the released tables alone give away is refused" {
     reason: "North would still be exposed. Leave out --publish to see how",
   }
 }
+
+test "a keep: row is left out, and its table stays in its place" {
+  outbreak = "table:,Outbreak\nKeep:,,\narea,count\nSouth,030\n"
+  expect published("{outbreak}{declared}North,<5") == """
+    table:,Outbreak
+    area,count
+    South,030
+    nest:,area,County,North,South
+    mark:,<5,1,4
+
+    table:,Cases
+    area,count
+    North,<5
+
+    """
+}

@@ -25,8 +25,15 @@ pub spec fn Figure.allows(self, count: Int) -> Bool {
 pub type Place = List<Category>
 
 // A figure where it's printed. Entries with the same place are the same count. A released one is in
-// a table that's already public.
-pub data Entry { place: Place, figure: Figure, title: Text, line: Size, is_released: Bool }
+// a table that's already public. A kept one was given as a number in a table with a keep: row.
+pub data Entry {
+  place: Place,
+  figure: Figure,
+  title: Text,
+  line: Size,
+  is_released: Bool,
+  is_kept: Bool,
+}
 
 pub fn Entry.has_made_count_public(self) -> Bool { @is_released and @figure is :published(_) }
 

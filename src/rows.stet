@@ -13,6 +13,7 @@ pub table Keyword | label: Str {
   columns         | "columns:"
   released        | "released:"
   hide            | "hide:"
+  keep            | "keep:"
 }
 
 // `cells` leaves out the keyword. A row with no keyword is a table's heading or its figures.

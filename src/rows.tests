@@ -13,7 +13,7 @@ test "a misspelled keyword and bad CSV give their line" {
   expect read_rows("note:\ntabel:,Cases") fails Mistake {
     line: 2,
     message: `"tabel:" isn't one of the keywords, which are `
-      + "note: nest: mark: table: for: columns: released: hide:",
+      + "note: nest: mark: table: for: columns: released: hide: keep:",
   }
 
   expect read_rows("a\n\"b") fails Mistake { line: 2, message: "a quote isn't closed" }
