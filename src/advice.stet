@@ -43,11 +43,11 @@ spec fn are_truthful(covers: Covers, grid: Grid, entries: [Entry]) -> Bool {
   }
 }
 
-// The covers are truthful, and none is for a count that a released table prints.
+// The covers are truthful, and none is for a count that's kept or that a released table prints.
 spec fn are_allowed(covers: Covers, grid: Grid, entries: [Entry]) -> Bool {
   are_truthful(covers, grid, entries) and every cell, _ in covers {
     every index in grid.entries_of[cell] {
-      index < entries.size and not entries[index].has_made_count_public()
+      index < entries.size and not entries[index].rules_out_hiding()
     }
   }
 }
@@ -62,7 +62,7 @@ fn coverable(grid: Grid, entries: [Entry], marks: [Mark], min_values: MinValues)
     .sorted_by(mark => mark.range.low - (mark.range.high else Int.max_value()))
   var covers = Map<Cell, Cover>()
   for cell, indexes in grid.entries_of {
-    if indexes.any(index => entries[index].has_made_count_public()) { continue }
+    if indexes.any(index => entries[index].rules_out_hiding()) { continue }
     for index in indexes {
       :published(count) = entries[index].figure else continue
       mark = loosest_first.first_where(mark => mark.range.has(count)) else continue
@@ -345,6 +345,13 @@ pub fn advise(release: Release, grid: Grid, first: Audit, policy: Policy) -> Adv
       if entry.is_released and entry.figure is :published(_) {
         cover_of(result.covers, grid, entry) is none
       }
+    }
+  }
+
+  // Nor is any for a kept count, in whichever table it's printed.
+  claim if succeeds and grid.has_entries(release.entries) {
+    every entry in release.entries {
+      if entry.is_kept { cover_of(result.covers, grid, entry) is none }
     }
   }
 

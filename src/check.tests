@@ -352,3 +352,69 @@ test "an old leak is exposed if a new table narrows it further, whatever was in 
   expect exposures_of_north(july) == []
   expect exposures_of_north("South,20\n{july}") == ["EXPOSED: North is exactly 3"]
 }
+
+test "a kept count isn't suggested, in any table that gives it" {
+  draft =
+    "{declared}North,<5 [2]\nSouth,30\nCounty,32\ntable:,The outbreak\nkeep:\narea,count\nSouth,30"
+  expect check_draft(draft, 3, 1000) == Checked {
+    verdict: :exposed,
+    report: """
+      1 of 1 hidden cell was narrowed to fewer than 3 possible values.
+      Cells are named by area.
+
+      EXPOSED: North is exactly 2
+        Hidden as <5 on line 5, in "Cases".
+        Step 1: North is exactly 2
+             32  County  published on line 7
+          -  30  South   published on line 6
+          =   2
+        So it is exactly 2 (step 1).
+        Worth hiding: County (change 32 to * on line 7).
+
+      Suggested: hide 1 more cell.
+        County  change 32 to * on line 7
+      The mark * is new, and means at least 5. Declare it with the row  mark:,*,5
+      After that, this check finds no exposure.
+
+      {report.caution}
+      """,
+  }
+}
+
+test "a mark in a keep: table stays a mark" {
+  draft = """
+    nest:,area,County,North,South,West
+    mark:,<5,1,4
+    mark:,*,5
+    table:,Cases
+    keep:
+    area,count
+    North,<5 [3]
+    South,* [30]
+    West,45
+    County,78
+    """
+  expect check_draft(draft, 3, 1000) == Checked {
+    verdict: :none_found,
+    report: """
+      0 of 2 hidden cells were narrowed to fewer than 3 possible values.
+      Cells are named by area.
+
+      Not pinned down by these deductions:
+        North  1 to 4
+        South  29 to 32
+
+      {report.caution}
+      """,
+  }
+}
+
+test "a mark in a keep: table keeps nothing" {
+  checked = check_draft("{declared}North,3\ntable:,U\nkeep:\narea,count\nNorth,<5 [3]", 3, 1000)
+  expect checked.report.contains("Worth hiding: North (change 3 to <5 on line 5).")
+}
+
+test "what kept counts give away is no old leak" {
+  expect exposures_of_north("hide:,<5,1,4\ntable:,U\nkeep:\narea,count\nCounty,23\nSouth,20")
+    == ["EXPOSED: North is exactly 3"]
+}

@@ -226,3 +226,123 @@ test "a keep: row is left out, and its table stays in its place" {
 
     """
 }
+
+test "the plan goes around a count that a small table keeps" {
+  expect published("""
+    nest:,area,County,North,South,West
+    nest:,age,All ages,0-17,18+
+    mark:,<5,1,4
+    hide:,<5,1,4
+    table:,Cases by area and age
+    columns:,age
+    area,0-17,18+,All ages
+    North,2,20,22
+    South,14,30,44
+    West,40,50,90
+    County,56,100,156
+    table:,Children in South
+    for:,area,South
+    keep:
+    age,count
+    0-17,14
+    """)
+    == """
+      nest:,area,County,North,South,West
+      nest:,age,All ages,0-17,18+
+      mark:,<5,1,4
+      mark:,*,5
+
+      table:,Cases by area and age
+      columns:,age
+      area,0-17,18+,All ages
+      North,<5,*,22
+      South,14,30,44
+      West,*,*,90
+      County,56,100,156
+
+      table:,Children in South
+      for:,area,South
+      age,count
+      0-17,14
+
+      """
+}
+
+const three_areas = "nest:,area,County,North,South,West\nmark:,<5,1,4\nmark:,*,5\n"
+
+test "a total is hidden if its other parts are kept" {
+  expect published(
+    three_areas + """
+      table:,Districts
+      KEEP:,,
+      keep:
+      area,count
+      North,<5 [3]
+      South,30
+      West,45
+      table:,County
+      area,count
+      County,78
+      """
+  ) == three_areas + """
+
+    table:,Districts
+    area,count
+    North,<5
+    South,30
+    West,45
+
+    table:,County
+    area,count
+    County,*
+
+    """
+}
+
+test "a table may be both kept and released" {
+  expect published(
+    three_areas + """
+      table:,July bulletin
+      keep:
+      released:,2026-07-15
+      area,count
+      County,78
+      table:,The outbreak
+      keep:
+      area,count
+      South,30
+      table:,Cases
+      area,count
+      North,<5 [3]
+      South,30
+      West,45
+      County,78
+      """
+  ) == three_areas + """
+
+    table:,July bulletin
+    released:,2026-07-15
+    area,count
+    County,78
+
+    table:,The outbreak
+    area,count
+    South,30
+
+    table:,Cases
+    area,count
+    North,<5
+    South,30
+    West,*
+    County,78
+
+    """
+}
+
+test "an exposure that only hiding a kept count would close is refused" {
+  kept = each("South,20\nCounty,22", "North,2")
+  expect published("{declared}North,<5\ntable:,U\nkeep:\narea,count\n{kept}") fails Refusal {
+    verdict: :exposed,
+    reason: "North would still be exposed. Leave out --publish to see how",
+  }
+}

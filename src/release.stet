@@ -37,6 +37,8 @@ pub data Entry {
 
 pub fn Entry.has_made_count_public(self) -> Bool { @is_released and @figure is :published(_) }
 
+pub fn Entry.rules_out_hiding(self) -> Bool { @is_kept or @has_made_count_public() }
+
 pub data Release { dimensions: List<Dimension>, marks: List<Mark>, entries: List<Entry> }
 
 pub spec fn Release.has_proper_splits(self) -> Bool {
