@@ -16,6 +16,9 @@ pub type Draft {
 }
   claim @release.has_proper_splits()
 
+  // A kept count is never read as a mark.
+  claim every entry in @release.entries { not entry.is_kept or entry.figure is :published(_) }
+
   // A figure with a true count is hidden by one of the draft's marks, like any other.
   claim every index, count in @true_counts {
     @release.entries.get(index)?.figure is some(:hidden(mark))
@@ -225,13 +228,20 @@ fn Draft.add_table(edit self, section: Section) {
 }
 
 // Reads each small count as the rule's mark, with the count in brackets, unless it's public
-// already.
+// already. Fails if such a count is kept, since it could neither be hidden nor go out as a number.
 fn Draft.hide_small_counts(edit self, rule: HideRule) {
   proved require @release.marks.has(rule.mark) and rule.small.is_inside(rule.mark.range)
 
-  // Just those counts are hidden, and each is kept as its entry's true count.
+  claim fails == any entry in old @release.entries {
+    entry.is_kept
+      and entry.figure is :published(count)
+      and rule.small.has(count)
+      and not (old @release).has_made_public(entry.place)
+  }
+
+  // Just those counts are hidden, and each becomes its entry's true count.
   claim @release.entries.size == old @release.entries.size
-  claim every index, entry in old @release.entries {
+  claim fails or every index, entry in old @release.entries {
     if entry.figure is :published(count)
         and rule.small.has(count)
         and not (old @release).has_made_public(entry.place) {
@@ -242,7 +252,7 @@ fn Draft.hide_small_counts(edit self, rule: HideRule) {
     }
   }
 
-  claim @small == rule.small and @release.hides(rule.small)
+  claim if succeeds { @small == rule.small and @release.hides(rule.small) }
 
   @small = rule.small
   var public = Set<Place>()
@@ -264,8 +274,17 @@ fn Draft.hide_small_counts(edit self, rule: HideRule) {
       }
     }
 
-    :published(count) = @release.entries[index].figure else continue
-    if not rule.small.has(count) or public.has(@release.entries[index].place) { continue }
+    entry = @release.entries[index]
+    :published(count) = entry.figure else continue
+    if not rule.small.has(count) or public.has(entry.place) { continue }
+    if entry.is_kept {
+      name = @release.name_of(entry.place)
+      fail Mistake {
+        line: entry.line,
+        message: "keep: can't keep {name}, a small count that no released table prints",
+      }
+    }
+
     @true_counts[index] = count
     @release.entries[index].figure = :hidden(rule.mark)
   }

@@ -186,3 +186,14 @@ test "a mistake in a keep: row" {
     == "5: keep: has to be alone in its row"
   expect complaint("table:,T\nkeep: South\narea,count\nSouth,30").starts_with("5: ")
 }
+
+test "a small count can't be kept, unless a released table prints it" {
+  kept = "table:,T\nkeep:\ncolumns:,age\narea,Child,Adult\nSouth,0,5\nNorth,9,{each(1, 4)}\n"
+  july = "table:,July\nreleased:\narea,age,count\nNorth,Adult,"
+  expect complaint("{kept}{each("", "{july}<5\n")}hide:,<5,1,4")
+    == "9: keep: can't keep North / Adult, a small count that no released table prints"
+  expect complaint(kept) == "none"
+  expect entries_of("hide:,<5,1,4\ntable:,T\nkeep:\narea,age,count\nNorth,Adult,2\n{july}2")
+    == ["North Adult 2", "North Adult 2"]
+  expect entries_of("hide:,<5,1,4\ntable:,T\nkeep:\nreleased:\ncount\n2") == ["County All 2"]
+}

@@ -192,3 +192,28 @@ test "a draft that --publish refuses gets one line, and no tables" with scenario
   expect run("--publish {options} draft.csv", declared + figures)
     == CommandResult { exit_code, stderr: "hidden-counts: draft.csv: {message}\n" }
 }
+
+test "a keep: row that's wrong, or would publish a small count, exits with 2" with scenarios {
+  start = "nest:,area,County,North,South\nmark:,<5,1,4\n"
+  (rest, message) = each(
+    (
+      "table:,Cases\nkeep:,South\narea,count\nNorth,12\nSouth,30\n",
+      "line 4: keep: has to be alone in its row",
+    ),
+    (
+      "table:,Cases\narea,count\nNorth,12\nkeep:\nSouth,30\n",
+      "line 6: keep: has to come before the table's headings",
+    ),
+    (
+      "keep:\ntable:,Cases\narea,count\nNorth,12\nSouth,30\n",
+      "line 3: expected table: before this row",
+    ),
+    (
+      "hide:,<5,1,4\ntable:,Cases\nkeep:\narea,count\nNorth,2\nSouth,30\n",
+      "line 7: keep: can't keep North, a small count that no released table prints",
+    ),
+  )
+
+  expect run(each("draft.csv", "--publish draft.csv"), start + rest)
+    == CommandResult { exit_code: 2, stderr: "hidden-counts: draft.csv: {message}\n" }
+}

@@ -55,11 +55,7 @@ pub fn Narrator.new(release: Release, grid: Grid, trail: Trail) -> Narrator {
   Narrator { release, grid, trail }
 }
 
-pub fn Narrator.name(self, cell: Cell) -> Text {
-  place = @grid.places[cell]
-  if place.is_empty() { return "the total" }
-  List.filled_by(place.size, index => @release.dimensions[index].labels[place[index]]).join(" / ")
-}
+pub fn Narrator.name(self, cell: Cell) -> Text { @release.name_of(@grid.places[cell]) }
 
 pub fn Narrator.entries(self, cell: Cell) -> List<Entry> {
   @grid.entries_of[cell].map(index => @release.entries[index])

@@ -41,6 +41,11 @@ pub fn Entry.rules_out_hiding(self) -> Bool { @is_kept or @has_made_count_public
 
 pub data Release { dimensions: List<Dimension>, marks: List<Mark>, entries: List<Entry> }
 
+pub fn Release.name_of(self, place: Place) -> Text {
+  if place.is_empty() { return "the total" }
+  List.filled_by(place.size, index => @dimensions[index].labels[place[index]]).join(" / ")
+}
+
 pub spec fn Release.has_proper_splits(self) -> Bool {
   every dimension in @dimensions { dimension.has_proper_splits() }
 }
