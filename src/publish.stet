@@ -53,6 +53,17 @@ fn says_no_more(printed: Release, original: Release) -> Bool {
   true
 }
 
+// Each kept count is printed as its number, in every table that gave it as one.
+fn has_kept_counts(printed: Release, original: Release) -> Bool {
+  kept = Set.of(original.entries.filter(entry => entry.is_kept).map(entry => entry.place))
+  for index, entry in original.entries {
+    if entry.figure is :hidden(_) or not kept.has(entry.place) { continue }
+    if printed.entries.get(index)?.figure != entry.figure { return false }
+  }
+
+  true
+}
+
 // `text` is what would be printed, with any hide: row put back. A small count that was left as a
 // number would then be read as having a true count, just as one in brackets is.
 fn is_fit_to_publish(text: Str, draft: Draft, policy: Policy, max_combinations: Int) -> Bool {
@@ -60,6 +71,7 @@ fn is_fit_to_publish(text: Str, draft: Draft, policy: Policy, max_combinations: 
   printed.small == draft.small
     and not printed.has_true_counts()
     and says_no_more(printed.release, draft.release)
+    and has_kept_counts(printed.release, draft.release)
     and check(printed, policy, max_combinations).verdict is :none_found
 }
 
@@ -78,6 +90,20 @@ pub fn publish_draft(text: Str, min_values: MinValues, max_combinations: Int) ->
       and every people: Population {
         if draft.is_true_of(people) { printed.release.is_true_of(people) }
       }
+  }
+
+  // It has each kept count as its number, there and wherever else the draft has it as one.
+  claim if succeeds {
+    original = read_draft(text).release
+    printed = read_draft(result + hide_row(read_rows(text))).release
+    every index, entry in original.entries {
+      if entry.is_kept or (entry.figure is :published(_) and original.keeps(entry.place)) {
+        printed.entries.get(index) is some(after)
+          and after.place == entry.place
+          and after.figure is :published(_)
+          and after.figure == entry.figure
+      }
+    }
   }
 
   draft = read_draft(text)

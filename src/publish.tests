@@ -346,3 +346,12 @@ test "an exposure that only hiding a kept count would close is refused" {
     reason: "North would still be exposed. Leave out --publish to see how",
   }
 }
+
+test "the last check refuses tables that hide a kept count anywhere" {
+  other = "\nmark:,*,5\ntable:,U\n"
+  draft = read_draft("{declared}South,20\nCounty,32{other}keep:\narea,count\nSouth,20")
+  (here, there, county) = (each("20", "*"), each("20", "*"), each("32", "*"))
+  text = "{declared}South,{here}\nCounty,{county}{other}area,count\nSouth,{there}"
+  expect is_fit_to_publish(text, draft, Policy { min_values: 3 }, 3)
+    == (here == "20" and there == "20")
+}

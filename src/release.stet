@@ -57,6 +57,11 @@ pub spec fn Release.has_made_public(self, place: Place) -> Bool {
   }
 }
 
+// Some table with a keep: row gives the count at this place as a number.
+pub spec fn Release.keeps(self, place: Place) -> Bool {
+  any entry in @entries { entry.place == place and entry.is_kept }
+}
+
 // No small count is printed as a number, unless the public has it already.
 pub spec fn Release.hides(self, small: Range) -> Bool {
   every entry in @entries {
