@@ -3,10 +3,12 @@
 import random
 import ./arithmetic { Range, Sum, any_count }
 import ./check { Checked, check_draft }
+import ./mistake { Mistake }
 import ./publish { Refusal, publish_draft }
 import ./samples { narrowed_slowly }
 import ./worlds {
-  Printed, Total, World, random_world, random_world_with_rule, sparse_world, words_of,
+  Printed, Total, World, random_world, random_world_with_keep, random_world_with_rule, sparse_world,
+  words_of,
 }
 
 // Checks the draft with every combination of categories or with as few as may be, and closes up the
@@ -104,6 +106,15 @@ fn World.expected_ranges(self) -> Map<Text, Range> {
 // Tries a random release both as it is and with a hide: row.
 fn either_world(seed: u64) -> World {
   if each(false, true) { random_world_with_rule(seed) } else { random_world(seed) }
+}
+
+// The same, and each of those with keep: rows too.
+fn any_world(seed: u64) -> World {
+  if each(false, true) {
+    random_world_with_keep(seed, each(false, true))
+  } else {
+    either_world(seed)
+  }
 }
 
 fn cell_of(cells: Map<Text, Size>, name: Str) -> Size { cells.get(name) else panic("no such cell") }
@@ -348,10 +359,12 @@ test "many zeros share a row, and the steps can still be followed" (seed: u64, i
   world.follow_steps(world.check(is_full: true).report)
 }
 
+fn World.never_suggested(self) -> Set<Text> { @already_public().union(@kept()) }
+
 // Makes the changes that a report suggests, each of which has to leave the draft truthful, and be
-// to a count that the public doesn't have yet.
+// to a count that isn't kept and that the public doesn't have yet.
 fn World.follow(edit self, report: Str) {
-  already_public = @already_public()
+  never_suggested = @never_suggested()
   for line in report.lines() {
     words = words_of(line)
     if words is ["The", "mark", symbol, "is", "new,", ..] {
@@ -364,7 +377,7 @@ fn World.follow(edit self, report: Str) {
   for line in report.lines() {
     words = words_of(line)
     [name, "change", count, "to", mark, ..] = words else continue
-    expect @meaning(mark).has(@count(name)) and not already_public.has(name)
+    expect @meaning(mark).has(@count(name)) and not never_suggested.has(name)
     expect @printed().count(printed => printed == Printed { name, figure: count }) == words.size - 7
     for word in words[7..] {
       edit printed = @lines[number(word) - 1].printed.first_where(
@@ -382,7 +395,7 @@ fn exposed_in(report: Str, saying: Str = "") -> Set<Text> {
 }
 
 test "following the suggestions closes the exposures that it should" (seed: u64, is_full: Bool) {
-  var world = either_world(seed)
+  var world = any_world(seed)
   before = world.report(is_full)
   expect before.count("EXPOSED") == before.count("Worth hiding") + before.count("No further hiding")
   world.follow(before)
@@ -430,12 +443,12 @@ fn World.exposed(self) -> Set<Text> {
 
 // Suggesting nothing would keep every other promise about suggestions.
 test "an exposure gets no suggestion only if hiding everything would leave it" (seed: u64) {
-  world = either_world(seed)
+  world = any_world(seed)
   report = world.report(is_full: true)
   exposed = exposed_in(report)
 
-  // A count that's already public stays published, and so does one that would itself be exposed.
-  var keep = world.already_public(), left = world.hiding_all_but(keep).exposed()
+  // A count that's public or kept stays published, and so does one that would itself be exposed.
+  var keep = world.never_suggested(), left = world.hiding_all_but(keep).exposed()
   while not exposed.has_all(left) {
     keep.add_all(left.difference(exposed))
     left = world.hiding_all_but(keep).exposed()
@@ -464,7 +477,7 @@ fn World.after_plain_plan(self) -> World {
     if above.size == size { break }
   }
 
-  @hiding_all_but(@published().difference(above).union(@already_public()))
+  @hiding_all_but(@published().difference(above).union(@never_suggested()))
 }
 
 fn World.check_length_of_plan(self) {
@@ -501,6 +514,73 @@ test "that bound holds where the exposures are in no table" (seed: u64, pick: u8
   world.check_length_of_plan()
 }
 
+test "that bound holds where counts that the plan wanted are kept" (seed: u64, pick: u8) {
+  shapes: List<List<Int>> = [[9, 6], [8, 6, 3], [3, 3, 3, 3]]
+  var world = if shapes.get(pick % 5) is some(shape) {
+    sparse_world(seed, shape)
+  } else {
+    random_world_with_keep(seed, has_rule: pick % 5 == 4)
+  }
+
+  report = world.report(is_full: true)
+  var wanted = world.printed(), rng = random.new(seed)
+  wanted.retain(printed => report.contains("\n  {printed.name} ") and not printed.is_hidden())
+  rng.shuffle(edit wanted)
+  world.add_kept_table(wanted.first_items(1 + rng.below(3)))
+  world.check_length_of_plan()
+}
+
+fn World.without_keep_rows(self) -> World {
+  var world = copy self
+  for edit line in world.lines {
+    if line.cells.first() == "keep:" { line.cells = [] }
+  }
+
+  world
+}
+
+// Returns a report's lines, apart from the suggestions and the plan.
+fn findings_in(report: Str) -> List<Text> {
+  paragraphs = report.split_text("\n\n").filter(text => not text.starts_with("Suggested:"))
+  lines = paragraphs.flat_map(text => text.lines().map(line => "{line}"))
+  lines.filter(line => not line.contains("Worth hiding") and not line.contains("No further hiding"))
+}
+
+test "keep: changes nothing in a report but its suggestions" (seed: u64, is_full: Bool) {
+  world = random_world_with_keep(seed, has_rule: each(false, true))
+  expect findings_in(world.report(is_full))
+    == findings_in(world.without_keep_rows().report(is_full))
+}
+
+// The seeds are fixed so that these can be counted.
+test "random releases keep counts that the plan would have hidden" {
+  var planned_around = 0, left_exposed = 0
+  for seed in 0..500 {
+    world = random_world_with_keep(u64(seed), has_rule: seed % 2 == 0)
+    (report, free) = (world.report(is_full: true), world.without_keep_rows().report(is_full: true))
+    if not world.kept().any(name => free.contains("Worth hiding: {name} (")) { continue }
+    if report.contains("No further hiding") { left_exposed += 1 } else { planned_around += 1 }
+  }
+
+  expect planned_around >= 5 and left_exposed >= 5
+}
+
+test "a draft is refused just if it keeps a small count that isn't public" (seed: u64) {
+  var world = random_world_with_rule(seed), rng = random.new(seed)
+  world.add_keep_rows(edit rng)
+  first = world.lines_of_tables_with("keep:")
+    .first_where(at => world.lines[at].printed.any(printed => printed.is_hidden_by_rule))
+  if first is some(at) {
+    expect world.check(is_full: true) fails Mistake { line: at + 1, .. }
+    expect publish_draft(world.draft(), world.min_values, world.counts.size) fails Mistake {
+      line: at + 1,
+      ..,
+    }
+  } else {
+    world.follow(world.report(is_full: true))
+  }
+}
+
 test "released tables are checked as any others are" (seed: u64, is_full: Bool) {
   world = random_world(seed)
   var unreleased = copy world
@@ -532,7 +612,7 @@ fn World.typed_for_the_public(self, report: Str) -> Text {
   var text = ""
   for line in lines {
     cells = line.cells + line.printed.map(printed => printed.figure)
-    if cells.is_empty() or cells[0] == "hide:" { continue }
+    if cells.is_empty() or cells[0] is "hide:" | "keep:" { continue }
     if cells[0] == "table:" { text.add("\n") }
     text.add("{cells.join(",").trim_suffix(",")}\n")
   }
@@ -544,7 +624,7 @@ test "--publish prints what following the report would give, or says why not" (
   seed: u64,
   with_true_counts: Bool,
 ) {
-  world = either_world(seed)
+  world = any_world(seed)
   is_full = each(true, false)
   report = world.report(is_full)
   left = exposed_in(report, "No further hiding").keys()

@@ -256,6 +256,41 @@ pub fn random_world_with_rule(seed: u64) -> World {
   world
 }
 
+// Gives some tables a keep: row, and may repeat a few figures in a small table that has one.
+pub fn World.add_keep_rows(edit self, edit rng: random.Rng) {
+  for at in reverse 0..@lines.size {
+    if @lines[at].cells.first() == "table:" and rng.below(3) == 0 {
+      @lines.insert(at + 1, Line { cells: ["keep:"] })
+    }
+  }
+
+  var figures = @printed()
+  rng.shuffle(edit figures)
+  @add_kept_table(figures.first_items(rng.below(9)))
+}
+
+pub fn World.add_kept_table(edit self, figures: [Printed]) {
+  if figures.is_empty() { return }
+  @add_line(["table:", "Kept"])
+  @add_line(["keep:"])
+  @add_line(@axes.map(each_axis => each_axis.name) + ["count"])
+  for printed in figures {
+    @lines.push(Line { cells: labels_of(printed.name), printed: [printed] })
+  }
+}
+
+// Has no small count as a number in a keep: table, unless it's public. Each is typed as its mark.
+pub fn random_world_with_keep(seed: u64, has_rule: Bool) -> World {
+  var world = if has_rule { random_world_with_rule(seed) } else { random_world(seed) }
+  var rng = random.new(seed)
+  world.add_keep_rows(edit rng)
+  for at in world.lines_of_tables_with("keep:") {
+    for edit printed in world.lines[at].printed { printed.is_hidden_by_rule = false }
+  }
+
+  world
+}
+
 fn World.add_nests(edit self) {
   for each_axis in copy @axes {
     for nest in each_axis.nests {
@@ -397,16 +432,28 @@ pub fn World.totals(self) -> List<Total> {
 
 pub fn World.printed(self) -> List<Printed> { @lines.flat_map(line => line.printed) }
 
-// Returns the figures of the released tables.
-pub fn World.released(self) -> List<Printed> {
-  var figures = List<Printed>(), is_released = false
-  for line in @lines {
-    if line.cells.first() == "table:" { is_released = false }
-    if line.cells.first() == "released:" { is_released = true }
-    if is_released { figures.extend(line.printed) }
+// Returns the positions of the lines from each row with this keyword to the end of its table.
+pub fn World.lines_of_tables_with(self, keyword: Str) -> List<Size> {
+  var positions = List<Size>(), has_keyword = false
+  for at, line in @lines {
+    if line.cells.first() == "table:" { has_keyword = false }
+    if line.cells.first() == keyword { has_keyword = true }
+    if has_keyword { positions.push(at) }
   }
 
-  figures
+  positions
+}
+
+// Returns the figures of the released tables.
+pub fn World.released(self) -> List<Printed> {
+  @lines_of_tables_with("released:").flat_map(at => @lines[at].printed)
+}
+
+// Returns the cells that the draft gives as numbers in a table with a keep: row.
+pub fn World.kept(self) -> Set<Text> {
+  figures = @lines_of_tables_with("keep:").flat_map(at => @lines[at].printed)
+  numbers = figures.filter(printed => printed.is_hidden_by_rule or not printed.is_hidden())
+  Set.of(numbers.map(printed => printed.name))
 }
 
 // Returns the cells that some released table prints as a number.
