@@ -4,7 +4,7 @@ import ./audit { MinValues, Policy }
 import ./check { Verdict, audit_release, check, find_contradiction }
 import ./draft { Draft, read_draft }
 import ./narrator { Narrator }
-import ./release { Entry, Mark, Population, Release }
+import ./release { Entry, Mark, Place, Population, Release }
 import ./report { limit_for_full_check }
 import ./rows { Row, read_rows, write_rows }
 
@@ -42,6 +42,10 @@ fn says_no_more(printed: Release, original: Release) -> Bool {
     if result and original.is_true_of(people) { printed.is_true_of(people) }
   }
 
+  claim if result {
+    every index, entry in original.entries { printed.entries.get(index)?.place == entry.place }
+  }
+
   if printed.dimensions != original.dimensions { return false }
   if printed.entries.size != original.entries.size { return false }
   for index, entry in original.entries {
@@ -55,7 +59,18 @@ fn says_no_more(printed: Release, original: Release) -> Bool {
 
 // Each kept count is printed as its number, in every table that gave it as one.
 fn has_kept_counts(printed: Release, original: Release) -> Bool {
-  kept = Set.of(original.entries.filter(entry => entry.is_kept).map(entry => entry.place))
+  claim result == every index, entry in original.entries {
+    if entry.figure is :published(_) and original.keeps(entry.place) {
+      printed.entries.get(index)?.figure == entry.figure
+    }
+  }
+
+  var kept = Set<Place>()
+  for entry in original.entries {
+    if entry.is_kept { _ = kept.add(entry.place) }
+  }
+
+  prove every place: Place { kept.has(place) == original.keeps(place) }
   for index, entry in original.entries {
     if entry.figure is :hidden(_) or not kept.has(entry.place) { continue }
     if printed.entries.get(index)?.figure != entry.figure { return false }
