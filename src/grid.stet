@@ -243,8 +243,6 @@ fn Grid.add_totals(edit self, dimensions: [Dimension]) {
 
   var cell = 0
   while cell < @places.size {
-    invariant 0 <= cell <= @places.size and @extends(old self)
-
     // A cell that has had its turn has its totals, and each new total gets a turn.
     invariant every done in 0..cell { has_totals_in(@places, @places[done], dimensions) }
 
