@@ -29,3 +29,12 @@ code=0
 echo "211,603 figures took $(( $(date +%s) - start )) s"
 [ "$code" = 1 ]
 grep -qF 'After that, this check finds no exposure.' out
+
+# Keeps every count that the plan wanted, about 6,000 of them. Each has to go out in both tables.
+awk '$6 == "change" { print $1 "," $3 "," $5 "," $7 }' out > kept
+[ "$(wc -l < kept)" -ge 5000 ]
+{ cat draft.csv; printf '\ntable:,Kept\nkeep:\ndistrict,age,month,count\n'; cat kept; } |
+  "$PROGRAM" --publish - > tables.csv
+sed '1,/^district,age,month,count$/d' tables.csv | cmp - kept
+awk -F, 'NR == FNR { if ($2 ~ /^m/) row[$1, $2] = $0; next }
+  { split(row[$1, $3], cells, ","); if (cells[3 + substr($2, 2)] != $4) exit 1 }' tables.csv kept
