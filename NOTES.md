@@ -68,5 +68,5 @@
   it's the plain plan. Needless cells are dropped from either, as above.
 - An exposure that would remain even if every count that may be suggested were hidden gets no
   suggestion, and says so.
-- A count that a released table hid may be suggested where a new table prints it.
+- A count that a released table hid may be suggested where a new table prints it, unless it's kept.
 - Counts and their totals have to fit in a signed 64-bit integer, or the draft isn't checked.

@@ -80,9 +80,10 @@ A draft is one CSV file in UTF-8, which you can keep in a spreadsheet.
 | `for:,DIMENSION,CATEGORY` | The table covers only this category. |
 | `columns:,DIMENSION` | The columns are categories of this dimension. Without it, there's one, headed `count`. |
 | `released:,…` | The table is already public, so no count that it prints as a number is suggested, even where a new table prints it too. It's checked like any other. The rest of the row, such as a date, is ignored. |
+| `keep:` | Each count that the table gives as a number has to go out as that number. See "Figures that you have to print" below. Nothing else may be in the row. |
 | `note:,…` | Ignored, like a blank row. |
 
-`for:`, `columns:` and `released:` go between `table:` and the headings.
+`for:`, `columns:`, `released:` and `keep:` go between `table:` and the headings.
 
 A figure is a whole number or a mark. You may put the true count in brackets after a mark. It's
 used only to check that the draft adds up.
@@ -107,14 +108,34 @@ The report's second line counts these. They come after the hidden cells' exposur
 `Listed in no table.` They count for the exit code, the plan and its bound, and are never listed as
 survivors. A dimension that no table breaks down isn't examined.
 
+## Figures that you have to print
+
+Give a table the row `keep:`, and each count that it gives as a number is *kept*. It goes out as
+that number, there and in every other table that gives the same cell as a number, and the plan is
+chosen from the other cells. To keep just a few figures of a large table, repeat them in a small
+table of their own, which is published too.
+
+    table:,Children in South
+    for:,district,South
+    keep:
+    age,count
+    0-17,14
+
+- The table is checked like any other. A mark in it stays a mark, and keeps nothing.
+- With a `hide:` row, a small count can't be kept unless a released table prints it as a number. The
+  draft is refused with exit code 2 and the line. Type its mark there, or leave it out of that
+  table.
+- An exposure that only hiding a kept count would close remains, so `--publish` exits with 1.
+- Keeping a total above an exposure can make the plan far longer, just as releasing it can.
+
 ## Publishing
 
     out/hidden-counts --publish draft.csv > public.csv
 
 This prints your draft with any `hide:` rule and the whole suggested plan applied, and gives the
-report's closing caution on standard error. True counts in brackets go, and so do `hide:`, `note:`
-and blank rows. The other rows keep their order, with an empty line before each table, and a new
-mark's row follows the last `mark:` row. Cells are trimmed, and keywords are in lower case.
+report's closing caution on standard error. True counts in brackets go, and so do `hide:`, `keep:`,
+`note:` and blank rows. The other rows keep their order, with an empty line before each table, and a
+new mark's row follows the last `mark:` row. Cells are trimmed, and keywords are in lower case.
 
 The result is also the start of your next draft. Put the `hide:` row back, and give each table that
 went out a `released:` row.
@@ -156,7 +177,8 @@ some counts fit every figure and add up as the nests say.
 - **No two dimensions have names that differ only in upper and lower case,** and nor have two
   categories of one dimension.
 - **A `hide:` rule hides just the small counts** that no released table prints as numbers, with a
-  mark that fits them, and keeps each as a true count.
+  mark that fits them, and holds each as a true count. It never hides a kept count: it refuses the
+  draft just if one of those small counts is kept.
 - **Narrowing doesn't stop early.** At the end, adding and subtracting ranges in any one of those
   totals narrows nothing further. A hidden cell is exposed just if fewer than `--min-values` values
   are left.
@@ -172,15 +194,16 @@ some counts fit every figure and add up as the nests say.
 - **Hiding the suggested cells closes every exposure** but those said to remain, and opens no new
   one. Each suggested mark fits its count. The program checks its plan again on every run, and the
   proof is that it returns only a plan that passed.
-- **No suggested cell is a count that a released table prints as a number.**
+- **No suggested cell is a kept count, or one that a released table prints as a number.**
 - **`--publish` writes only tables that passed the last check below,** and exits with 0 only once
   they're written, or for `--help`.
 
 **Only tested,** by examples and on random releases whose reports are read back from their text.
-Those vary the nests, the marks, the `hide:` row, `--min-values` and the tables' layout.
+Those vary the nests, the marks, the `hide:` and `keep:` rows, `--min-values` and the tables'
+layout.
 
 - Reading the draft, which includes telling true counts from published ones, which tables are
-  released, and what the `hide:` row says.
+  released, which counts are kept, and what the `hide:` row says.
 - That a release within `--max-combinations` gets a full check, and that a larger one keeps to the
   limit and has a report that says so and gives the least limit that would do.
 - The report's text: which steps it prints and in what order, their numbers, the lines that they
@@ -192,17 +215,20 @@ Those vary the nests, the marks, the `hide:` row, `--min-values` and the tables'
 - That no one suggested cell is needless in a small release, and that a lone exposure in a two-way
   table gets at most 15.
 - That a plan is at most five times as long as a plain plan that works. Where the plain plan
-  doesn't, as when a total above the exposure is released, a plan can run to thousands of cells.
+  doesn't, as when a total above the exposure is released or kept, a plan can run to thousands of
+  cells.
+- That `keep:` changes nothing in a report but its suggestions.
 - That the report makes no promise of safety.
-- That `--publish` prints just the draft with the rule and the plan applied, and no note. That it
-  refuses only the drafts that it should, with the right code and line.
+- That `--publish` prints just the draft with the rule and the plan applied, and no note or
+  `keep:` row. That it refuses only the drafts that it should, with the right code and line.
 
 **Checked at run time:**
 
 - On every call, `--publish` reads its tables back from their text, with any `hide:` row put back,
   before it prints them. They have to pass a full check with the same options, be true of any counts
   that the draft is true of, and hold no true count in brackets and no small count as a number that
-  no released table printed. If they didn't, it would panic.
+  no released table printed. Each kept count has to be its number, in every table that gave it as
+  one. If they didn't pass, it would panic.
 - A total that doesn't fit in 64 bits stops the check with exit code 2.
 
 It isn't proved that the program never panics, which exits with 101 and prints no report or tables.
