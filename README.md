@@ -163,27 +163,29 @@ Only a count that no table lists is excused as an old leak.
 ## What's proved and what's tested
 
 The proofs start from the nests, marks and figures as they were read, and stop at the results that
-the report is written from. They cover every run that reaches a verdict. Tables are *consistent* if
-some counts fit every figure and add up as the nests say.
+the report is written from. They cover every run that reaches a verdict, so not `--help` or a
+mistake in the options. Tables are *consistent* if some counts fit every figure and add up as the
+nests say. A count that no table lists is taken as unknown, so the proofs don't cover a reader who
+knows that a missing row means 0.
 
 **Proved:**
 
-- **Each range contains its true count** if the tables are consistent, and consistent tables are
-  never said to contradict each other. If you give true counts in brackets, that's so long as
-  they're right.
+- **Each range contains its true count,** if your figures and nests are right.
+- **Consistent tables are never said to contradict each other,** if any true counts in brackets are
+  right too.
 - **The totals used are those of the nests.** None is made up, and none above a count in your
   tables is left out. A full check examines every combination of the categories, for the
   dimensions that some table breaks down.
 - **No two dimensions have names that differ only in upper and lower case,** and nor have two
   categories of one dimension.
 - **A `hide:` rule hides just the small counts** that no released table prints as numbers, with a
-  mark that fits them, and holds each as a true count. It never hides a kept count: it refuses the
-  draft just if one of those small counts is kept.
+  mark that fits them. If one of those is kept, and only then, the rule refuses the draft instead.
 - **Narrowing doesn't stop early.** At the end, adding and subtracting ranges in any one of those
-  totals narrows nothing further. A hidden cell is exposed just if fewer than `--min-values` values
-  are left.
-- **An examined count that no table lists is exposed just if** it meets the three conditions above.
-  What the released tables alone leave is narrowed as truly and as fully as the rest.
+  totals narrows nothing further. A hidden cell is exposed if fewer than `--min-values` values are
+  left, and only then.
+- **An examined count that no table lists is exposed** if it meets the three conditions in "Counts
+  that no table lists", and only then. The ranges from the released tables alone also contain the
+  true counts, and are narrowed to the end.
 - **A report comes with exit code 0 only if the check was full** and nothing is exposed.
 - **Each step's arithmetic is right.** It uses the other cells of one total, at the ends of the
   ranges given by the printed figures, by no count being negative, or by earlier steps. The steps
@@ -191,12 +193,13 @@ some counts fit every figure and add up as the nests say.
 - **True counts in brackets never reach an exposure.** Once they've been read, they're kept apart
   from the figures, and unless there's a contradiction, the report is made without them.
 - **A contradiction among the printed figures,** once found, is reported in place of the ranges.
-- **Hiding the suggested cells closes every exposure** but those said to remain, and opens no new
-  one. Each suggested mark fits its count. The program checks its plan again on every run, and the
-  proof is that it returns only a plan that passed.
+- **Hiding the suggested cells closes every exposure that was found,** but those said to remain, and
+  opens no new one. Each suggested mark fits its count. The program checks its plan again on every
+  run, and the proof is that it returns only a plan that passed.
 - **No suggested cell is a kept count, or one that a released table prints as a number.**
-- **`--publish` writes only tables that passed the last check below,** and exits with 0 only once
-  they're written, or for `--help`.
+- **`--publish` writes only tables that passed the check under "Checked at run time",** and exits
+  with 0 only once they're written. That check covers the nests and figures, and not the wording of
+  titles and labels.
 
 **Only tested,** by examples and on random releases whose reports are read back from their text.
 Those vary the nests, the marks, the `hide:` and `keep:` rows, `--min-values` and the tables'
