@@ -217,3 +217,14 @@ test "a keep: row that's wrong, or would publish a small count, exits with 2" wi
   expect run(each("draft.csv", "--publish draft.csv"), start + rest)
     == CommandResult { exit_code: 2, stderr: "hidden-counts: draft.csv: {message}\n" }
 }
+
+test "--publish needs a hide: row, and the report doesn't" with scenarios {
+  draft = declared + "North,3\nSouth,20\nCounty,23"
+  expect run("--publish draft.csv", draft) == CommandResult {
+    exit_code: 2,
+    stderr: "hidden-counts: draft.csv: hide: is missing, and --publish needs that row to tell "
+      + "which counts are small\n",
+  }
+
+  expect run("draft.csv", draft).exit_code == 0
+}
