@@ -170,6 +170,11 @@ pub fn read_hide_rule(rows: [Row], marks: [Mark]) -> HideRule? {
     marks.has(rule.mark) and rule.small.is_inside(rule.mark.range)
   }
 
+  // There's a rule just if the draft has such a row.
+  claim if succeeds {
+    (result is not none) == any row in rows { row.keyword == :hide }
+  }
+
   var rule: HideRule? = none
   for row in rows {
     if row.keyword != :hide { continue }

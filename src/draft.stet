@@ -292,6 +292,9 @@ fn Draft.hide_small_counts(edit self, rule: HideRule) {
 
 pub fn read_draft(text: Str) -> Draft {
   claim if succeeds and result.small is some(small) { result.release.hides(small) }
+  claim if succeeds {
+    (result.small is not none) == any row in read_rows(text) { row.keyword == :hide }
+  }
 
   rows = read_rows(text)
   release = Release { dimensions: read_dimensions(rows), marks: read_marks(rows), entries: [] }

@@ -93,6 +93,11 @@ fn is_fit_to_publish(text: Str, draft: Draft, policy: Policy, max_combinations: 
 fn hide_row(rows: [Row]) -> Text { write_rows(rows.filter(row => row.keyword == :hide)) }
 
 pub fn publish_draft(text: Str, min_values: MinValues, max_combinations: Int) -> Text {
+  // Nothing is published unless the draft says which counts are small.
+  claim if succeeds {
+    read_draft(text).small is not none and any row in read_rows(text) { row.keyword == :hide }
+  }
+
   // With any hide: row put back, the result has no true count, passes a full check with the same
   // options, and is true of whatever counts the draft is.
   claim if succeeds {
