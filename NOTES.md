@@ -2,10 +2,7 @@
 
 ## Open questions about the spec
 
-- **May `keep:` publish a small count?** It may not. A kept count has to go out as its number (rule
-  13), and a small count that no released table printed mustn't (rule 10). So if a `keep:` table
-  gives such a count as a number, the draft is refused with 2 and that line. It's refused without
-  `--publish` too, since the report would be about tables that can't go out.
+None.
 
 ## Rules that must always hold
 
@@ -22,12 +19,13 @@
    the printed tables.
 8. No suggestion names a count that a released table prints as a number.
 9. Whatever `--publish` prints is true of my counts, and passes a full check with the same options
-   and any `hide:` row put back.
+   and the `hide:` row put back.
 10. It never holds a note, a true count in brackets, or a small count as a number that no released
     table printed.
 11. If `--publish` refuses a draft, standard output stays empty.
 12. No suggestion names a kept count, which is one that a table with a `keep:` row gives as a number.
 13. Whatever `--publish` prints has every kept count as its number, in each table that gave it as one.
+14. `--publish` prints nothing unless my draft says which counts are small.
 
 ## Other rules that a user would notice
 

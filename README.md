@@ -123,8 +123,8 @@ table of their own, which is published too.
 
 - The table is checked like any other. A mark in it stays a mark, and keeps nothing.
 - With a `hide:` row, a small count can't be kept unless a released table prints it as a number. The
-  draft is refused with exit code 2 and the line. Type its mark there, or leave it out of that
-  table.
+  draft is refused with exit code 2 and the line, with or without `--publish`. Type its mark there,
+  or leave it out of that table.
 - An exposure that only hiding a kept count would close remains, so `--publish` exits with 1.
 - Keeping a total above an exposure can make the plan far longer, just as releasing it can.
 
@@ -132,10 +132,13 @@ table of their own, which is published too.
 
     out/hidden-counts --publish draft.csv > public.csv
 
-This prints your draft with any `hide:` rule and the whole suggested plan applied, and gives the
+This prints your draft with its `hide:` rule and the whole suggested plan applied, and gives the
 report's closing caution on standard error. True counts in brackets go, and so do `hide:`, `keep:`,
 `note:` and blank rows. The other rows keep their order, with an empty line before each table, and a
 new mark's row follows the last `mark:` row. Cells are trimmed, and keywords are in lower case.
+
+The draft has to have a `hide:` row, since nothing else says which counts are small. Without one,
+`--publish` exits with 2, and says so unless there's a mistake with a line to report.
 
 The result is also the start of your next draft. Put the `hide:` row back, and give each table that
 went out a `released:` row.
@@ -197,6 +200,7 @@ knows that a missing row means 0.
   opens no new one. Each suggested mark fits its count. The program checks its plan again on every
   run, and the proof is that it returns only a plan that passed.
 - **No suggested cell is a kept count, or one that a released table prints as a number.**
+- **`--publish` writes nothing unless the draft has a `hide:` row.**
 - **`--publish` writes only tables that passed the check under "Checked at run time",** and exits
   with 0 only once they're written. That check covers the nests and figures, and not the wording of
   titles and labels.
@@ -227,7 +231,7 @@ layout.
 
 **Checked at run time:**
 
-- On every call, `--publish` reads its tables back from their text, with any `hide:` row put back,
+- On every call, `--publish` reads its tables back from their text, with the `hide:` row put back,
   before it prints them. They have to pass a full check with the same options, be true of any counts
   that the draft is true of, and hold no true count in brackets and no small count as a number that
   no released table printed. Each kept count has to be its number, in every table that gave it as

@@ -4,7 +4,7 @@ import random
 import ./arithmetic { Range, Sum, any_count }
 import ./check { Checked, check_draft }
 import ./mistake { Mistake }
-import ./publish { Refusal, publish_draft }
+import ./publish { NoHideRow, Refusal, publish_draft }
 import ./samples { narrowed_slowly }
 import ./worlds {
   Printed, Total, World, random_world, random_world_with_keep, random_world_with_rule, sparse_world,
@@ -626,10 +626,16 @@ test "--publish prints what following the report would give, or says why not" (
 ) {
   world = any_world(seed)
   is_full = each(true, false)
+  draft = world.draft(with_true_counts)
+  limit = if is_full { world.counts.size } else { 0 }
+  if world.small is none {
+    expect publish_draft(draft, world.min_values, limit) fails NoHideRow {}
+    return
+  }
+
   report = world.report(is_full)
   left = exposed_in(report, "No further hiding").keys()
-  limit = if is_full { world.counts.size } else { 0 }
-  tables = publish_draft(world.draft(with_true_counts), world.min_values, limit) catch Refusal(e) {
+  tables = publish_draft(draft, world.min_values, limit) catch Refusal(e) {
     if left.first() is some(name) {
       expect e.verdict == :exposed and e.reason.replace(" / ", "/").starts_with("{name} would")
     } else {

@@ -11,6 +11,9 @@ import ./rows { Row, read_rows, write_rows }
 // The failure for a draft that was checked, and mustn't be published. The reason is one line.
 pub data Refusal { verdict: Verdict, reason: Text } where verdict is not :none_found
 
+// The failure for a draft that doesn't say which counts are small.
+pub data NoHideRow {}
+
 // Returns a draft's rows with these entries' marks in place of its figures, and no hide: or keep:
 // row.
 fn rows_to_publish(take rows: List<Row>, entries: [Entry], new_mark: Mark?) -> List<Row> {
@@ -79,7 +82,7 @@ fn has_kept_counts(printed: Release, original: Release) -> Bool {
   true
 }
 
-// `text` is what would be printed, with any hide: row put back. A small count that was left as a
+// `text` is what would be printed, with the hide: row put back. A small count that was left as a
 // number would then be read as having a true count, just as one in brackets is.
 fn is_fit_to_publish(text: Str, draft: Draft, policy: Policy, max_combinations: Int) -> Bool {
   printed = read_draft(text) catch _ { return false }
@@ -98,7 +101,7 @@ pub fn publish_draft(text: Str, min_values: MinValues, max_combinations: Int) ->
     read_draft(text).small is not none and any row in read_rows(text) { row.keyword == :hide }
   }
 
-  // With any hide: row put back, the result has no true count, passes a full check with the same
+  // With the hide: row put back, the result has no true count, passes a full check with the same
   // options, and is true of whatever counts the draft is.
   claim if succeeds {
     draft = read_draft(text)
@@ -127,6 +130,7 @@ pub fn publish_draft(text: Str, min_values: MinValues, max_combinations: Int) ->
   }
 
   draft = read_draft(text)
+  if draft.small is none { fail NoHideRow {} }
   release = draft.release
   policy = Policy { min_values, small: draft.small }
   (grid, found) = audit_release(release, policy, max_combinations)

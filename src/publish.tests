@@ -3,6 +3,8 @@ import ./mistake { Mistake }
 // A table's first figure is on line 5.
 const declared = "nest:,area,County,North,South\nmark:,<5,1,4\ntable:,Cases\narea,count\n"
 
+const hide = "\nhide:,<5,1,4"
+
 fn published(draft: Str) -> Text { publish_draft(draft, 3, 1000) }
 
 test "the rule and the plan are applied, and what's confidential goes" {
@@ -133,9 +135,23 @@ test "rows keep their order, and a label that looks like a figure is left alone"
       """
 }
 
-test "without a hide: row, only the plan is applied" {
-  expect published(declared + "North,2\nSouth,20").ends_with("North,2\nSouth,20\n")
-  expect published(declared + "North,<5 [2]\nSouth,20\nCounty,22")
+test "a missing hide: row is refused before a contradiction, an exposure or a partial check" {
+  figures = each(
+    "North,2\nSouth,20",
+    "North,<5 [2]\nSouth,20\nCounty,22",
+    "North,<5\nSouth,20\nCounty,30",
+    "North,<5\nSouth,<5\nCounty,2",
+  )
+
+  expect publish_draft(declared + figures, 3, each(0, 1000)) fails NoHideRow {}
+}
+
+test "a mistake that has a line comes before a missing hide: row" {
+  expect published(declared + "North,2\nEast,20") fails Mistake { line: 6, .. }
+}
+
+test "the plan is applied where the small counts are hidden already" {
+  expect published(declared + "North,<5 [2]\nSouth,20\nCounty,22" + hide)
     .ends_with("North,<5\nSouth,*\nCounty,22\n")
 }
 
@@ -169,8 +185,8 @@ test "a partial check is refused, even if its plan would close all that it found
 }
 
 test "a contradiction is refused, even if only the true counts show it" {
-  figures = each("North,<5\nSouth,20\nCounty,30", "North,2\nSouth,3\nCounty,6\nhide:,<5,1,4")
-  expect publish_draft(declared + figures, 3, each(0, 1000)) fails Refusal {
+  figures = each("North,<5\nSouth,20\nCounty,30", "North,2\nSouth,3\nCounty,6")
+  expect publish_draft(declared + figures + hide, 3, each(0, 1000)) fails Refusal {
     verdict: :inconsistent,
     ..,
   }
@@ -205,7 +221,7 @@ test "the last check refuses tables that are untrue, exposed, or give a count aw
 test "a hidden cell that the released tables alone give away is refused" {
   july = "table:,July\nreleased:\narea,count\nSouth,20\nCounty,22"
   draft = each("{declared}North,<5\n{july}", "{declared}South,20\n{july}\nNorth,<5")
-  expect published(draft + each("", "\nhide:,<5,1,4")) fails Refusal {
+  expect published(draft + hide) fails Refusal {
     verdict: :exposed,
     reason: "North would still be exposed. Leave out --publish to see how",
   }
@@ -213,7 +229,7 @@ test "a hidden cell that the released tables alone give away is refused" {
 
 test "a keep: row is left out, and its table stays in its place" {
   outbreak = "table:,Outbreak\nKeep:,,\narea,count\nSouth,030\n"
-  expect published("{outbreak}{declared}North,<5") == """
+  expect published("{outbreak}{declared}North,<5{hide}") == """
     table:,Outbreak
     area,count
     South,030
@@ -273,6 +289,7 @@ const three_areas = "nest:,area,County,North,South,West\nmark:,<5,1,4\nmark:,*,5
 test "a total is hidden if its other parts are kept" {
   expect published(
     three_areas + """
+      hide:,<5,1,4
       table:,Districts
       KEEP:,,
       keep:
@@ -302,6 +319,7 @@ test "a total is hidden if its other parts are kept" {
 test "a table may be both kept and released" {
   expect published(
     three_areas + """
+      hide:,<5,1,4
       table:,July bulletin
       keep:
       released:,2026-07-15
@@ -340,7 +358,7 @@ test "a table may be both kept and released" {
 }
 
 test "an exposure that only hiding a kept count would close is refused" {
-  kept = each("South,20\nCounty,22", "North,2")
+  kept = each("South,20\nCounty,22{hide}", "North,2\nhide:,<5,1,1")
   expect published("{declared}North,<5\ntable:,U\nkeep:\narea,count\n{kept}") fails Refusal {
     verdict: :exposed,
     reason: "North would still be exposed. Leave out --publish to see how",

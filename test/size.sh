@@ -33,7 +33,7 @@ grep -qF 'After that, this check finds no exposure.' out
 # Keeps every count that the plan wanted, about 6,000 of them. Each has to go out in both tables.
 awk '$6 == "change" { print $1 "," $3 "," $5 "," $7 }' out > kept
 [ "$(wc -l < kept)" -ge 5000 ]
-{ cat draft.csv; printf '\ntable:,Kept\nkeep:\ndistrict,age,month,count\n'; cat kept; } |
+{ cat draft.csv; printf '\nhide:,<5,1,4\ntable:,Kept\nkeep:\ndistrict,age,month,count\n'; cat kept; } |
   "$PROGRAM" --publish - > tables.csv
 sed '1,/^district,age,month,count$/d' tables.csv | cmp - kept
 awk -F, 'NR == FNR { if ($2 ~ /^m/) row[$1, $2] = $0; next }
