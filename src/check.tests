@@ -418,3 +418,43 @@ test "what kept counts give away is no old leak" {
   expect exposures_of_north("hide:,<5,1,4\ntable:,U\nkeep:\narea,count\nCounty,23\nSouth,20")
     == ["EXPOSED: North is exactly 3"]
 }
+
+test "with a hide: row, a mark for missing data isn't suggested" {
+  draft = """
+    nest:,district,County,North,South,East
+    mark:,<5,1,4
+    mark:,not collected,0
+    hide:,<5,1,4
+    table:,Cases
+    district,count
+    North,3
+    South,12
+    East,20
+    County,35
+    """
+  expect check_draft(draft, 3, 1000) == Checked {
+    verdict: :exposed,
+    report: """
+      1 of 1 hidden cell was narrowed to fewer than 3 possible values.
+      Exposed small counts that no table lists: 0
+      Cells are named by district.
+
+      EXPOSED: North is exactly 3
+        Hidden as <5 on line 7, in "Cases".
+        Step 1: North is exactly 3
+             35  County  published on line 10
+          -  12  South   published on line 8
+          -  20  East    published on line 9
+          =   3
+        So it is exactly 3 (step 1).
+        Worth hiding: South (change 12 to * on line 8).
+
+      Suggested: hide 1 more cell.
+        South  change 12 to * on line 8
+      The mark * is new, and means at least 5. Declare it with the row  mark:,*,5
+      After that, this check finds no exposure.
+
+      {report.caution}
+      """,
+  }
+}

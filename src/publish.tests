@@ -373,3 +373,10 @@ test "the last check refuses tables that hide a kept count anywhere" {
   expect is_fit_to_publish(text, draft, Policy { min_values: 3 }, 3)
     == (here == "20" and there == "20")
 }
+
+test "a suggestion doesn't use a second mark that fits small counts" {
+  declarations = "nest:,district,County,North,South,East\nmark:,<5,1,4\nmark:,*,1\n"
+  table_rows = "table:,Cases\ndistrict,count\n"
+  expect published("{declarations}hide:,<5,1,4\n{table_rows}North,1\nSouth,5\nEast,20\nCounty,26\n")
+    == "{declarations}mark:,**,5\n\n{table_rows}North,<5\nSouth,5\nEast,**\nCounty,26\n"
+}
