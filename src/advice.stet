@@ -339,6 +339,14 @@ pub fn advise(release: Release, grid: Grid, first: Audit, policy: Policy) -> Adv
   // Each cover is for a count that's published, and its mark is true of that count.
   claim if succeeds { are_truthful(result.covers, grid, release.entries) }
 
+  // With a hide: row, no other mark that a cover uses could be taken for a small count.
+  claim if succeeds and policy.rule is some(rule) {
+    every _, cover in result.covers {
+      cover.mark == rule.mark
+        or every count: Int { not (rule.small.has(count) and cover.mark.range.has(count)) }
+    }
+  }
+
   // No cover is for a count that the public already has.
   claim if succeeds and grid.has_entries(release.entries) {
     every entry in release.entries {

@@ -1,6 +1,7 @@
 // Decides which hidden cells, and which small counts that no table lists, are pinned down too
 // tightly.
 import ./arithmetic { Cell, Range, are_within, none_is_empty }
+import ./declarations { HideRule }
 import ./grid { Grid }
 import ./narrowing { Narrowing, is_narrowed_fully, narrow }
 import ./release { Entry }
@@ -9,8 +10,8 @@ import ./trail { replayed }
 // How many values have to stay possible for each hidden count.
 pub type MinValues = Int where it >= 2, "must be at least 2"
 
-// What counts as an exposure. `small` has the counts that a hide: row is for.
-pub data Policy { min_values: MinValues, small: Range? = none }
+// What counts as an exposure. `rule` is from the hide: row.
+pub data Policy { min_values: MinValues, rule: HideRule? = none }
 
 pub fn is_too_tight(range: Range, min_values: MinValues) -> Bool {
   range.high is some(high) and high - range.low < min_values - 1
@@ -66,11 +67,11 @@ fn has_more_values(range: Range, other: Range) -> Bool {
 
 // Too few values are left, all of them are small, and the released tables had left more.
 spec fn is_new_leak(range: Range, before: Range, policy: Policy) -> Bool {
-  policy.small is some(small)
+  policy.rule is some(rule)
     and range.high is some(high)
     and not has_room(range, policy.min_values)
-    and small.has(range.low)
-    and small.has(high)
+    and rule.small.has(range.low)
+    and rule.small.has(high)
     and has_room(before, high - range.low + 2)
 }
 
@@ -98,12 +99,12 @@ fn exposed_unlisted(ranges: [Range], grid: Grid, entries: [Entry], policy: Polic
     every cell in result {
       cell < ranges.size
         and grid.entries_of[cell].is_empty()
-        and policy.small is not none
+        and policy.rule is not none
         and not has_room(ranges[cell], policy.min_values)
     }
   }
 
-  small = policy.small else return []
+  small = policy.rule?.small else return []
   var pinned = List<Cell>()
   for cell, range in ranges {
     invariant every other: Cell {
@@ -140,7 +141,7 @@ pub fn audit(grid: Grid, entries: [Entry], policy: Policy) -> Audit {
   claim if succeeds {
     every cell in result.exposed {
       cell < grid.entries_of.size
-        and ((policy.small is not none and grid.entries_of[cell].is_empty())
+        and ((policy.rule is not none and grid.entries_of[cell].is_empty())
           or any index in grid.entries_of[cell] { entries.get(index)?.figure is some(:hidden(_)) })
     }
   }

@@ -27,14 +27,14 @@ pub fn check_draft(text: Str, min_values: MinValues, max_combinations: Int) -> C
   // The claims on `check` hold for whatever draft is read.
   claim if read_draft(text) returns draft {
     if succeeds {
-      result == check(draft, Policy { min_values, small: draft.small }, max_combinations)
+      result == check(draft, Policy { min_values, rule: draft.rule }, max_combinations)
     }
   } else {
     fails
   }
 
   draft = read_draft(text)
-  check(draft, Policy { min_values, small: draft.small }, max_combinations)
+  check(draft, Policy { min_values, rule: draft.rule }, max_combinations)
 }
 
 // Returns the audit of a release, which has none of the true counts in brackets.
@@ -61,7 +61,7 @@ pub fn audit_release(release: Release, policy: Policy, max_combinations: Int) ->
   // in no table is exposed either.
   claim if succeeds {
     (grid, found) = result
-    has_unlisted = policy.small is not none
+    has_unlisted = policy.rule is not none
       and any cell in found.exposed { grid.entries_of.get(cell) is some([]) }
     found.exposed.is_empty()
       == (not has_unlisted and every entry in release.entries {

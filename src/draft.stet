@@ -1,6 +1,5 @@
 // Reads a draft: its declarations, and then each of its tables.
 import unicode
-import ./arithmetic { Range }
 import ./declarations { HideRule, read_count, read_dimensions, read_hide_rule, read_marks }
 import ./mistake { Mistake }
 import ./nesting { Category, Dimension }
@@ -11,7 +10,7 @@ import ./rows { Row, read_rows }
 // listed by the position of their entry.
 pub type Draft {
   pub readonly release: Release,
-  pub readonly small: Range? = none,  // the counts that its hide: row is for
+  pub readonly rule: HideRule? = none,  // what its hide: row says
   true_counts: Map<Size, Int>,
 }
   claim @release.has_proper_splits()
@@ -252,9 +251,9 @@ fn Draft.hide_small_counts(edit self, rule: HideRule) {
     }
   }
 
-  claim if succeeds { @small == rule.small and @release.hides(rule.small) }
+  claim if succeeds { @rule == rule and @release.hides(rule.small) }
 
-  @small = rule.small
+  @rule = rule
   var public = Set<Place>()
   for entry in @release.entries {
     if entry.has_made_count_public() { _ = public.add(entry.place) }
@@ -291,9 +290,9 @@ fn Draft.hide_small_counts(edit self, rule: HideRule) {
 }
 
 pub fn read_draft(text: Str) -> Draft {
-  claim if succeeds and result.small is some(small) { result.release.hides(small) }
+  claim if succeeds and result.rule is some(rule) { result.release.hides(rule.small) }
   claim if succeeds {
-    (result.small is not none) == any row in read_rows(text) { row.keyword == :hide }
+    (result.rule is not none) == any row in read_rows(text) { row.keyword == :hide }
   }
 
   rows = read_rows(text)

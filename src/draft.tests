@@ -1,3 +1,5 @@
+import ./arithmetic { Range }
+
 // Three lines, so a table that follows begins on line 4.
 const declared = "nest:,area,County,North,South\nnest:,age,All,Child,Adult\nmark:,<5,1,4\n"
 
@@ -131,7 +133,7 @@ test "a small count is read as the hide: row's mark, with its true count" {
     )
   )
 
-  expect draft.small == Range { low: 1, high: 4 }
+  expect draft.rule?.small == Range { low: 1, high: 4 }
   expect draft.release.entries.map(entry => entry.figure is :hidden(_))
     == [false, true, true, false]
   expect draft.true_counts == Map.of_pairs([(Size(1), 1), (Size(2), 4)])

@@ -413,6 +413,30 @@ test "following the suggestions closes the exposures that it should" (seed: u64,
   }
 }
 
+// Every small count goes out as the hide: row's mark, so a reader can rule them out wherever the
+// program printed another.
+test "the plan holds against a reader who knows which mark is for small counts" (seed: u64) {
+  world = random_world_with_rule(seed)
+  small = world.small else panic("it has a hide: row")
+  report = world.report(is_full: true)
+  var followed = copy world, known = Map<Text, Range>()
+  followed.follow(report)
+  for at, line in world.lines {
+    for column, before in line.printed {
+      edit after = followed.lines[at].printed[column]
+      if after.figure == before.figure or after.figure == world.mark_for_small() { continue }
+      var range = followed.marks.get(after.figure) else panic("it's declared")
+      while small.has(range.low) { range.low += 1 }
+      while range.high is some(high) and small.has(high) { range.high = high - 1 }
+      after.figure = "{after.figure}, not small"
+      known[after.figure] = range
+    }
+  }
+
+  for symbol, range in known { followed.add_mark(symbol, range) }
+  expect followed.exposed() == exposed_in(report, "No further hiding")
+}
+
 // Hides every count that a mark fits, apart from those to keep. NOTES.md says which mark each gets.
 fn World.hiding_all_but(take self, keep: Set<Text>) -> World {
   var world = self

@@ -86,7 +86,7 @@ fn has_kept_counts(printed: Release, original: Release) -> Bool {
 // number would then be read as having a true count, just as one in brackets is.
 fn is_fit_to_publish(text: Str, draft: Draft, policy: Policy, max_combinations: Int) -> Bool {
   printed = read_draft(text) catch _ { return false }
-  printed.small == draft.small
+  printed.rule == draft.rule
     and not printed.has_true_counts()
     and says_no_more(printed.release, draft.release)
     and has_kept_counts(printed.release, draft.release)
@@ -98,7 +98,7 @@ fn hide_row(rows: [Row]) -> Text { write_rows(rows.filter(row => row.keyword == 
 pub fn publish_draft(text: Str, min_values: MinValues, max_combinations: Int) -> Text {
   // Nothing is published unless the draft says which counts are small.
   claim if succeeds {
-    read_draft(text).small is not none and any row in read_rows(text) { row.keyword == :hide }
+    read_draft(text).rule is not none and any row in read_rows(text) { row.keyword == :hide }
   }
 
   // With the hide: row put back, the result has no true count, passes a full check with the same
@@ -106,9 +106,9 @@ pub fn publish_draft(text: Str, min_values: MinValues, max_combinations: Int) ->
   claim if succeeds {
     draft = read_draft(text)
     printed = read_draft(result + hide_row(read_rows(text)))
-    printed.small == draft.small
+    printed.rule == draft.rule
       and not printed.has_true_counts()
-      and check(printed, Policy { min_values, small: draft.small }, max_combinations).verdict
+      and check(printed, Policy { min_values, rule: draft.rule }, max_combinations).verdict
         is :none_found
       and every people: Population {
         if draft.is_true_of(people) { printed.release.is_true_of(people) }
@@ -130,9 +130,9 @@ pub fn publish_draft(text: Str, min_values: MinValues, max_combinations: Int) ->
   }
 
   draft = read_draft(text)
-  if draft.small is none { fail NoHideRow {} }
+  if draft.rule is none { fail NoHideRow {} }
   release = draft.release
-  policy = Policy { min_values, small: draft.small }
+  policy = Policy { min_values, rule: draft.rule }
   (grid, found) = audit_release(release, policy, max_combinations)
   if find_contradiction(draft, grid, found) is not none {
     fail Refusal {

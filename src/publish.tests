@@ -199,7 +199,7 @@ test "a mistake gives its line in the draft" {
 test "the last check refuses tables that are untrue, exposed, or give a count away" {
   rule = "\nmark:,*,5\nhide:,<5,1,4"
   draft = read_draft("{declared}North,2\nSouth,20\nCounty,22{rule}")
-  policy = Policy { min_values: 3, small: draft.small }
+  policy = Policy { min_values: 3, rule: draft.rule }
   expect is_fit_to_publish("{declared}North,<5\nSouth,*\nCounty,22{rule}", draft, policy, 3)
   expect not is_fit_to_publish("{declared}North,<5\nSouth,*\nCounty,22{rule}", draft, policy, 2)
   rest = each(

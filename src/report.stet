@@ -34,14 +34,14 @@ fn naming(release: Release) -> Text {
 fn summary(grid: Grid, found: Audit, policy: Policy) -> Text {
   exposed = found.exposed.count(cell => grid.is_listed(cell))
   hidden = exposed + found.survivors.size
-  if hidden == 0 and policy.small is none {
+  if hidden == 0 and policy.rule is none {
     return "The draft has no hidden cells, so there was nothing to narrow.\n"
   }
 
   verb = if exposed == 1 { "was" } else { "were" }
   text = "{exposed.with_commas()} of {hidden.with_noun("hidden cell", "hidden cells")} {verb} "
     + "narrowed to fewer than {policy.min_values} possible values.\n"
-  if policy.small is none { return text }
+  if policy.rule is none { return text }
 
   unlisted = found.exposed.size - exposed
   "{text}Exposed small counts that no table lists: {unlisted.with_commas()}\n"

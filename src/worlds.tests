@@ -240,6 +240,10 @@ pub fn World.add_hide_rule(edit self, edit rng: random.Rng) {
   }
 }
 
+pub fn World.mark_for_small(self) -> Text? {
+  (try @lines.first_where(line => line.cells.first() == "hide:")).cells[1]
+}
+
 // In a sparse world, leaves about half of the hidden counts out of the first table.
 pub fn World.leave_out_small_counts(edit self, edit rng: random.Rng) {
   for edit line in @lines {
