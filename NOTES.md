@@ -26,6 +26,7 @@ None.
 12. No suggestion names a kept count, which is one that a table with a `keep:` row gives as a number.
 13. Whatever `--publish` prints has every kept count as its number, in each table that gave it as one.
 14. `--publish` prints nothing unless my draft says which counts are small.
+15. With a `hide:` row, no suggestion uses any other mark that fits a small count.
 
 ## Other rules that a user would notice
 
@@ -56,8 +57,8 @@ None.
 - A row that zeros share is named like `7,968 parts`. A step's total never joins one, and nor does a
   0 that comes from a mark or from an earlier step.
 - Only the first contradiction is reported. If it needed the true counts, the report says so.
-- A suggestion uses the draft's loosest mark that fits the count. If every mark has a highest count,
-  it may propose a new one for all counts above those. A count that no mark fits isn't suggested.
+- Of the marks that it may use, a suggestion takes the loosest that fits the count. A count that
+  none of them fits isn't suggested.
 - Suggestions favor counts that aren't zero or at the very end of their mark, then those that pair
   up with cells that are hidden already, then those with room on both sides, then smaller ones.
   Needless ones are dropped, unless their number times the number of cells is over 2,000,000.

@@ -34,6 +34,11 @@ That plan prefers small counts to totals, up to a point. The *plain plan* is eve
 above an exposed cell, at any height, that may be suggested and that a mark fits. Wherever that
 closes the same exposures and opens none, the suggested plan is at most five times as long.
 
+With a `hide:` row, a suggestion uses only that row's mark, or a mark that fits no small count.
+Every small count goes out as the row's mark, so a reader knows that any other isn't small. If each
+mark that it may use has a highest count, it can propose a new one for all counts above those. Its
+symbol is the first of `*`, `**` and so on that no mark has.
+
 | Option | Meaning |
 |-|-|
 | `--publish` | Print the tables to publish, in place of the report. See "Publishing" below. |
@@ -157,6 +162,10 @@ Only a count that no table lists is excused as an old leak.
   percentages or local knowledge.
 - Without a `hide:` row, small counts that aren't marked as hidden, whether they're printed or left
   out of the tables.
+- Without a `hide:` row, a suggested mark that says more than it's declared to. Suggestions then
+  choose from all of your marks. If `*` is declared as at least 1, but every count from 1 to 4 is
+  `<5`, a reader knows that `*` is at least 5.
+- The same in a mark that you typed, with or without a `hide:` row. It means just what you declared.
 - Anything confidential in a title, a label or the rest of a `released:` row. `--publish` keeps them.
 - Exposures that depend on a nest that you didn't write. Nests aren't inferred.
 - Some exposures in a release with more combinations than `--max-combinations`. The exit code is
@@ -200,6 +209,7 @@ knows that a missing row means 0.
   opens no new one. Each suggested mark fits its count. The program checks its plan again on every
   run, and the proof is that it returns only a plan that passed.
 - **No suggested cell is a kept count, or one that a released table prints as a number.**
+- **With a `hide:` row, no suggestion uses any other mark that fits a small count.**
 - **`--publish` writes nothing unless the draft has a `hide:` row.**
 - **`--publish` writes only tables that passed the check under "Checked at run time",** and exits
   with 0 only once they're written. That check covers the nests and figures, and not the wording of

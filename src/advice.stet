@@ -21,15 +21,26 @@ pub type Covers = Map<Cell, Cover>
 // they use and that the draft doesn't declare.
 pub data Advice { covers: Covers, new_mark: Mark?, still_exposed: Set<Cell> }
 
-// Large counts need a mark with no upper limit. If the draft has none, this makes one up. A reader
-// would guess that it's for the counts that the other marks don't cover, so it says as much.
-fn mark_to_add(marks: [Mark]) -> Mark? {
+// Every small count goes out as the hide: row's mark. So a reader knows that any other isn't small,
+// and one that fits a small count would say more than the check takes it to.
+fn may_suggest(mark: Mark, policy: Policy) -> Bool {
+  rule = policy.rule else return true
+  mark == rule.mark or mark.range.overlap(rule.small).is_empty()
+}
+
+// Large counts need a mark with no upper limit. If none that's usable is one, this makes one up. A
+// reader would guess that it's for the counts that those don't cover, so it says as much.
+fn mark_to_add(usable: [Mark], declared: [Mark]) -> Mark? {
+  claim if succeeds and result is some(added) {
+    every mark in usable { mark.range.high is some(high) and high < added.range.low }
+  }
+
   var low = 0, symbol = "*"
-  for mark in marks {
+  for mark in usable {
     low = max(low, (try mark.range.high).checked_add(1) else fail TooLarge {})
   }
 
-  while marks.any(mark => mark.symbol == symbol) { symbol.add("*") }
+  while declared.any(mark => mark.symbol == symbol) { symbol.add("*") }
   Mark { symbol, range: Range { low, high: none } }
 }
 
@@ -368,8 +379,8 @@ pub fn advise(release: Release, grid: Grid, first: Audit, policy: Policy) -> Adv
   }
 
   entries = release.entries
-  new_mark = mark_to_add(release.marks)
-  var marks = release.marks
+  var marks = release.marks.filter(mark => may_suggest(mark, policy))
+  new_mark = mark_to_add(marks, release.marks)
   if new_mark is some(mark) { marks.push(mark) }
   var candidates = coverable(grid, entries, marks, policy.min_values)
 

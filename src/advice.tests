@@ -15,9 +15,10 @@ const declared = """
 const usual = Policy { min_values: 3 }
 
 fn advice_for(rest: Str) -> Advice {
-  release = read_draft(declared + rest).release
-  grid = Grid(release, 1000)
-  advise(release, grid, audit(grid, release.entries, usual), usual)
+  draft = read_draft(declared + rest)
+  grid = Grid(draft.release, 1000)
+  policy = Policy { ..usual, rule: draft.rule }
+  advise(draft.release, grid, audit(grid, draft.release.entries, policy), policy)
 }
 
 fn covers_in(advice: Advice) -> List<Text> {
@@ -41,6 +42,17 @@ test "a lone hidden cell gets the other corners of a rectangle" {
 test "the draft's loosest mark is used" {
   advice = advice_for("area,count\nNorth,<5\nSouth,9\nWest,30\nCounty,42\nmark:,y,5\nmark:,x,1")
   expect covers_in(advice) == ["9 as x"] and advice.new_mark is none
+}
+
+test "with a hide: row, a new mark is for the counts above the marks that may be suggested" {
+  (marks, hidden_as, new_low) = each(
+    ("mark:,*,1\nmark:,**,0,99", "***", some(5)),
+    ("mark:,*,4\nmark:,m,5,19", "**", some(20)),
+    ("mark:,x,1\nmark:,y,5", "y", none),
+  )
+
+  advice = advice_for("area,count\nNorth,3\nSouth,30\nWest,40\nCounty,73\nhide:,<5,1,4\n{marks}")
+  expect covers_in(advice) == ["30 as {hidden_as}"] and advice.new_mark?.range.low == new_low
 }
 
 test "a zero is passed over, and a total is hidden if nothing else will do" {

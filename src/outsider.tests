@@ -361,6 +361,18 @@ test "many zeros share a row, and the steps can still be followed" (seed: u64, i
 
 fn World.never_suggested(self) -> Set<Text> { @already_public().union(@kept()) }
 
+// With a hide: row, these are its mark and those that fit no small count.
+fn World.usable_marks(self) -> Map<Text, Range> {
+  var usable = copy @marks
+  Range { low, high: some(high) } = @small else return usable
+  small_counts = List.filled_by(high - low + 1, at => low + at)
+  usable.retain((symbol, range) => {
+    symbol == @mark_for_small() or not small_counts.any(count => range.has(count))
+  })
+
+  usable
+}
+
 // Makes the changes that a report suggests, each of which has to leave the draft truthful, and be
 // to a count that isn't kept and that the public doesn't have yet.
 fn World.follow(edit self, report: Str) {
@@ -374,10 +386,11 @@ fn World.follow(edit self, report: Str) {
     }
   }
 
+  usable = @usable_marks()
   for line in report.lines() {
     words = words_of(line)
     [name, "change", count, "to", mark, ..] = words else continue
-    expect @meaning(mark).has(@count(name)) and not never_suggested.has(name)
+    expect @meaning(mark).has(@count(name)) and usable.has(mark) and not never_suggested.has(name)
     expect @printed().count(printed => printed == Printed { name, figure: count }) == words.size - 7
     for word in words[7..] {
       edit printed = @lines[number(word) - 1].printed.first_where(
@@ -440,12 +453,12 @@ test "the plan holds against a reader who knows which mark is for small counts" 
 // Hides every count that a mark fits, apart from those to keep. NOTES.md says which mark each gets.
 fn World.hiding_all_but(take self, keep: Set<Text>) -> World {
   var world = self
-  if world.marks.all((_, range) => range.high is not none) {
-    highest = world.marks.values().filter_map(range => range.high).max() else 0
+  if world.usable_marks().all((_, range) => range.high is not none) {
+    highest = world.usable_marks().values().filter_map(range => range.high).max() else 0
     world.add_mark("new", Range { low: highest + 1, high: none })
   }
 
-  marks = world.marks.entry_list().filter(mark => world.has_room(mark.value))
+  marks = world.usable_marks().entry_list().filter(mark => world.has_room(mark.value))
   for edit line in world.lines {
     for edit printed in line.printed {
       count = printed.figure.to_int() else continue
