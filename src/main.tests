@@ -228,3 +228,13 @@ test "--publish needs a hide: row, and the report doesn't" with scenarios {
 
   expect run("draft.csv", draft).exit_code == 0
 }
+
+test "released:,no is refused, and not taken as released" with scenarios {
+  draft = "nest:,district,County,North,South\nmark:,<5,1,4\nhide:,<5,1,4\ntable:,Cases\n"
+    + "released:,no\ndistrict,count\nNorth,3\nSouth,20\nCounty,23\n"
+  expect run(each("draft.csv", "--publish draft.csv"), draft) == CommandResult {
+    exit_code: 2,
+    stderr: "hidden-counts: draft.csv: line 5: released: has to be alone in its row, or have "
+      + "just a date such as 2026-07-15\n",
+  }
+}
