@@ -1,4 +1,6 @@
+import random
 import ./arithmetic { Range }
+import ./worlds { random_world_with_keep }
 
 // Three lines, so a table that follows begins on line 4.
 const declared = "nest:,area,County,North,South\nnest:,age,All,Child,Adult\nmark:,<5,1,4\n"
@@ -198,4 +200,52 @@ test "a small count can't be kept, unless a released table prints it" {
   expect entries_of("hide:,<5,1,4\ntable:,T\nkeep:\narea,age,count\nNorth,Adult,2\n{july}2")
     == ["North Adult 2", "North Adult 2"]
   expect entries_of("hide:,<5,1,4\ntable:,T\nkeep:\nreleased:\ncount\n2") == ["County All 2"]
+}
+
+// A word that's ignored may have been meant to change what its row says.
+test "a word at the end of any row changes the draft, or is refused" (seed: u64) {
+  var world = random_world_with_keep(seed, has_rule: true)
+  before = read_draft(world.draft())
+  for at, line in copy world.lines {
+    if line.cells.is_empty() or not line.printed.is_empty() { continue }
+    world.lines[at].cells.push("no")
+    expect (read_draft(world.draft()) != before) catch _ { true }
+    world.lines[at] = line
+  }
+}
+
+test "a table is released only by a bare row, or one with just a date" (seed: u64) {
+  var rng = random.new(seed)
+  numbers = ["7", "15", "2026", "00", "99999999999999999999"]
+  joins = ["-", "/", "."]
+  others = ["", " ", ",", "no", "Jul", "+", ":", "\u{2013}", "\u{667}"]
+  for _ in 0..20 {
+    // Each piece is usually what a date would have there. Its shape is 9, - or itself.
+    var rest = "", shape = ""
+    for at in 0..[0, 1, 3, 4, 5, 5, 5, 6, 7][rng.below(9)] {
+      match if rng.below(8) == 0 { rng.below(3) } else { at % 2 } {
+        0 => {
+          rest.add(numbers[rng.below(numbers.size)])
+          if not shape.ends_with("9") { shape.add("9") }
+        }
+        1 => {
+          rest.add(joins[rng.below(joins.size)])
+          shape.add("-")
+        }
+        else => {
+          other = others[rng.below(others.size)]
+          rest.add(other)
+          shape.add(other)
+        }
+      }
+    }
+
+    tables = "table:,T\nreleased:,{rest}\ncount\n3"
+    (first, later) = shape.cut(',')
+    if first.trim() is "" | "9-9-9" and (later else "").replace(",", "").is_blank() {
+      expect read_draft(declared + tables).release.entries[0].is_released
+    } else {
+      expect complaint(tables).starts_with("5: ")
+    }
+  }
 }
