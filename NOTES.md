@@ -42,7 +42,8 @@ None.
 - Exposed counts that no table lists come in the order of the nests' categories, if the check is
   full. A partial check works out what the released tables alone say from the same totals as the
   rest, so it may take an old leak for a new one.
-- `--publish` prints the whole of a `released:` row, and every figure that it doesn't hide as it was
+- A `released:` row's numbers are in ASCII digits, and its two separators needn't be the same.
+- `--publish` prints a `released:` row's date, and every figure that it doesn't hide, as it was
   typed, even `007`. It doesn't change a cell that's hidden already to a looser mark.
 - Names of dimensions, categories and marks have to match exactly, apart from spaces around them.
   Keywords and the heading `count` may be in any case. Only a keyword may end in a colon.

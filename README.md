@@ -84,7 +84,7 @@ A draft is one CSV file in UTF-8, which you can keep in a spreadsheet.
 | `table:,TITLE` | Starts a table. Its headings name the dimensions of its rows, and then its columns. It covers the whole of any dimension that it doesn't mention. |
 | `for:,DIMENSION,CATEGORY` | The table covers only this category. |
 | `columns:,DIMENSION` | The columns are categories of this dimension. Without it, there's one, headed `count`. |
-| `released:,…` | The table is already public, so no count that it prints as a number is suggested, even where a new table prints it too. It's checked like any other. The rest of the row, such as a date, is ignored. |
+| `released:,DATE` | The table is already public, so no count that it prints as a number is suggested, even where a new table prints it too. It's checked like any other. The date may be left out, and nothing else may be in the row. It's three numbers joined by `-`, `/` or `.`, such as `2026-07-15` or `7/15/2026`. It isn't checked further, so a future one still means released. |
 | `keep:` | Each count that the table gives as a number has to go out as that number. See "Figures that you have to print" below. Nothing else may be in the row. |
 | `note:,…` | Ignored, like a blank row. |
 
@@ -166,7 +166,7 @@ Only a count that no table lists is excused as an old leak.
   choose from all of your marks. If `*` is declared as at least 1, but every count from 1 to 4 is
   `<5`, a reader knows that `*` is at least 5.
 - The same in a mark that you typed, with or without a `hide:` row. It means just what you declared.
-- Anything confidential in a title, a label or the rest of a `released:` row. `--publish` keeps them.
+- Anything confidential in a title or a label. `--publish` keeps them.
 - Exposures that depend on a nest that you didn't write. Nests aren't inferred.
 - Some exposures in a release with more combinations than `--max-combinations`. The exit code is
   then never 0. Adding a table can take a release over the limit.

@@ -6,9 +6,13 @@ import ./nesting { Dimension, Nest, Split }
 import ./release { Mark }
 import ./rows { Row, looks_like_keyword }
 
+pub fn is_digits(text: Str) -> Bool {
+  not text.is_empty() and text.bytes.all(byte => byte.is_digit())
+}
+
 // Returns none unless the text is only digits.
 pub fn read_count(text: Str, row: Row) -> Int? {
-  if text.is_empty() or not text.bytes.all(byte => byte.is_digit()) { return none }
+  if not is_digits(text) { return none }
   count = text.to_int() else fail row.mistake("{text} is too large to be a count")
   count
 }

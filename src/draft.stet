@@ -1,6 +1,8 @@
 // Reads a draft: its declarations, and then each of its tables.
 import unicode
-import ./declarations { HideRule, read_count, read_dimensions, read_hide_rule, read_marks }
+import ./declarations {
+  HideRule, is_digits, read_count, read_dimensions, read_hide_rule, read_marks,
+}
 import ./mistake { Mistake }
 import ./nesting { Category, Dimension }
 import ./release { Entry, Figure, Mark, Place, Population, Release, count_in }
@@ -65,6 +67,12 @@ type Section {
   grid: List<Row> = [],
 }
 
+// Three numbers, in whatever order a spreadsheet writes them.
+fn is_date(text: Str) -> Bool {
+  numbers = text.split_in(ascii_set("-/.")).list()
+  numbers.size == 3 and numbers.all(number => is_digits(number))
+}
+
 fn split_into_sections(take rows: List<Row>) -> List<Section> {
   var sections = List<Section>()
   for row in take rows {
@@ -78,6 +86,12 @@ fn split_into_sections(take rows: List<Row>) -> List<Section> {
         edit section = sections.last() else fail row.mistake("expected table: before this row")
         if not section.grid.is_empty() {
           fail row.mistake("released: has to come before the table's headings")
+        }
+
+        if not row.cells.is_empty() and not (row.cells is [only] and is_date(only)) {
+          fail row.mistake(
+            "released: has to be alone in its row, or have just a date such as 2026-07-15"
+          )
         }
 
         section.is_released = true

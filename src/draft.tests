@@ -37,11 +37,11 @@ test "an entry knows its table and its line" {
   expect entry.title == "T" and entry.line == 7
 }
 
-test "released: is for its own table alone, and the rest of its row is ignored" {
+test "released: is for its own table alone, and may have a date" {
   settings = each(
     "released:\nfor:,age,Child",
-    "for:,age,Child\nReleased:,2026-07-15,by post",
-    "released:,July\nfor:,age,Child\nreleased:,August",
+    "for:,age,Child\nReleased:,2026-07-15,,",
+    "released:,7/15/2026\nfor:,age,Child\nreleased:,31.12.2999",
   )
 
   tables =
@@ -56,7 +56,7 @@ test "keep: is for the numbers of its own table alone" {
     "keep:\nfor:,age,Child",
     "for:,age,Child\nKEEP:,,",
     "keep:\nfor:,age,Child\n Keep: ",
-    "keep:\nreleased:,July\nfor:,age,Child",
+    "keep:\nreleased:,2026-07-15\nfor:,age,Child",
   )
 
   tables = "table:,T\ncount\n9\ntable:,U\n{settings}\narea,count\nNorth,{each("<5", "<5 [2]")}\n"
@@ -177,6 +177,12 @@ test "a mistake in a hide: row" {
   expect complaint("hide:,<5,0,4{tables}") == `4: the mark "<5" doesn't fit every count from 0 to 4`
   expect complaint("hide:,<5,1,5{tables}") == `4: the mark "<5" doesn't fit every count from 1 to 5`
   expect complaint("hide:,<5,2,2{tables}") == "none"
+}
+
+test "a mistake in a released: row" {
+  rest = each("no", "July", "2026-07", "2026-07-15 12:00", "2026-07-15,by post", ",2026-07-15")
+  expect complaint("table:,T\nreleased:,{rest}\ncount\n1")
+    == "5: released: has to be alone in its row, or have just a date such as 2026-07-15"
 }
 
 test "a mistake in a keep: row" {

@@ -113,7 +113,7 @@ test "rows keep their order, and a label that looks like a figure is left alone"
     3,020
     hide:,<5,1,4
     table:,Both
-    released:,July,,by post
+    released:,15.7.2026
     count
     023
     nest:,age,2-3,2,3
@@ -127,7 +127,7 @@ test "rows keep their order, and a label that looks like a figure is left alone"
       3,*
 
       table:,Both
-      released:,July,,by post
+      released:,15.7.2026
       count
       023
       nest:,age,2-3,2,3
@@ -379,4 +379,12 @@ test "a suggestion doesn't use a second mark that fits small counts" {
   table_rows = "table:,Cases\ndistrict,count\n"
   expect published("{declarations}hide:,<5,1,4\n{table_rows}North,1\nSouth,5\nEast,20\nCounty,26\n")
     == "{declarations}mark:,**,5\n\n{table_rows}North,<5\nSouth,5\nEast,**\nCounty,26\n"
+}
+
+test "a released: row's date is printed, and so is a small count that its table gave" {
+  declarations = "nest:,district,County,North,South\nmark:,<5,1,4\n"
+  notice = "table:,Outbreak notice\nreleased:,7/15/2026,,\ndistrict,count\nNorth,3\n"
+  cases = "table:,Cases\ndistrict,count\nNorth,3\nSouth,20\nCounty,23\n"
+  expect published("{declarations}hide:,<5,1,4\n{notice}{cases}")
+    == "{declarations}\n{notice.replace(",,", "")}\n{cases}"
 }

@@ -306,7 +306,7 @@ fn World.add_nests(edit self) {
 fn World.release_some_tables(edit self, edit rng: random.Rng) {
   for at in reverse 0..@lines.size {
     if @lines[at].cells.first() == "table:" and rng.below(2) == 0 {
-      @lines.insert(at + 1, Line { cells: ["released:", "July"] })
+      @lines.insert(at + 1, Line { cells: ["released:", "2026-07-15"] })
     }
   }
 }
