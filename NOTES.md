@@ -66,6 +66,10 @@ None.
 - A plan that passes five times the plain plan's length keeps those of its earliest cells that
   protect each other, and hides the totals above the exposures that are left. If that isn't enough,
   it's the plain plan. Needless cells are dropped from either, as above.
+- The search for a plan stops after a fixed amount of work, so a draft gets the same plan on every
+  machine. It then hides the totals above what's still exposed, and searches as long again. If it
+  hasn't finished by then, it hides the totals again and drops those of its cells that are exposed
+  themselves. If that isn't enough, it suggests every count that it may. The bound still applies.
 - An exposure that would remain even if every count that may be suggested were hidden gets no
   suggestion, and says so.
 - A count that a released table hid may be suggested where a new table prints it, unless it's kept.

@@ -32,7 +32,9 @@ together, which it has checked again. Keep the report as confidential as the cou
 
 That plan prefers small counts to totals, up to a point. The *plain plan* is every printed total
 above an exposed cell, at any height, that may be suggested and that a mark fits. Wherever that
-closes the same exposures and opens none, the suggested plan is at most five times as long.
+closes the same exposures and opens none, the suggested plan is at most five times as long. In a
+large draft with subtotals, the search turns to the totals after a few seconds, so the plan may be
+longer than it needs to be.
 
 With a `hide:` row, a suggestion uses only that row's mark, or a mark that fits no small count.
 Every small count goes out as the row's mark, so a reader knows that any other isn't small. If each
@@ -234,6 +236,7 @@ layout.
 - That a plan is at most five times as long as a plain plan that works. Where the plain plan
   doesn't, as when a total above the exposure is released or kept, a plan can run to thousands of
   cells.
+- That a search which runs out of time closes the same exposures, and keeps to that bound.
 - That `keep:` changes nothing in a report but its suggestions.
 - That the report makes no promise of safety.
 - That `--publish` prints just the draft with the rule and the plan applied, and no note or
@@ -251,3 +254,5 @@ layout.
 It isn't proved that the program never panics, which exits with 101 and prints no report or tables.
 
 A table of 211,603 figures, with 12,992 exposures, takes about 2 seconds to check or to publish.
+Subtotals take longer: about 10 seconds for 205,632 figures with groups in four dimensions, and 3
+for 73,629 daily and year-to-date counts. `slow/subtotals.sh` times more drafts of those kinds.

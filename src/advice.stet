@@ -1,6 +1,6 @@
 // Chooses further cells to hide. It hides a figure from each exposure's steps, checks the release
-// again, and goes on until that finds no exposure that hiding could close. If that runs away, it
-// hides the totals above the exposures instead.
+// again, and goes on until that finds no exposure that hiding could close. If that runs away, in
+// length or in time, it hides the totals above the exposures instead.
 import ./arithmetic { Cell, Range, TooLarge, sums_by_cell }
 import ./audit { Audit, MinValues, Policy, audit, is_too_tight }
 import ./grid { Grid }
@@ -54,10 +54,11 @@ spec fn are_truthful(covers: Covers, grid: Grid, entries: [Entry]) -> Bool {
   }
 }
 
-// The covers are truthful, and none is for a count that's kept or that a released table prints.
-spec fn are_allowed(covers: Covers, grid: Grid, entries: [Entry]) -> Bool {
-  are_truthful(covers, grid, entries) and every cell, _ in covers {
-    every index in grid.entries_of[cell] {
+// The covers are truthful and use only these marks, and none is for a count that's kept or that a
+// released table prints.
+spec fn are_allowed(covers: Covers, grid: Grid, entries: [Entry], marks: [Mark]) -> Bool {
+  are_truthful(covers, grid, entries) and every cell, cover in covers {
+    marks.has(cover.mark) and every index in grid.entries_of[cell] {
       index < entries.size and not entries[index].rules_out_hiding()
     }
   }
@@ -66,7 +67,7 @@ spec fn are_allowed(covers: Covers, grid: Grid, entries: [Entry]) -> Bool {
 // Returns each published cell that can still be hidden and that some mark fits, with the mark that
 // says least about it.
 fn coverable(grid: Grid, entries: [Entry], marks: [Mark], min_values: MinValues) -> Covers {
-  claim are_allowed(result, grid, entries)
+  claim are_allowed(result, grid, entries, marks)
 
   loosest_first = marks
     .filter(mark => not is_too_tight(mark.range, min_values))
@@ -171,7 +172,7 @@ fn Unknowns.hide(edit self, cell: Cell) {
 }
 
 // Adds to `covers` a figure from the steps of each of `targets`, unless an earlier one has already
-// taken one of those.
+// taken one of those. It stops early if it runs out of work.
 fn add_covers(
   edit covers: Covers,
   targets: [Cell],
@@ -179,6 +180,7 @@ fn add_covers(
   candidates: Covers,
   grid: Grid,
   min_values: MinValues,
+  edit work_left: Int,
 ) {
   claim every cell, cover in covers {
     (old covers).get(cell) == cover or candidates.get(cell) == cover
@@ -187,12 +189,14 @@ fn add_covers(
   trail = found.narrowing.trail
   var unknowns = Unknowns(grid, trail.given), added = Set<Cell>()
   for target in targets {
+    if work_left <= 0 { return }
     var choices = List<Cell>()
-    taken = trail.find_behind(target, cell => {
+    (taken, work) = trail.find_behind(target, cell => {
       if candidates.has(cell) and not covers.has(cell) { choices.push(cell) }
       added.has(cell)
     })
 
+    work_left -= work
     if taken is not none { continue }
 
     // A zero, or any count at the end of its mark, gives room in one direction only. If it's the
@@ -334,9 +338,39 @@ fn shortened(
   if is_enough(covers, hopeless, grid, entries, policy) { covers } else { plain }
 }
 
-// `first` is the audit of the release as it stands.
-pub fn advise(release: Release, grid: Grid, first: Audit, policy: Policy) -> Advice {
+// Makes a plan that's enough out of an unfinished one. By now what's exposed is usually just its
+// own latest covers, which can go. Hiding every candidate is the last resort.
+fn end_search(
+  edit covers: Covers,
+  candidates: Covers,
+  hopeless: Set<Cell>,
+  first: Audit,
+  grid: Grid,
+  entries: [Entry],
+  policy: Policy,
+) {
+  claim every cell, cover in covers {
+    (old covers).get(cell) == cover or candidates.get(cell) == cover
+  }
+
+  left = drop_exposed(edit covers, first, grid, entries, policy)
+  if not hopeless.has_all(left) { covers = candidates }
+}
+
+// With subtotals, the search can take hundreds of rounds, each of them slower than the last. This
+// much work takes it a few seconds.
+const max_search_work = 200_000_000
+
+// `first` is the audit of the release as it stands. The search may do `max_work` twice over.
+pub fn advise(
+  release: Release,
+  grid: Grid,
+  first: Audit,
+  policy: Policy,
+  max_work: Int = max_search_work,
+) -> Advice {
   require first.narrowing.outcome is :settled
+  require if policy.rule is some(rule) { release.marks.has(rule.mark) }
   proved require if audit(grid, release.entries, policy) returns found {
     first.exposed == found.exposed
   }
@@ -392,9 +426,9 @@ pub fn advise(release: Release, grid: Grid, first: Audit, policy: Policy) -> Adv
   var longest = max_times_plain * plain.size
 
   // The search may go past `longest` while trimming could still bring it back.
-  var covers = Map<Cell, Cover>(), found = first
+  var covers = Map<Cell, Cover>(), found = first, work_left = max_work, has_run_out = false
   while covers.size <= max(longest, most_to_trim(grid)) {
-    invariant are_allowed(covers, grid, entries)
+    invariant are_allowed(covers, grid, entries, marks)
     invariant covers.size <= longest or leaves_only(hopeless, plain, grid, entries, policy)
     invariant if with_covers(covers, grid, entries) returns changed
         and audit(grid, changed, policy) returns again {
@@ -404,8 +438,21 @@ pub fn advise(release: Release, grid: Grid, first: Audit, policy: Policy) -> Adv
     targets = found.exposed.filter(cell => not hopeless.has(cell))
     if targets.is_empty() { break }
     size = covers.size
-    add_covers(edit covers, targets, found, candidates, grid, policy.min_values)
+    if work_left > 0 {
+      add_covers(edit covers, targets, found, candidates, grid, policy.min_values, edit work_left)
+    } else {
+      // The totals close most of what's left, so the search gets one more turn after them.
+      for cell, cover in totals_above(targets, candidates, grid) { covers[cell] = cover }
+      if has_run_out {
+        end_search(edit covers, candidates, hopeless, first, grid, entries, policy)
+      }
+
+      has_run_out = true
+      work_left = max_work
+    }
+
     found = audit_with(covers, grid, entries, policy)
+    work_left -= found.narrowing.trail.work()
 
     // Most searches never pass `longest`, so the plain plan is checked only as one does.
     if size <= longest < covers.size and not is_enough(plain, hopeless, grid, entries, policy) {
@@ -416,11 +463,11 @@ pub fn advise(release: Release, grid: Grid, first: Audit, policy: Policy) -> Adv
   trim(edit covers, hopeless, grid, entries, policy)
   if covers.size > longest {
     covers = shortened(covers, plain, hopeless, first, grid, entries, policy)
-    prove are_allowed(covers, grid, entries)
+    prove are_allowed(covers, grid, entries, marks)
     trim(edit covers, hopeless, grid, entries, policy)
   }
 
-  prove are_allowed(covers, grid, entries)
+  prove are_allowed(covers, grid, entries, marks)
   uses_new_mark = covers.any((_, cover) => cover.mark == new_mark)
   Advice { covers, new_mark: if uses_new_mark { new_mark } else { none }, still_exposed: hopeless }
 }

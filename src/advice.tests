@@ -2,7 +2,7 @@ import random
 import ./arithmetic { any_count }
 import ./check { check_draft }
 import ./draft { read_draft }
-import ./worlds { random_world, sparse_world }
+import ./worlds { random_world, random_world_with_keep, sparse_world }
 
 const declared = """
   nest:,area,County,North,South,West
@@ -140,6 +140,34 @@ test "no suggested cell is needless" (seed: u64) {
     var fewer = copy advice.covers
     _ = fewer.swap_remove(cell)
     expect audit_with(fewer, grid, release.entries, usual).exposed.size > advice.still_exposed.size
+  }
+}
+
+test "a search that runs out of work closes the same exposures, within the bound" (seed: u64) {
+  var rng = random.new(seed)
+  world = match rng.below(4) {
+    0 => sparse_world(seed, [8, 6, 3])
+    1 => sparse_world(seed, [3, 3, 3, 3])
+    else => random_world_with_keep(seed, has_rule: rng.below(2) == 0)
+  }
+
+  draft = read_draft(world.draft())
+  (release, policy) = (draft.release, Policy { min_values: world.min_values, rule: draft.rule })
+  grid = Grid(release, world.counts.size)
+  first = audit(grid, release.entries, policy)
+  left = advise(release, grid, first, policy).still_exposed
+
+  var marks = release.marks.filter(mark => may_suggest(mark, policy))
+  if mark_to_add(marks, release.marks) is some(mark) { marks.push(mark) }
+  candidates = coverable(grid, release.entries, marks, policy.min_values)
+  plain = totals_above(first.exposed, candidates, grid)
+  is_bounded = is_enough(plain, left, grid, release.entries, policy)
+
+  for max_work in [0, 1, rng.below(5 * first.narrowing.trail.work())] {
+    advice = advise(release, grid, first, policy, max_work)
+    expect advice.still_exposed == left
+    expect Set.of(audit_with(advice.covers, grid, release.entries, policy).exposed) == left
+    expect not is_bounded or advice.covers.size <= 5 * plain.size
   }
 }
 

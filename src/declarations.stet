@@ -165,7 +165,7 @@ pub fn read_marks(rows: [Row]) -> List<Mark> {
 }
 
 // The counts in `small` are hidden by `mark`.
-pub data HideRule { small: Range, mark: Mark }
+pub data HideRule { small: Range, mark: Mark } where small.is_inside(mark.range)
 
 // Reads the row like `hide:,<5,1,4`, if there is one.
 pub fn read_hide_rule(rows: [Row], marks: [Mark]) -> HideRule? {

@@ -63,7 +63,7 @@ fn suggestion(narrator: Narrator, cell: Cell, narrowing: Narrowing, advice: Advi
     return "No further hiding was found to close this. Merge categories, or use looser marks.\n"
   }
 
-  used = narrowing.trail.find_behind(cell, behind => advice.covers.has(behind))
+  (some(used), _) = narrowing.trail.find_behind(cell, behind => advice.covers.has(behind))
     else panic("an exposure is closed only by hiding a figure in its steps")
   "Worth hiding: {narrator.name(used)} ({instruction(narrator, used, advice)}).\n"
 }

@@ -266,23 +266,29 @@ pub fn Trail.steps_behind(self, limits: [Limit], edit known: Set<StepId>) -> Lis
   found.sorted()
 }
 
+// A measure of time that's the same on every run. Looking at one limit costs 1, and dealing with a
+// step or a cell takes about this much longer.
+const work_per_item = 25
+
+// The work that it took to narrow the ranges.
+pub fn Trail.work(self) -> Int { work_per_item * (@given.size + @steps.size) }
+
 // Goes through the cells whose given ranges led to this cell's range, nearest first, and returns
-// the first that's wanted. Some may come up more than once.
-pub fn Trail.find_behind(self, cell: Cell, is_wanted: fn(Cell) -> Bool) -> Cell? {
-  var waiting = Deque.of(@limits_of(cell)), known = Set<StepId>()
-  while waiting.pop_front() is some(limit) {
-    id = limit.step else {
-      if is_wanted(limit.cell) { return limit.cell }
-      continue
+// the first that's wanted, with the work that this took. Some may come up more than once.
+pub fn Trail.find_behind(self, cell: Cell, is_wanted: fn(Cell) -> Bool) -> (Cell?, Int) {
+  var limits = @limits_of(cell), waiting = Deque<StepId>(), known = Set<StepId>(), work = 0
+  loop {
+    work += work_per_item + limits.size
+    for limit in limits {
+      match limit.step {
+        some(id) => if known.add(id) { waiting.push_back(id) }
+        none => if is_wanted(limit.cell) { return (limit.cell, work) }
+      }
     }
 
-    if not known.add(id) { continue }
-    for side in sides_of(@steps[id].bound.relation) {
-      for used in @limits_used(id, side) { waiting.push_back(used) }
-    }
+    id = waiting.pop_front() else return (none, work)
+    limits = sides_of(@steps[id].bound.relation).flat_map(side => @limits_used(id, side))
   }
-
-  none
 }
 
 // A limit that was used, through other steps, to move that same end of that same range further.
