@@ -458,3 +458,36 @@ test "with a hide: row, a mark for missing data isn't suggested" {
       """,
   }
 }
+
+test "a line break in a cell is one space in the report, and counts as a line" {
+  draft = """
+    nest:,district,County,North,"South
+    (rural)"
+    mark:,<5,1,4
+    table:,"Cases by district
+    January to June"
+    released:
+    district,count
+    North,<5
+    South (rural),20
+    County,23
+    """
+  expect check_draft(draft, 3, 1000) == Checked {
+    verdict: :exposed,
+    report: """
+      1 of 1 hidden cell was narrowed to fewer than 3 possible values.
+      Cells are named by district.
+
+      EXPOSED: North is exactly 3
+        Hidden as <5 on line 8, in "Cases by district January to June".
+        Step 1: North is exactly 3
+             23  County         published on line 10
+          -  20  South (rural)  published on line 9
+          =   3
+        So it is exactly 3 (step 1).
+        No further hiding was found to close this. Merge categories, or use looser marks.
+
+      {report.caution}
+      """,
+  }
+}

@@ -238,3 +238,16 @@ test "released:,no is refused, and not taken as released" with scenarios {
       + "just a date such as 2026-07-15\n",
   }
 }
+
+test "--publish refuses a direction mark, which the report shows as U+FFFD" with scenarios {
+  draft = "nest:,district,County,North,South\nmark:,<5,1,4\nhide:,<5,1,4\n"
+    + "table:,Cases\u{200f} by district\ndistrict,count\nNorth,12\nSouth,20\n"
+  expect run("--publish draft.csv", draft) == CommandResult {
+    exit_code: 2,
+    stderr: "hidden-counts: draft.csv: line 4: this row has a control character or a direction "
+      + "mark, which can't be published. Retype \"Cases\u{fffd} by district\"\n",
+  }
+
+  outcome = run("draft.csv", draft.replace("12", "2") + "County,22")
+  expect outcome.exit_code == 1 and outcome.stdout.contains("in \"Cases\u{fffd} by district\"")
+}

@@ -388,3 +388,19 @@ test "a released: row's date is printed, and so is a small count that its table 
   expect published("{declarations}hide:,<5,1,4\n{notice}{cases}")
     == "{declarations}\n{notice.replace(",,", "")}\n{cases}"
 }
+
+test "white space inside a cell is published as one space" {
+  draft = "nest:,district,County,North,\"South\n(rural)\"\r\nmark:,<5,1,4\r\nhide:,<5,1,4\r\n"
+    + "note:,Checked\u{200f} twice\r\ntable:,\"Cases by district, \r\nJanuary\tto  June\"\r\n"
+    + "district,count\r\nNorth,12\r\nSouth\u{a0}(rural),20\r\n"
+  expect published(draft) == """
+    nest:,district,County,North,South (rural)
+    mark:,<5,1,4
+
+    table:,"Cases by district, January to June"
+    district,count
+    North,12
+    South (rural),20
+
+    """
+}
