@@ -1,3 +1,5 @@
+import csv
+import random
 import ./mistake { Mistake }
 
 // A table's first figure is on line 5.
@@ -403,4 +405,69 @@ test "white space inside a cell is published as one space" {
     South (rural),20
 
     """
+}
+
+fn with_single_spaces(text: Str) -> Text {
+  var spaced = ""
+  for char in text.chars {
+    if not char.is_space() {
+      spaced.push_char(char)
+    } else if not spaced.ends_with(" ") {
+      spaced.add(" ")
+    }
+  }
+
+  spaced.trim()
+}
+
+// Publishes a draft in which one name has this wording, and reads the result as any CSV.
+fn check_wording(wording: Str, name_to_change: Size) {
+  var names: List<Text> = ["area", "North", "<5", "Cases", "Checked"]
+  names[name_to_change].add("{wording}.")
+  [area, north, mark, title, note] = names else panic("there are five")
+  rows: List<List<Text>> = [
+    ["note:", note],
+    ["hide:", mark, "1", "4"],
+    ["table:", title],
+    [area, "count"],
+    [north, mark],
+    ["nest:", area, "County", north, "South"],
+    ["mark:", mark, "1", "4"],
+  ]
+
+  var draft = "", expected = List<List<Text>>(), line_refused: Int? = none
+  for row in rows {
+    line = draft.count("\n") + 1
+    csv.add_exact_row(edit draft, row, ',')
+    if row[0] is "note:" | "hide:" { continue }
+    expected.push(row.map(cell => with_single_spaces(cell)))
+    if row.join("").chars.any(char => char.is_unsafe_to_print() and not char.is_space()) {
+      line_refused = line_refused else line
+    }
+  }
+
+  if line_refused is some(line) {
+    expect published(draft) fails Mistake { line, .. }
+    return
+  }
+
+  tables = published(draft)
+  var reader = csv.reader(tables, ','), printed = List<List<Text>>()
+  while reader.next() { printed.push(reader.row) }
+  expect printed == expected
+}
+
+test "any title, label or mark is published as it was typed, or refused" (wording: Text) {
+  check_wording(wording, each(0..5))
+}
+
+test "that holds for runs of white space and characters that don't show" (seed: u64) {
+  var rng = random.new(seed), wording = ""
+  chars = (
+    " \t\n\r\u{b}\u{c}\u{85}\u{a0}\u{2028}\u{202f}\u{3000}"
+      + "\u{0}\u{1b}\u{1f}\u{7f}\u{61c}\u{200f}\u{202e}\u{2066}"
+      + "\u{ad}\u{301}\u{200b}\u{200d}\u{feff}\u{fffd}a\u{5d0},\"="
+  ).char_list()
+  for _ in 0..1 + rng.below(4) { wording.push_char(chars[rng.below(chars.size)]) }
+  check_wording(wording, each(0..5))
 }
