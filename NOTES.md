@@ -27,6 +27,7 @@ None.
 13. Whatever `--publish` prints has every kept count as its number, in each table that gave it as one.
 14. `--publish` prints nothing unless my draft says which counts are small.
 15. With a `hide:` row, no suggestion uses any other mark that fits a small count.
+16. Published titles, labels and marks are as I typed them, apart from white space.
 
 ## Other rules that a user would notice
 
@@ -45,7 +46,9 @@ None.
 - A `released:` row's numbers are in ASCII digits, and its two separators needn't be the same.
 - `--publish` prints a `released:` row's date, and every figure that it doesn't hide, as it was
   typed, even `007`. It doesn't change a cell that's hidden already to a looser mark.
-- Names of dimensions, categories and marks have to match exactly, apart from spaces around them.
+- A character that `--publish` refuses is reported before any other mistake, apart from bad CSV or
+  an unknown keyword. A `�` that I typed myself is published.
+- Names of dimensions, categories and marks have to match exactly, apart from white space.
   Keywords and the heading `count` may be in any case. Only a keyword may end in a colon.
 - Two spellings of a dimension, or of a category in one dimension, are refused at the first `nest:`
   row with the second. Case is Unicode's, so `straße` and `STRASSE` are refused too.

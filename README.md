@@ -92,6 +92,10 @@ A draft is one CSV file in UTF-8, which you can keep in a spreadsheet.
 
 `for:`, `columns:`, `released:` and `keep:` go between `table:` and the headings.
 
+Each run of white space inside a cell is read as one space, including line breaks, tabs and no-break
+spaces. Line numbers still count the file's lines. The report shows any other control character or
+direction mark as `�`.
+
 A figure is a whole number or a mark. You may put the true count in brackets after a mark. It's
 used only to check that the draft adds up.
 
@@ -146,6 +150,10 @@ new mark's row follows the last `mark:` row. Cells are trimmed, and keywords are
 
 The draft has to have a `hide:` row, since nothing else says which counts are small. Without one,
 `--publish` exits with 2, and says so unless there's a mistake with a line to report.
+
+Titles, labels and marks go out as you typed them, apart from white space. If a row that would be
+printed has a character that the report shows as `�`, `--publish` exits with 2 and the line where
+that row starts.
 
 The result is also the start of your next draft. Put the `hide:` row back, and give each table that
 went out a `released:` row.
@@ -241,6 +249,7 @@ layout.
 - That the report makes no promise of safety.
 - That `--publish` prints just the draft with the rule and the plan applied, and no note or
   `keep:` row. That it refuses only the drafts that it should, with the right code and line.
+- That published titles, labels and marks are as you typed them, apart from white space.
 
 **Checked at run time:**
 

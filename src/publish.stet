@@ -14,11 +14,25 @@ pub data Refusal { verdict: Verdict, reason: Text } where verdict is not :none_f
 // The failure for a draft that doesn't say which counts are small.
 pub data NoHideRow {}
 
+fn is_printed(row: Row) -> Bool { row.keyword != :hide and row.keyword != :keep }
+
+// Fails if a row that would be printed isn't as it was typed.
+fn check_wording(rows: [Row]) {
+  for row in rows {
+    if is_printed(row) and row.garbled is some(cell) {
+      fail row.mistake(
+        "this row has a control character or a direction mark, which can't be published. "
+          + "Retype \"{cell}\""
+      )
+    }
+  }
+}
+
 // Returns a draft's rows with these entries' marks in place of its figures, and no hide: or keep:
 // row.
 fn rows_to_publish(take rows: List<Row>, entries: [Entry], new_mark: Mark?) -> List<Row> {
   var published = rows, done = 0
-  published.retain(row => row.keyword != :hide and row.keyword != :keep)
+  published.retain(row => is_printed(row))
   for edit row in published {
     // A row's entries are its last cells, in order.
     count = entries[done..].find_where(entry => entry.line != row.line) else entries.size - done
@@ -129,6 +143,10 @@ pub fn publish_draft(text: Str, min_values: MinValues, max_combinations: Int) ->
     }
   }
 
+  // This comes first, since such a character can be why a name doesn't match.
+  rows = read_rows(text)
+  check_wording(rows)
+
   draft = read_draft(text)
   if draft.rule is none { fail NoHideRow {} }
   release = draft.release
@@ -159,7 +177,6 @@ pub fn publish_draft(text: Str, min_values: MinValues, max_combinations: Int) ->
     }
   }
 
-  rows = read_rows(text)
   rule = hide_row(rows)
   entries = with_covers(advice.covers, grid, release.entries)
   tables = write_rows(rows_to_publish(rows, entries, advice.new_mark))

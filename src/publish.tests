@@ -421,7 +421,7 @@ fn with_single_spaces(text: Str) -> Text {
 }
 
 // Publishes a draft in which one name has this wording, and reads the result as any CSV.
-fn check_wording(wording: Str, name_to_change: Size) {
+fn publish_with_wording(wording: Str, name_to_change: Size) {
   var names: List<Text> = ["area", "North", "<5", "Cases", "Checked"]
   names[name_to_change].add("{wording}.")
   [area, north, mark, title, note] = names else panic("there are five")
@@ -458,7 +458,7 @@ fn check_wording(wording: Str, name_to_change: Size) {
 }
 
 test "any title, label or mark is published as it was typed, or refused" (wording: Text) {
-  check_wording(wording, each(0..5))
+  publish_with_wording(wording, each(0..5))
 }
 
 test "that holds for runs of white space and characters that don't show" (seed: u64) {
@@ -469,5 +469,10 @@ test "that holds for runs of white space and characters that don't show" (seed: 
       + "\u{ad}\u{301}\u{200b}\u{200d}\u{feff}\u{fffd}a\u{5d0},\"="
   ).char_list()
   for _ in 0..1 + rng.below(4) { wording.push_char(chars[rng.below(chars.size)]) }
-  check_wording(wording, each(0..5))
+  publish_with_wording(wording, each(0..5))
+}
+
+test "such a character is reported before a missing hide: row, or a contradiction" {
+  draft = "{declared}North,<5\nCounty,0\ntable:,\"A\nB\u{202e}\"\ncount\n0"
+  expect published(draft + each("", hide)) fails Mistake { line: 7, .. }
 }

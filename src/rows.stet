@@ -17,17 +17,31 @@ pub table Keyword | label: Str {
 }
 
 // `cells` leaves out the keyword. A row with no keyword is a table's heading or its figures.
-pub data Row { line: Size, keyword: Keyword?, cells: List<Text> }
+// `garbled` is the first cell in which a character that's unsafe to print was replaced by U+FFFD.
+pub data Row { line: Size, keyword: Keyword?, cells: List<Text>, garbled: Text? = none }
 
 pub fn Row.mistake(self, take message: Text) -> Mistake { Mistake { line: @line, message } }
 
 pub fn looks_like_keyword(cell: Str) -> Bool { cell.ends_with(":") }
 
 fn tidy_row(line: Size, raw: [Text]) -> Row {
-  var cells = raw.map(cell => printf.replace_control_chars(unicode.trim(cell)))
+  var cells = List<Text>(), garbled: Text? = none
+  for cell in raw {
+    // Most cells are like this, and a large draft is read faster without the work below.
+    if cell.bytes.all(byte => byte is '!'..='~') {
+      cells.push(cell)
+      continue
+    }
+
+    typed = unicode.words(cell).join(" ")
+    shown = printf.replace_control_chars(typed)
+    if garbled is none and shown != typed { garbled = shown }
+    cells.push(shown)
+  }
+
   while cells.last() is some(last) and last.is_empty() { cells.truncate(cells.size - 1) }
   if cells.is_empty() or not looks_like_keyword(cells[0]) {
-    return Row { line, keyword: none, cells }
+    return Row { line, keyword: none, cells, garbled }
   }
 
   word = cells.remove(0)
@@ -36,7 +50,7 @@ fn tidy_row(line: Size, raw: [Text]) -> Row {
     fail Mistake { line, message: "\"{word}\" isn't one of the keywords, which are {known}" }
   }
 
-  Row { line, keyword, cells }
+  Row { line, keyword, cells, garbled }
 }
 
 // Returns the rows of a draft, apart from blank ones and notes.

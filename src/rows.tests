@@ -32,6 +32,6 @@ test "rows that are written are read back the same" (lines: List<(Keyword?, List
   }
 
   rows = read_rows(text)
-  expect read_rows(write_rows(rows)).map(row => Row { ..row, line: 0 })
-    == rows.map(row => Row { ..row, line: 0 })
+  expect read_rows(write_rows(rows)).map(row => (row.keyword, row.cells))
+    == rows.map(row => (row.keyword, row.cells))
 }
