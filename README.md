@@ -146,13 +146,14 @@ table of their own, which is published too.
 This prints your draft with its `hide:` rule and the whole suggested plan applied, and gives the
 report's closing caution on standard error. True counts in brackets go, and so do `hide:`, `keep:`,
 `note:` and blank rows. The other rows keep their order, with an empty line before each table, and a
-new mark's row follows the last `mark:` row. Cells are trimmed, and keywords are in lower case.
+new mark's row follows the last `mark:` row. White space is tidied, and keywords are in lower
+case.
 
 The draft has to have a `hide:` row, since nothing else says which counts are small. Without one,
 `--publish` exits with 2, and says so unless there's a mistake with a line to report.
 
 Titles, labels and marks go out as you typed them, apart from white space. If a row that would be
-printed has a character that the report shows as `�`, `--publish` exits with 2 and the line where
+printed has a control character or a direction mark, `--publish` exits with 2 and the line where
 that row starts.
 
 The result is also the start of your next draft. Put the `hide:` row back, and give each table that
@@ -239,12 +240,13 @@ layout.
 - That true counts which don't add up are reported.
 - That narrowing and the search for suggestions end.
 - That an exposure gets a suggestion whenever hiding every count that can be hidden would close it.
+  A count that would then be exposed itself can't be hidden.
 - That no one suggested cell is needless in a small release, and that a lone exposure in a two-way
   table gets at most 15.
 - That a plan is at most five times as long as a plain plan that works. Where the plain plan
   doesn't, as when a total above the exposure is released or kept, a plan can run to thousands of
   cells.
-- That a search which runs out of time closes the same exposures, and keeps to that bound.
+- That a search which is cut short closes the same exposures, and keeps to that bound.
 - That `keep:` changes nothing in a report but its suggestions.
 - That the report makes no promise of safety.
 - That `--publish` prints just the draft with the rule and the plan applied, and no note or
