@@ -265,5 +265,5 @@ layout.
 It isn't proved that the program never panics, which exits with 101 and prints no report or tables.
 
 A table of 211,603 figures, with 12,992 exposures, takes about 2 seconds to check or to publish.
-Subtotals take longer: about 10 seconds for 205,632 figures with groups in four dimensions, and 3
+Subtotals take longer: about 7 seconds for 205,632 figures with groups in four dimensions, and 2
 for 73,629 daily and year-to-date counts. `slow/subtotals.sh` times more drafts of those kinds.

@@ -43,6 +43,10 @@ expect_text out 'North,<5'
 expect_text err 'not a guarantee'
 { cat out; echo 'hide:,<5,1,4'; } > next.csv
 expect_exit 0 "$PROGRAM" next.csv
+expect_exit 2 "$PROGRAM" --publish miscounted.csv
+expect_text err 'hide: is missing'
+[ ! -s out ]
+echo 'hide:,<5,1,4' >> miscounted.csv
 expect_exit 3 "$PROGRAM" --publish miscounted.csv
 [ ! -s out ]
 
