@@ -69,6 +69,41 @@ test "the options" with scenarios {
   }
 }
 
+test "--min-values sets how many values have to remain" with scenarios {
+  expect run("--min-values 4 -", declared + "North,<5\nSouth,<5\nCounty,6\n") == CommandResult {
+    exit_code: 1,
+    stdout: """
+      2 of 2 hidden cells were narrowed to fewer than 4 possible values.
+      Cells are named by area.
+
+      EXPOSED: North is 2 to 4
+        Hidden as <5 on line 5, in "Cases".
+        Step 1: North is at least 2
+             6  County  published on line 7
+          -  4  South   at most: marked <5 on line 6
+          =  2
+        So it is at least 2 (step 1) and at most 4 (marked <5 on line 5).
+        Worth hiding: County (change 6 to * on line 7).
+
+      EXPOSED: South is 2 to 4
+        Hidden as <5 on line 6, in "Cases".
+        Step 2: South is at least 2
+             6  County  published on line 7
+          -  4  North   at most: marked <5 on line 5
+          =  2
+        So it is at least 2 (step 2) and at most 4 (marked <5 on line 6).
+        Worth hiding: County (change 6 to * on line 7).
+
+      Suggested: hide 1 more cell.
+        County  change 6 to * on line 7
+      The mark * is new, and means at least 5. Declare it with the row  mark:,*,5
+      After that, this check finds no exposure.
+
+      {report.caution}
+      """,
+  }
+}
+
 test "a partial check that finds nothing exits with 4, and says what would do" with scenarios {
   draft = declared + "North,<5\nSouth,<5\nCounty,5"
   findings = """
@@ -114,6 +149,34 @@ test "a wrong total is shown in place of any ranges, and exits with 3" with scen
         So it is at least 30 (published on line 7) and at most 24 (step 1).
 
       """,
+  }
+}
+
+test "a wrong total that only the small counts show exits with 3 too" with scenarios {
+  draft = "nest:,area,County,North,South\nmark:,<5,1,4\nhide:,<5,1,4\ntable:,Cases\n"
+    + "area,count\nNorth,2\nSouth,3\nCounty,6\n"
+  expect run("draft.csv", draft) == CommandResult {
+    exit_code: 3,
+    stdout: """
+      The tables contradict each other or their nesting, so no ranges can be given.
+      Cells are named by area.
+
+      INCONSISTENT: no count fits County
+        Step 1: County is exactly 5
+             2  North  published on line 6
+          +  3  South  published on line 7
+          =  5
+        So it is at least 6 (published on line 8) and at most 5 (step 1).
+
+      This showed only with the true counts in brackets, which are called published above.
+
+      """,
+  }
+
+  expect run("--publish --max-combinations 2 draft.csv", draft) == CommandResult {
+    exit_code: 3,
+    stderr: "hidden-counts: draft.csv: the tables contradict each other or their nesting. "
+      + "Leave out --publish to see how\n",
   }
 }
 
@@ -212,6 +275,10 @@ test "a keep: row that's wrong, or would publish a small count, exits with 2" wi
       "hide:,<5,1,4\ntable:,Cases\nkeep:\narea,count\nNorth,2\nSouth,30\n",
       "line 7: keep: can't keep North, a small count that no released table prints",
     ),
+    (
+      "hide:,<5,1,4\ntable:,Cases\nkeep:\narea,count\nSouth,30\nNorth,2\n",
+      "line 8: keep: can't keep North, a small count that no released table prints",
+    ),
   )
 
   expect run(each("draft.csv", "--publish draft.csv"), start + rest)
@@ -236,6 +303,13 @@ test "released:,no is refused, and not taken as released" with scenarios {
     exit_code: 2,
     stderr: "hidden-counts: draft.csv: line 5: released: has to be alone in its row, or have "
       + "just a date such as 2026-07-15\n",
+  }
+}
+
+test "a released: row among the figures is refused for its place, and not its word" with scenarios {
+  expect run("draft.csv", declared + "North,12\nreleased:,no\nSouth,30\n") == CommandResult {
+    exit_code: 2,
+    stderr: "hidden-counts: draft.csv: line 6: released: has to come before the table's headings\n",
   }
 }
 

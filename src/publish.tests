@@ -229,6 +229,14 @@ test "a hidden cell that the released tables alone give away is refused" {
   }
 }
 
+test "a band is hidden if it and a released one would give away the ages between them" {
+  nests = "nest:,age,All ages,0-17,18+\nnest:,age,0-17,0-15,16-17\nmark:,<5,1,4\n"
+  bulletin = "table:,School bulletin\nreleased:\nage,count\n0-15,38\n"
+  annual = "table:,Annual report\nage,count\n"
+  expect published("{nests}hide:,<5,1,4\n{bulletin}{annual}0-17,40\n18+,200\n")
+    == "{nests}mark:,*,5\n\n{bulletin}\n{annual}0-17,*\n18+,200\n"
+}
+
 test "a keep: row is left out, and its table stays in its place" {
   outbreak = "table:,Outbreak\nKeep:,,\narea,count\nSouth,030\n"
   expect published("{outbreak}{declared}North,<5{hide}") == """
@@ -333,7 +341,7 @@ test "a table may be both kept and released" {
       South,30
       table:,Cases
       area,count
-      North,<5 [3]
+      North,{each("<5 [3]", "3")}
       South,30
       West,45
       County,78
