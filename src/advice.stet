@@ -44,6 +44,14 @@ fn mark_to_add(usable: [Mark], declared: [Mark]) -> Mark? {
   Mark { symbol, range: Range { low, high: none } }
 }
 
+// Returns the marks that a suggestion may use, and the one among them that's new, if any is.
+fn marks_to_suggest(declared: [Mark], policy: Policy) -> (List<Mark>, Mark?) {
+  var marks = declared.filter(mark => may_suggest(mark, policy))
+  new_mark = mark_to_add(marks, declared)
+  if new_mark is some(mark) { marks.push(mark) }
+  (marks, new_mark)
+}
+
 spec fn are_truthful(covers: Covers, grid: Grid, entries: [Entry]) -> Bool {
   every cell, cover in covers {
     cover.mark.range.has(cover.count)
@@ -142,10 +150,176 @@ spec fn is_covered(after: Entry, before: Entry, cover: Cover?) -> Bool {
     }
 }
 
-fn audit_with(covers: Covers, grid: Grid, entries: [Entry], policy: Policy) -> Audit {
-  found = audit(grid, with_covers(covers, grid, entries), policy)
+spec fn are_among(covers: Covers, others: Covers) -> Bool {
+  every cell, cover in covers { others.get(cell) == cover }
+}
+
+// Returns the candidates that are totals above these cells, at any height.
+fn totals_above(cells: [Cell], candidates: Covers, grid: Grid) -> Covers {
+  claim are_among(result, candidates)
+
+  sums_of = sums_by_cell(grid.places.size, grid.sums)
+  var totals = Map<Cell, Cover>(), above = Set<Cell>(), waiting = copy cells
+  while waiting.pop() is some(cell) {
+    for sum in sums_of[cell] {
+      whole = grid.sums[sum].whole
+      if whole == cell or not above.add(whole) { continue }
+      waiting.push(whole)
+      if candidates.get(whole) is some(cover) { totals[whole] = cover }
+    }
+  }
+
+  totals
+}
+
+// With the covers in place, a check finds no exposure but these.
+spec fn leaves_only(
+  cells: Set<Cell>,
+  covers: Covers,
+  grid: Grid,
+  entries: [Entry],
+  policy: Policy,
+) -> Bool {
+  if with_covers(covers, grid, entries) returns changed {
+    if audit(grid, changed, policy) returns found {
+      every cell in found.exposed { cells.has(cell) }
+    }
+  }
+}
+
+// What stays the same while a plan is chosen. `first` is the audit of the release as it stands.
+type Planner {
+  grid: read Grid,
+  entries: [Entry],
+  policy: Policy,
+  first: read Audit,
+  candidates: Covers = Map(),  // all that a plan may hide
+  still_exposed: Set<Cell>,    // what's exposed even with every candidate hidden
+  plain_plan: Covers = Map(),  // the candidates that are totals above an exposure
+}
+  claim are_among(@plain_plan, @candidates)
+  claim if audit(@grid, @entries, @policy) returns found { @first.exposed == found.exposed }
+  claim every cell in @still_exposed { @first.exposed.has(cell) }
+  claim leaves_only(@still_exposed, @candidates, @grid, @entries, @policy)
+
+// The covers leave no exposure that more hiding would close.
+spec fn Planner.is_met_by(self, covers: Covers) -> Bool {
+  leaves_only(@still_exposed, covers, @grid, @entries, @policy)
+}
+
+fn Planner.new(
+  grid: Grid,
+  entries: [Entry],
+  policy: Policy,
+  first: Audit,
+  marks: [Mark],
+) -> Planner {
+  proved require if audit(grid, entries, policy) returns found { first.exposed == found.exposed }
+  claim if succeeds { are_allowed(result.candidates, grid, entries, marks) }
+
+  var planner = Planner { grid, entries, policy, first, still_exposed: Set.of(first.exposed) }
+  var candidates = coverable(grid, entries, marks, policy.min_values)
+  planner.still_exposed = planner.drop_exposed(edit candidates)
+  planner.plain_plan = totals_above(first.exposed, candidates, grid)
+  planner.candidates = candidates
+  planner
+}
+
+fn Planner.audit_with(self, covers: Covers) -> Audit {
+  found = audit(@grid, with_covers(covers, @grid, @entries), @policy)
   if found.narrowing.outcome is not :settled { panic("hiding figures adds no contradiction") }
   found
+}
+
+// Returns the exposures in an audit that more hiding would close.
+fn Planner.targets_in(self, found: Audit) -> List<Cell> {
+  found.exposed.filter(cell => not @still_exposed.has(cell))
+}
+
+fn Planner.is_enough(self, covers: Covers) -> Bool {
+  claim if succeeds and result { @is_met_by(covers) }
+
+  @audit_with(covers).exposed.all(cell => @still_exposed.has(cell))
+}
+
+// Removes the covers that would be exposed themselves, and returns what's exposed with the others.
+fn Planner.drop_exposed(self, edit covers: Covers) -> Set<Cell> {
+  claim are_among(covers, old covers)
+  claim if succeeds {
+    leaves_only(result, covers, @grid, @entries, @policy)
+      and every cell in result { @first.exposed.has(cell) }
+  }
+
+  exposed_at_first = Set.of(@first.exposed)
+  loop {
+    exposed = Set.of(@audit_with(covers).exposed)
+    if exposed_at_first.has_all(exposed) { return exposed }
+    covers.retain((cell, _) => exposed_at_first.has(cell) or not exposed.has(cell))
+  }
+}
+
+// Each cover that's reconsidered costs a check of the whole grid. This limit on covers times cells
+// keeps that to a few seconds, and a larger plan is left as it is.
+const max_trimming_work = 2_000_000
+
+fn Planner.can_trim(self, covers: Covers) -> Bool {
+  covers.size <= max_trimming_work / @grid.places.size
+}
+
+// Removes the covers that later ones have made needless, unless there are too many.
+fn Planner.trim(self, edit covers: Covers) {
+  claim are_among(covers, old covers) and covers.size <= old covers.size
+  claim if succeeds { identical(covers, old covers) or @is_met_by(covers) }
+
+  if not @can_trim(covers) { return }
+  loop {
+    size = covers.size
+    for cell in covers.keys() {
+      var fewer = copy covers
+      _ = fewer.swap_remove(cell)
+      if @is_enough(fewer) { covers = fewer }
+    }
+
+    if covers.size == size { return }
+  }
+}
+
+// Where the plain plan is enough, a plan may be at most this many times as long.
+const max_times_plain = 5
+
+fn Planner.is_long(self, covers: Covers) -> Bool {
+  covers.size > max_times_plain * @plain_plan.size
+}
+
+// Returns a plan to use in place of one that ran away. Its earliest covers are kept if they protect
+// each other, so that only the exposures which they leave cost their totals.
+fn Planner.shortened(self, runaway: Covers) -> Covers {
+  claim if succeeds {
+    every cell, cover in result { runaway.get(cell) == cover or @plain_plan.get(cell) == cover }
+  }
+
+  claim if succeeds { identical(result, @plain_plan) or @is_met_by(result) }
+
+  // This leaves room for all of the plain plan.
+  earliest = Set.of(runaway.keys().first_items((max_times_plain - 1) * @plain_plan.size))
+  var covers = copy runaway
+  covers.retain((cell, _) => earliest.has(cell))
+  left = @drop_exposed(edit covers).difference(@still_exposed)
+  for cell, cover in totals_above(left.keys(), @plain_plan, @grid) { covers[cell] = cover }
+  if @is_enough(covers) { covers } else { @plain_plan }
+}
+
+fn Planner.plan(self, max_work: Int) -> Covers {
+  claim if succeeds { are_among(result, @candidates) and @is_met_by(result) }
+
+  var search = Search(self)
+  search.run(max_work)
+  @trim(edit search.covers)
+  if not search.is_too_long() { return search.covers }
+
+  var covers = @shortened(search.covers)
+  @trim(edit covers)
+  covers
 }
 
 // Keeps count of the unknown cells in each sum, to judge what hiding another would do.
@@ -171,28 +345,59 @@ fn Unknowns.hide(edit self, cell: Cell) {
   for sum in @sums_of[cell] { @counts[sum] += 1 }
 }
 
-// Adds to `covers` a figure from the steps of each of `targets`, unless an earlier one has already
-// taken one of those. It stops early if it runs out of work.
-fn add_covers(
-  edit covers: Covers,
-  targets: [Cell],
+// A plan in the making. `found` is its audit, and `targets` has the exposures that it has yet to
+// close. The plain plan is checked only once this one is long, since most never are.
+type Search {
+  planner: read Planner,
+  covers: Covers = Map(),
   found: Audit,
-  candidates: Covers,
-  grid: Grid,
-  min_values: MinValues,
-  edit work_left: Int,
-) {
-  claim every cell, cover in covers {
-    (old covers).get(cell) == cover or candidates.get(cell) == cover
-  }
+  targets: List<Cell>,
+  is_plain_enough: Bool? = none,
+}
+  claim are_among(@covers, @planner.candidates)
+  claim if @is_plain_enough == true { @planner.is_met_by(@planner.plain_plan) }
 
-  trail = found.narrowing.trail
-  var unknowns = Unknowns(grid, trail.given), added = Set<Cell>()
-  for target in targets {
+// If there's no target, the plan is enough.
+spec fn Search.is_up_to_date(self) -> Bool {
+  not @targets.is_empty() or @planner.is_met_by(@covers)
+}
+
+fn Search.new(planner: Planner) -> Search {
+  claim result.is_up_to_date()
+
+  Search { planner, found: planner.first, targets: planner.targets_in(planner.first) }
+}
+
+// Call this whenever the covers have changed.
+fn Search.check_again(edit self) {
+  claim if succeeds { @is_up_to_date() }
+
+  @found = @planner.audit_with(@covers)
+  @targets = @planner.targets_in(@found)
+  if @is_plain_enough is none and @planner.is_long(@covers) {
+    @is_plain_enough = @planner.is_enough(@planner.plain_plan)
+  }
+}
+
+// If the plain plan isn't enough, a plan may be of any length.
+fn Search.is_too_long(self) -> Bool { @is_plain_enough == true and @planner.is_long(@covers) }
+
+// A plan that's too long may go on growing while trimming could still bring it back.
+fn Search.is_over(self) -> Bool {
+  @targets.is_empty() or (@is_too_long() and not @planner.can_trim(@covers))
+}
+
+// Hides a figure from the steps of each target, unless an earlier one has already taken one of
+// those. It stops early if it runs out of work.
+fn Search.hide_figures(edit self, edit work_left: Int) {
+  candidates = @planner.candidates
+  trail = @found.narrowing.trail
+  var unknowns = Unknowns(@planner.grid, trail.given), added = Set<Cell>()
+  for target in @targets {
     if work_left <= 0 { return }
     var choices = List<Cell>()
     (taken, work) = trail.find_behind(target, cell => {
-      if candidates.has(cell) and not covers.has(cell) { choices.push(cell) }
+      if candidates.has(cell) and not @covers.has(cell) { choices.push(cell) }
       added.has(cell)
     })
 
@@ -203,158 +408,55 @@ fn add_covers(
     // wrong one, a whole column of them won't help. Small counts come before the totals.
     best = choices.min_by(cell => {
       cover = candidates.get(cell) else panic("it's a candidate")
-      leeway = min(cover.leeway(), min_values - 1)
+      leeway = min(cover.leeway(), @planner.policy.min_values - 1)
       (cover.count == 0, leeway == 0, unknowns.cost_of_hiding(cell), -leeway, cover.count)
     }) else panic("hiding every candidate closes this exposure, so its steps use one")
 
-    covers[best] = candidates.get(best) else panic("it's a candidate")
+    @covers[best] = candidates.get(best) else panic("it's a candidate")
     _ = added.add(best)
     unknowns.hide(best)
   }
 }
 
-// Each cover that's reconsidered costs a check of the whole grid. This limit on covers times cells
-// keeps that to a few seconds, and a larger plan is left as it is.
-const max_trimming_work = 2_000_000
+// Hides figures, round after round, until the search is over or has done this much work.
+fn Search.take_turn(edit self, work: Int) {
+  proved require @is_up_to_date()
+  claim if succeeds { @is_up_to_date() }
 
-fn most_to_trim(grid: Grid) -> Int { max_trimming_work / grid.places.size }
-
-// With the covers in place, a check finds no exposure but these.
-spec fn leaves_only(
-  cells: Set<Cell>,
-  covers: Covers,
-  grid: Grid,
-  entries: [Entry],
-  policy: Policy,
-) -> Bool {
-  if with_covers(covers, grid, entries) returns changed {
-    if audit(grid, changed, policy) returns found {
-      every cell in found.exposed { cells.has(cell) }
-    }
+  var work_left = work
+  while work_left > 0 and not @is_over() {
+    @hide_figures(edit work_left)
+    @check_again()
+    work_left -= @found.narrowing.trail.work()
   }
 }
 
-fn is_enough(
-  covers: Covers,
-  hopeless: Set<Cell>,
-  grid: Grid,
-  entries: [Entry],
-  policy: Policy,
-) -> Bool {
-  claim if succeeds and result { leaves_only(hopeless, covers, grid, entries, policy) }
-
-  audit_with(covers, grid, entries, policy).exposed.all(cell => hopeless.has(cell))
-}
-
-// Removes the covers that would be exposed themselves, and returns what's exposed with the others.
-fn drop_exposed(
-  edit covers: Covers,
-  first: Audit,
-  grid: Grid,
-  entries: [Entry],
-  policy: Policy,
-) -> Set<Cell> {
-  claim every cell, cover in covers { (old covers).get(cell) == cover }
-  claim if succeeds {
-    every cell in result { first.exposed.has(cell) }
-  }
-
-  exposed_at_first = Set.of(first.exposed)
-  loop {
-    exposed = Set.of(audit_with(covers, grid, entries, policy).exposed)
-    if exposed_at_first.has_all(exposed) { return exposed }
-    covers.retain((cell, _) => exposed_at_first.has(cell) or not exposed.has(cell))
+fn Search.hide_totals(edit self) {
+  for cell, cover in totals_above(@targets, @planner.candidates, @planner.grid) {
+    @covers[cell] = cover
   }
 }
 
-// Removes the covers that later ones have made needless, unless there are too many.
-fn trim(edit covers: Covers, hopeless: Set<Cell>, grid: Grid, entries: [Entry], policy: Policy) {
-  claim every cell, cover in covers { (old covers).get(cell) == cover }
-  claim covers.size <= old covers.size
-  claim if succeeds {
-    identical(covers, old covers) or leaves_only(hopeless, covers, grid, entries, policy)
-  }
+// The search has two turns, and then settles for what it can get.
+fn Search.run(edit self, max_work: Int) {
+  proved require @is_up_to_date()
+  claim if succeeds { @planner.is_met_by(@covers) or @is_too_long() }
 
-  if covers.size > most_to_trim(grid) { return }
-  loop {
-    size = covers.size
-    for cell in covers.keys() {
-      var fewer = copy covers
-      _ = fewer.swap_remove(cell)
-      if is_enough(fewer, hopeless, grid, entries, policy) { covers = fewer }
-    }
+  @take_turn(max_work)
+  if @is_over() { return }
 
-    if covers.size == size { return }
-  }
-}
+  // The totals close most of what's left, so the search gets one more turn after them.
+  @hide_totals()
+  @check_again()
+  @take_turn(max_work - @found.narrowing.trail.work())
+  if @is_over() { return }
 
-// The plain plan hides the totals above every exposure. Where that's enough, a plan may be at most
-// this many times as long.
-const max_times_plain = 5
-
-// Returns the candidates that are totals above these cells, at any height.
-fn totals_above(cells: [Cell], candidates: Covers, grid: Grid) -> Covers {
-  claim every cell, cover in result { candidates.get(cell) == cover }
-
-  sums_of = sums_by_cell(grid.places.size, grid.sums)
-  var totals = Map<Cell, Cover>(), above = Set<Cell>(), waiting = copy cells
-  while waiting.pop() is some(cell) {
-    for sum in sums_of[cell] {
-      whole = grid.sums[sum].whole
-      if whole == cell or not above.add(whole) { continue }
-      waiting.push(whole)
-      if candidates.get(whole) is some(cover) { totals[whole] = cover }
-    }
-  }
-
-  totals
-}
-
-// Returns a plan to use in place of one that ran away. Its earliest covers are kept if they protect
-// each other, so that only the exposures which they leave cost their totals.
-fn shortened(
-  runaway: Covers,
-  plain: Covers,
-  hopeless: Set<Cell>,
-  first: Audit,
-  grid: Grid,
-  entries: [Entry],
-  policy: Policy,
-) -> Covers {
-  claim if succeeds {
-    every cell, cover in result { runaway.get(cell) == cover or plain.get(cell) == cover }
-  }
-
-  claim if succeeds {
-    identical(result, plain) or leaves_only(hopeless, result, grid, entries, policy)
-  }
-
-  // This leaves room for all of the plain plan.
-  earliest = Set.of(runaway.keys().first_items((max_times_plain - 1) * plain.size))
-  var covers = copy runaway
-  covers.retain((cell, _) => earliest.has(cell))
-  left = drop_exposed(edit covers, first, grid, entries, policy).difference(hopeless)
-  for cell, cover in totals_above(left.keys(), plain, grid) { covers[cell] = cover }
-  if is_enough(covers, hopeless, grid, entries, policy) { covers } else { plain }
-}
-
-// Makes a plan that's enough out of an unfinished one. By now what's exposed is usually just its
-// own latest covers, which can go. Hiding every candidate is the last resort.
-fn end_search(
-  edit covers: Covers,
-  candidates: Covers,
-  hopeless: Set<Cell>,
-  first: Audit,
-  grid: Grid,
-  entries: [Entry],
-  policy: Policy,
-) {
-  claim every cell, cover in covers {
-    (old covers).get(cell) == cover or candidates.get(cell) == cover
-  }
-
-  left = drop_exposed(edit covers, first, grid, entries, policy)
-  if not hopeless.has_all(left) { covers = candidates }
+  // By now what's exposed is usually just the plan's own latest covers, which can go. Hiding every
+  // candidate is the last resort.
+  @hide_totals()
+  left = @planner.drop_exposed(edit @covers)
+  if not @planner.still_exposed.has_all(left) { @covers = @planner.candidates }
+  @check_again()
 }
 
 // With subtotals, the search can take hundreds of rounds, each of them slower than the last. This
@@ -412,62 +514,13 @@ pub fn advise(
     return Advice { covers: Map(), new_mark: none, still_exposed: Set() }
   }
 
-  entries = release.entries
-  var marks = release.marks.filter(mark => may_suggest(mark, policy))
-  new_mark = mark_to_add(marks, release.marks)
-  if new_mark is some(mark) { marks.push(mark) }
-  var candidates = coverable(grid, entries, marks, policy.min_values)
-
-  // What's exposed with every candidate hidden is beyond help. A candidate that would be is
-  // dropped.
-  hopeless = drop_exposed(edit candidates, first, grid, entries, policy)
-
-  plain = totals_above(first.exposed, candidates, grid)
-  var longest = max_times_plain * plain.size
-
-  // The search may go past `longest` while trimming could still bring it back.
-  var covers = Map<Cell, Cover>(), found = first, work_left = max_work, has_run_out = false
-  while covers.size <= max(longest, most_to_trim(grid)) {
-    invariant are_allowed(covers, grid, entries, marks)
-    invariant covers.size <= longest or leaves_only(hopeless, plain, grid, entries, policy)
-    invariant if with_covers(covers, grid, entries) returns changed
-        and audit(grid, changed, policy) returns again {
-      again.exposed == found.exposed
-    }
-
-    targets = found.exposed.filter(cell => not hopeless.has(cell))
-    if targets.is_empty() { break }
-    size = covers.size
-    if work_left > 0 {
-      add_covers(edit covers, targets, found, candidates, grid, policy.min_values, edit work_left)
-    } else {
-      // The totals close most of what's left, so the search gets one more turn after them.
-      for cell, cover in totals_above(targets, candidates, grid) { covers[cell] = cover }
-      if has_run_out {
-        end_search(edit covers, candidates, hopeless, first, grid, entries, policy)
-      }
-
-      has_run_out = true
-      work_left = max_work
-    }
-
-    found = audit_with(covers, grid, entries, policy)
-    work_left -= found.narrowing.trail.work()
-
-    // Most searches never pass `longest`, so the plain plan is checked only as one does.
-    if size <= longest < covers.size and not is_enough(plain, hopeless, grid, entries, policy) {
-      longest = Int.max_value()
-    }
-  }
-
-  trim(edit covers, hopeless, grid, entries, policy)
-  if covers.size > longest {
-    covers = shortened(covers, plain, hopeless, first, grid, entries, policy)
-    prove are_allowed(covers, grid, entries, marks)
-    trim(edit covers, hopeless, grid, entries, policy)
-  }
-
-  prove are_allowed(covers, grid, entries, marks)
+  (marks, new_mark) = marks_to_suggest(release.marks, policy)
+  planner = Planner(grid, release.entries, policy, first, marks)
+  covers = planner.plan(max_work)
   uses_new_mark = covers.any((_, cover) => cover.mark == new_mark)
-  Advice { covers, new_mark: if uses_new_mark { new_mark } else { none }, still_exposed: hopeless }
+  Advice {
+    covers,
+    new_mark: if uses_new_mark { new_mark } else { none },
+    still_exposed: planner.still_exposed,
+  }
 }

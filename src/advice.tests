@@ -132,6 +132,12 @@ test "a lone exposure costs a handful of cells, however many areas there are" (s
   expect 3 <= advice.covers.size <= 15 and advice.still_exposed.is_empty()
 }
 
+fn exposed_with(covers: Covers, release: Release, grid: Grid, policy: Policy) -> Set<Cell> {
+  found = audit(grid, with_covers(covers, grid, release.entries), policy)
+  expect found.narrowing.outcome is :settled
+  Set.of(found.exposed)
+}
+
 test "no suggested cell is needless" (seed: u64) {
   release = read_draft(random_world(seed).draft()).release
   grid = Grid(release, 1000)
@@ -139,7 +145,7 @@ test "no suggested cell is needless" (seed: u64) {
   for cell in advice.covers.keys() {
     var fewer = copy advice.covers
     _ = fewer.swap_remove(cell)
-    expect audit_with(fewer, grid, release.entries, usual).exposed.size > advice.still_exposed.size
+    expect exposed_with(fewer, release, grid, usual).size > advice.still_exposed.size
   }
 }
 
@@ -157,16 +163,15 @@ test "a search that runs out of work closes the same exposures, within the bound
   first = audit(grid, release.entries, policy)
   left = advise(release, grid, first, policy).still_exposed
 
-  var marks = release.marks.filter(mark => may_suggest(mark, policy))
-  if mark_to_add(marks, release.marks) is some(mark) { marks.push(mark) }
+  (marks, _) = marks_to_suggest(release.marks, policy)
   candidates = coverable(grid, release.entries, marks, policy.min_values)
   plain = totals_above(first.exposed, candidates, grid)
-  is_bounded = is_enough(plain, left, grid, release.entries, policy)
+  is_bounded = left.has_all(exposed_with(plain, release, grid, policy))
 
   for max_work in [0, 1, rng.below(5 * first.narrowing.trail.work())] {
     advice = advise(release, grid, first, policy, max_work)
     expect advice.still_exposed == left
-    expect Set.of(audit_with(advice.covers, grid, release.entries, policy).exposed) == left
+    expect exposed_with(advice.covers, release, grid, policy) == left
     expect not is_bounded or advice.covers.size <= 5 * plain.size
   }
 }
@@ -217,12 +222,12 @@ test "the plain plan is used whole if its totals only protect each other" {
   ).release
   grid = Grid(release, 1000)
   first = audit(grid, release.entries, usual)
-  candidates = coverable(grid, release.entries, [Mark { symbol: "*", range: any_count }], 3)
-  plain = totals_above(first.exposed, candidates, grid)
-  expect plain.values().map(cover => cover.count).sorted() == [22, 33]
+  planner = Planner(grid, release.entries, usual, first, [Mark { symbol: "*", range: any_count }])
+  expect planner.plain_plan.values().map(cover => cover.count).sorted() == [22, 33]
 
   // Hiding Dale closes Cedar's exposure. But North, which is above Ash, can't be hidden alone.
-  var runaway = copy candidates
+  var runaway = copy planner.candidates
   runaway.retain((_, cover) => cover.count == 30)
-  expect shortened(runaway, plain, Set(), first, grid, release.entries, usual) == plain
+  expect runaway.size == 1 and planner.still_exposed.is_empty()
+  expect planner.shortened(runaway) == planner.plain_plan
 }
