@@ -1,5 +1,6 @@
 // The whole check, from a draft's text to its report.
-import ./advice { advise }
+import ./advice { Advice, advise }
+import ./arithmetic { Cell }
 import ./audit { Audit, MinValues, Policy, audit, has_just_new_leaks, has_room }
 import ./draft { Draft, read_draft }
 import ./grid { Grid, truth_fits_grid }
@@ -26,19 +27,16 @@ spec fn has_room_at(place: [Size], grid: Grid, found: Audit, min_values: Int) ->
 pub fn check_draft(text: Str, min_values: MinValues, max_combinations: Int) -> Checked {
   // The claims on `check` hold for whatever draft is read.
   claim if read_draft(text) returns draft {
-    if succeeds {
-      result == check(draft, Policy { min_values, rule: draft.rule }, max_combinations)
-    }
+    if succeeds { result == check(draft, min_values, max_combinations) }
   } else {
     fails
   }
 
-  draft = read_draft(text)
-  check(draft, Policy { min_values, rule: draft.rule }, max_combinations)
+  check(read_draft(text), min_values, max_combinations)
 }
 
 // Returns the audit of a release, which has none of the true counts in brackets.
-pub fn audit_release(release: Release, policy: Policy, max_combinations: Int) -> (Grid, Audit) {
+fn audit_release(release: Release, policy: Policy, max_combinations: Int) -> (Grid, Audit) {
   proved require release.has_proper_splits()
 
   // Each range has its true count.
@@ -92,7 +90,7 @@ pub fn audit_release(release: Release, policy: Policy, max_combinations: Int) ->
 }
 
 // Returns the report on a contradiction among the printed figures, or else with the true counts.
-pub fn find_contradiction(draft: Draft, grid: Grid, found: Audit) -> Text? {
+fn find_contradiction(draft: Draft, grid: Grid, found: Audit) -> Text? {
   proved require grid.is_for(draft.release)
 
   claim if succeeds and found.narrowing.outcome is not :settled {
@@ -121,7 +119,37 @@ pub fn find_contradiction(draft: Draft, grid: Grid, found: Audit) -> Text? {
   contradiction + report.true_counts_used
 }
 
-pub fn check(draft: Draft, policy: Policy, max_combinations: Int) -> Checked {
+pub data Findings { policy: Policy, grid: Grid, found: Audit, advice: Advice }
+
+// What there is to say about a draft. A contradiction comes as its report.
+pub type Examined = contradiction(Text) | findings(Findings)
+
+// The report and --publish both start from this.
+pub fn examine(draft: Draft, min_values: MinValues, max_combinations: Int) -> Examined {
+  policy = Policy { min_values, rule: draft.rule }
+  (grid, found) = audit_release(draft.release, policy, max_combinations)
+  if find_contradiction(draft, grid, found) is some(contradiction) {
+    return :contradiction(contradiction)
+  }
+
+  advice = advise(draft.release, grid, found, policy)
+  :findings(Findings { policy, grid, found, advice })
+}
+
+// The verdict on consistent tables that have these exposures.
+pub fn verdict_on(exposed: [Cell], grid: Grid) -> Verdict {
+  if not exposed.is_empty() {
+    :exposed
+  } else if grid.has_every_combination {
+    :none_found
+  } else {
+    :partial
+  }
+}
+
+pub fn check(draft: Draft, min_values: MinValues, max_combinations: Int) -> Checked {
+  spec policy = Policy { min_values, rule: draft.rule }
+
   // Consistent tables are never refused.
   claim every people: Population {
     if succeeds and draft.is_true_of(people) { result.verdict is not :inconsistent }
@@ -158,20 +186,12 @@ pub fn check(draft: Draft, policy: Policy, max_combinations: Int) -> Checked {
       )
   }
 
-  release = draft.release
-  (grid, found) = audit_release(release, policy, max_combinations)
-  if find_contradiction(draft, grid, found) is some(contradiction) {
-    return Checked { verdict: :inconsistent, report: contradiction }
+  match examine(draft, min_values, max_combinations) {
+    :contradiction(text) => Checked { verdict: :inconsistent, report: text }
+    :findings(findings) => {
+      (grid, found) = (findings.grid, findings.found)
+      text = report.findings(draft.release, grid, found, findings.advice, findings.policy)
+      Checked { verdict: verdict_on(found.exposed, grid), report: text }
+    }
   }
-
-  advice = advise(release, grid, found, policy)
-  verdict: Verdict = if not found.exposed.is_empty() {
-    :exposed
-  } else if grid.has_every_combination {
-    :none_found
-  } else {
-    :partial
-  }
-
-  Checked { verdict, report: report.findings(release, grid, found, advice, policy) }
 }

@@ -5,7 +5,7 @@ import ./arithmetic { TooLarge }
 import ./audit { MinValues }
 import ./check { check_draft }
 import ./mistake { Mistake }
-import ./publish { NoHideRow, Refusal, publish_draft }
+import ./publish { Refusal, publish_draft }
 import ./report
 
 // Checks a draft release of tables for hidden counts that its totals would give away.
@@ -85,10 +85,7 @@ fn main() -> u8 {
     match e {
       Mistake(mistake) => give_up("{name}: line {mistake.line}: {mistake.message}")
       TooLarge(_) => give_up("{name}: its counts are too large to add up")
-      NoHideRow(_) => give_up(
-        "{name}: hide: is missing, and --publish needs that row to tell which counts are small"
-      )
-      Refusal(refusal) => give_up("{name}: {refusal.reason}", refusal.verdict.exit_code)
+      Refusal(refusal) => give_up("{name}: {refusal.reason}", refusal.exit_code)
     }
   }
 }

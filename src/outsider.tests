@@ -4,7 +4,7 @@ import random
 import ./arithmetic { Range, Sum, any_count }
 import ./check { Checked, check_draft }
 import ./mistake { Mistake }
-import ./publish { NoHideRow, Refusal, publish_draft }
+import ./publish { Refusal, publish_draft }
 import ./samples { narrowed_slowly }
 import ./worlds {
   Printed, Total, World, random_world, random_world_with_keep, random_world_with_rule, sparse_world,
@@ -666,7 +666,7 @@ test "--publish prints what following the report would give, or says why not" (
   draft = world.draft(with_true_counts)
   limit = if is_full { world.counts.size } else { 0 }
   if world.small is none {
-    expect publish_draft(draft, world.min_values, limit) fails NoHideRow {}
+    expect publish_draft(draft, world.min_values, limit) fails Refusal { exit_code: 2, .. }
     return
   }
 
@@ -674,9 +674,9 @@ test "--publish prints what following the report would give, or says why not" (
   left = exposed_in(report, "No further hiding").keys()
   tables = publish_draft(draft, world.min_values, limit) catch Refusal(e) {
     if left.first() is some(name) {
-      expect e.verdict == :exposed and e.reason.replace(" / ", "/").starts_with("{name} would")
+      expect e.exit_code == 1 and e.reason.replace(" / ", "/").starts_with("{name} would")
     } else {
-      expect e.verdict == :partial and not is_full
+      expect e.exit_code == 4 and not is_full
     }
 
     return

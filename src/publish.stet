@@ -1,18 +1,43 @@
 // Turns a draft into the tables to publish, with its hide: rule and the whole plan applied.
-import ./advice { advise, with_covers }
-import ./audit { MinValues, Policy }
-import ./check { Verdict, audit_release, check, find_contradiction }
+import ./advice { with_covers }
+import ./audit { MinValues }
+import ./check { Findings, Verdict, check, examine, verdict_on }
 import ./draft { Draft, read_draft }
 import ./narrator { Narrator }
 import ./release { Entry, Mark, Place, Population, Release }
 import ./report { limit_for_full_check }
 import ./rows { Row, read_rows, write_rows }
 
-// The failure for a draft that was checked, and mustn't be published. The reason is one line.
-pub data Refusal { verdict: Verdict, reason: Text } where verdict is not :none_found
+// The failure for a draft that has no mistake, but mustn't be published. The reason is one line.
+pub data Refusal { exit_code: u8, reason: Text } where exit_code != 0
 
-// The failure for a draft that doesn't say which counts are small.
-pub data NoHideRow {}
+const no_hide_row = Refusal {
+  exit_code: 2,
+  reason: "hide: is missing, and --publish needs that row to tell which counts are small",
+}
+
+const inconsistent = Refusal {
+  exit_code: Verdict.inconsistent.exit_code,
+  reason: "the tables contradict each other or their nesting. Leave out --publish to see how",
+}
+
+// Fails unless the verdict would be clean with the plan applied.
+fn check_plan(release: Release, findings: Findings) {
+  left = findings.found.exposed.filter(cell => findings.advice.still_exposed.has(cell))
+  verdict = verdict_on(left, findings.grid)
+  if verdict is :none_found { return }
+
+  reason = if left.first() is some(cell) {
+    name = Narrator(release, findings.grid, findings.found.narrowing.trail).name(cell)
+    "{name} would still be exposed. Leave out --publish to see how"
+  } else {
+    hint =
+      limit_for_full_check(release).map(limit => ". A full check needs --max-combinations {limit}")
+    "the check was partial, so an exposure may have been missed{hint else ""}"
+  }
+
+  fail Refusal { exit_code: verdict.exit_code, reason }
+}
 
 fn is_printed(row: Row) -> Bool { row.keyword != :hide and row.keyword != :keep }
 
@@ -98,13 +123,18 @@ fn has_kept_counts(printed: Release, original: Release) -> Bool {
 
 // `text` is what would be printed, with the hide: row put back. A small count that was left as a
 // number would then be read as having a true count, just as one in brackets is.
-fn is_fit_to_publish(text: Str, draft: Draft, policy: Policy, max_combinations: Int) -> Bool {
+fn is_fit_to_publish(
+  text: Str,
+  draft: Draft,
+  min_values: MinValues,
+  max_combinations: Int,
+) -> Bool {
   printed = read_draft(text) catch _ { return false }
   printed.rule == draft.rule
     and not printed.has_true_counts()
     and says_no_more(printed.release, draft.release)
     and has_kept_counts(printed.release, draft.release)
-    and check(printed, policy, max_combinations).verdict is :none_found
+    and check(printed, min_values, max_combinations).verdict is :none_found
 }
 
 fn hide_row(rows: [Row]) -> Text { write_rows(rows.filter(row => row.keyword == :hide)) }
@@ -122,8 +152,7 @@ pub fn publish_draft(text: Str, min_values: MinValues, max_combinations: Int) ->
     printed = read_draft(result + hide_row(read_rows(text)))
     printed.rule == draft.rule
       and not printed.has_true_counts()
-      and check(printed, Policy { min_values, rule: draft.rule }, max_combinations).verdict
-        is :none_found
+      and check(printed, min_values, max_combinations).verdict is :none_found
       and every people: Population {
         if draft.is_true_of(people) { printed.release.is_true_of(people) }
       }
@@ -148,41 +177,16 @@ pub fn publish_draft(text: Str, min_values: MinValues, max_combinations: Int) ->
   check_wording(rows)
 
   draft = read_draft(text)
-  if draft.rule is none { fail NoHideRow {} }
-  release = draft.release
-  policy = Policy { min_values, rule: draft.rule }
-  (grid, found) = audit_release(release, policy, max_combinations)
-  if find_contradiction(draft, grid, found) is not none {
-    fail Refusal {
-      verdict: :inconsistent,
-      reason: "the tables contradict each other or their nesting. Leave out --publish to see how",
-    }
-  }
-
-  advice = advise(release, grid, found, policy)
-  if found.exposed.first_where(cell => advice.still_exposed.has(cell)) is some(cell) {
-    name = Narrator(release, grid, found.narrowing.trail).name(cell)
-    fail Refusal {
-      verdict: :exposed,
-      reason: "{name} would still be exposed. Leave out --publish to see how",
-    }
-  }
-
-  if not grid.has_every_combination {
-    hint =
-      limit_for_full_check(release).map(limit => ". A full check needs --max-combinations {limit}")
-    fail Refusal {
-      verdict: :partial,
-      reason: "the check was partial, so an exposure may have been missed{hint else ""}",
-    }
-  }
+  if draft.rule is none { fail no_hide_row }
+  :findings(findings) = examine(draft, min_values, max_combinations) else fail inconsistent
+  check_plan(draft.release, findings)
 
   rule = hide_row(rows)
-  entries = with_covers(advice.covers, grid, release.entries)
-  tables = write_rows(rows_to_publish(rows, entries, advice.new_mark))
+  entries = with_covers(findings.advice.covers, findings.grid, draft.release.entries)
+  tables = write_rows(rows_to_publish(rows, entries, findings.advice.new_mark))
 
   // These go straight to the public, so they're checked again from their text.
-  if not is_fit_to_publish(tables + rule, draft, policy, max_combinations) {
+  if not is_fit_to_publish(tables + rule, draft, min_values, max_combinations) {
     panic("the plan leaves no exposure, and the tables are written as it says")
   }
 

@@ -145,7 +145,10 @@ test "a missing hide: row is refused before a contradiction, an exposure or a pa
     "North,<5\nSouth,<5\nCounty,2",
   )
 
-  expect publish_draft(declared + figures, 3, each(0, 1000)) fails NoHideRow {}
+  expect publish_draft(declared + figures, 3, each(0, 1000)) fails Refusal {
+    exit_code: 2,
+    reason: "hide: is missing, and --publish needs that row to tell which counts are small",
+  }
 }
 
 test "a mistake that has a line comes before a missing hide: row" {
@@ -172,7 +175,7 @@ test "the first exposure that would remain is named, even if the check was parti
     County,33,72,29,134
     """
   expect publish_draft(draft, 3, each(0, 1000)) fails Refusal {
-    verdict: :exposed,
+    exit_code: 1,
     reason: "North / 0-17 would still be exposed. Leave out --publish to see how",
   }
 }
@@ -180,7 +183,7 @@ test "the first exposure that would remain is named, even if the check was parti
 test "a partial check is refused, even if its plan would close all that it found" {
   figures = each("North,2\nSouth,30", "North,2\nSouth,30\nCounty,32")
   expect publish_draft("{declared}{figures}\nhide:,<5,1,4", 3, 2) fails Refusal {
-    verdict: :partial,
+    exit_code: 4,
     reason: "the check was partial, so an exposure may have been missed. "
       + "A full check needs --max-combinations 3",
   }
@@ -189,7 +192,7 @@ test "a partial check is refused, even if its plan would close all that it found
 test "a contradiction is refused, even if only the true counts show it" {
   figures = each("North,<5\nSouth,20\nCounty,30", "North,2\nSouth,3\nCounty,6")
   expect publish_draft(declared + figures + hide, 3, each(0, 1000)) fails Refusal {
-    verdict: :inconsistent,
+    exit_code: 3,
     ..,
   }
 }
@@ -201,9 +204,8 @@ test "a mistake gives its line in the draft" {
 test "the last check refuses tables that are untrue, exposed, or give a count away" {
   rule = "\nmark:,*,5\nhide:,<5,1,4"
   draft = read_draft("{declared}North,2\nSouth,20\nCounty,22{rule}")
-  policy = Policy { min_values: 3, rule: draft.rule }
-  expect is_fit_to_publish("{declared}North,<5\nSouth,*\nCounty,22{rule}", draft, policy, 3)
-  expect not is_fit_to_publish("{declared}North,<5\nSouth,*\nCounty,22{rule}", draft, policy, 2)
+  expect is_fit_to_publish("{declared}North,<5\nSouth,*\nCounty,22{rule}", draft, 3, 3)
+  expect not is_fit_to_publish("{declared}North,<5\nSouth,*\nCounty,22{rule}", draft, 3, 2)
   rest = each(
     "North,<5\nSouth,20\nCounty,22{rule}",
     "North,2\nSouth,*\nCounty,22{rule}",
@@ -217,14 +219,14 @@ test "the last check refuses tables that are untrue, exposed, or give a count aw
     "North,<5\nSouth,*\nCounty,22{rule}\nnest:,area,South,Ash,Birch",
   )
 
-  expect not is_fit_to_publish(declared + rest, draft, policy, 1000)
+  expect not is_fit_to_publish(declared + rest, draft, 3, 1000)
 }
 
 test "a hidden cell that the released tables alone give away is refused" {
   july = "table:,July\nreleased:\narea,count\nSouth,20\nCounty,22"
   draft = each("{declared}North,<5\n{july}", "{declared}South,20\n{july}\nNorth,<5")
   expect published(draft + hide) fails Refusal {
-    verdict: :exposed,
+    exit_code: 1,
     reason: "North would still be exposed. Leave out --publish to see how",
   }
 }
@@ -370,7 +372,7 @@ test "a table may be both kept and released" {
 test "an exposure that only hiding a kept count would close is refused" {
   kept = each("South,20\nCounty,22{hide}", "North,2\nhide:,<5,1,1")
   expect published("{declared}North,<5\ntable:,U\nkeep:\narea,count\n{kept}") fails Refusal {
-    verdict: :exposed,
+    exit_code: 1,
     reason: "North would still be exposed. Leave out --publish to see how",
   }
 }
@@ -380,8 +382,7 @@ test "the last check refuses tables that hide a kept count anywhere" {
   draft = read_draft("{declared}South,20\nCounty,32{other}keep:\narea,count\nSouth,20")
   (here, there, county) = (each("20", "*"), each("20", "*"), each("32", "*"))
   text = "{declared}South,{here}\nCounty,{county}{other}area,count\nSouth,{there}"
-  expect is_fit_to_publish(text, draft, Policy { min_values: 3 }, 3)
-    == (here == "20" and there == "20")
+  expect is_fit_to_publish(text, draft, 3, 3) == (here == "20" and there == "20")
 }
 
 test "a suggestion doesn't use a second mark that fits small counts" {
