@@ -4,18 +4,7 @@ import unicode
 import ./arithmetic { Range }
 import ./nesting { Dimension, Nest, Split }
 import ./release { Mark }
-import ./rows { Row, looks_like_keyword }
-
-pub fn is_digits(text: Str) -> Bool {
-  not text.is_empty() and text.bytes.all(byte => byte.is_digit())
-}
-
-// Returns none unless the text is only digits.
-pub fn read_count(text: Str, row: Row) -> Int? {
-  if not is_digits(text) { return none }
-  count = text.to_int() else fail row.mistake("{text} is too large to be a count")
-  count
-}
+import ./rows { Row, looks_like_keyword, read_count }
 
 // The row names this dimension, and then the split's whole and its parts.
 spec fn says(row: Row, name: Str, split: Split, labels: [Text]) -> Bool {

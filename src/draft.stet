@@ -1,12 +1,10 @@
 // Reads a draft: its declarations, and then each of its tables.
 import unicode
-import ./declarations {
-  HideRule, is_digits, read_count, read_dimensions, read_hide_rule, read_marks,
-}
+import ./declarations { HideRule, read_dimensions, read_hide_rule, read_marks }
 import ./mistake { Mistake }
 import ./nesting { Category, Dimension }
 import ./release { Entry, Figure, Mark, Place, Population, Release, count_in }
-import ./rows { Row, read_rows }
+import ./rows { Row, is_digits, read_count, read_rows }
 
 // The true counts are kept out of the release, so that no deduction about it can use them. They're
 // listed by the position of their entry.
@@ -56,21 +54,51 @@ pub fn Draft.with_true_counts(self) -> Release? {
   revealed
 }
 
-// The rows of one table. `settings` has its for: and columns: rows, and `grid` starts with its
-// headings.
+// The rows of one table.
 type Section {
   title: Text,
   line: Size,
-  is_released: Bool = false,
-  is_kept: Bool = false,
-  settings: List<Row> = [],
-  grid: List<Row> = [],
+  is_released: Bool = false,  // it has a released: row
+  is_kept: Bool = false,      // it has a keep: row
+  settings: List<Row> = [],   // its for: and columns: rows
+  body: List<Row> = [],       // its headings, and then its rows of figures
 }
 
 // Three numbers, in whatever order a spreadsheet writes them.
 fn is_date(text: Str) -> Bool {
   numbers = text.split_in(ascii_set("-/.")).list()
   numbers.size == 3 and numbers.all(number => is_digits(number))
+}
+
+// Adds a row that comes after the table's title.
+fn Section.add(edit self, take row: Row) {
+  keyword = row.keyword else return @body.push(row)
+  if not @body.is_empty() {
+    subject: Text = if keyword is :filter | :columns {
+      "for: and columns: have"
+    } else {
+      "{keyword.label} has"
+    }
+
+    fail row.mistake("{subject} to come before the table's headings")
+  }
+
+  match keyword {
+    :released => {
+      if not row.cells.is_empty() and not (row.cells is [only] and is_date(only)) {
+        fail row.mistake(
+          "released: has to be alone in its row, or have just a date such as 2026-07-15"
+        )
+      }
+
+      @is_released = true
+    }
+    :keep => {
+      if not row.cells.is_empty() { fail row.mistake("keep: has to be alone in its row") }
+      @is_kept = true
+    }
+    else => @settings.push(row)
+  }
 }
 
 fn split_into_sections(take rows: List<Row>) -> List<Section> {
@@ -82,38 +110,9 @@ fn split_into_sections(take rows: List<Row>) -> List<Section> {
         [title] = row.cells else fail row.mistake("table: needs a title, in one cell")
         sections.push(Section { title, line: row.line })
       }
-      some(:released) => {
+      some(:filter) | some(:columns) | some(:released) | some(:keep) | none => {
         edit section = sections.last() else fail row.mistake("expected table: before this row")
-        if not section.grid.is_empty() {
-          fail row.mistake("released: has to come before the table's headings")
-        }
-
-        if not row.cells.is_empty() and not (row.cells is [only] and is_date(only)) {
-          fail row.mistake(
-            "released: has to be alone in its row, or have just a date such as 2026-07-15"
-          )
-        }
-
-        section.is_released = true
-      }
-      some(:keep) => {
-        edit section = sections.last() else fail row.mistake("expected table: before this row")
-        if not section.grid.is_empty() {
-          fail row.mistake("keep: has to come before the table's headings")
-        }
-
-        if not row.cells.is_empty() { fail row.mistake("keep: has to be alone in its row") }
-        section.is_kept = true
-      }
-      some(:filter) | some(:columns) | none => {
-        edit section = sections.last() else fail row.mistake("expected table: before this row")
-        if row.keyword is none {
-          section.grid.push(row)
-        } else if section.grid.is_empty() {
-          section.settings.push(row)
-        } else {
-          fail row.mistake("for: and columns: have to come before the table's headings")
-        }
+        section.add(row)
       }
     }
   }
@@ -208,13 +207,13 @@ fn read_figure(text: Str, marks: [Mark], row: Row) -> (Figure, Int?) {
 }
 
 fn Draft.add_table(edit self, section: Section) {
-  if section.grid.size < 2 {
+  if section.body.size < 2 {
     fail Mistake { line: section.line, message: "this table needs headings and a row of figures" }
   }
 
-  layout = read_layout(section.settings, section.grid[0], @release.dimensions)
-  width = section.grid[0].cells.size
-  for row in section.grid[1..] {
+  layout = read_layout(section.settings, section.body[0], @release.dimensions)
+  width = section.body[0].cells.size
+  for row in section.body[1..] {
     if row.cells.size != width {
       fail row.mistake("expected {width.with_noun("cell", "cells")}, but found {row.cells.size}")
     }
@@ -240,24 +239,25 @@ fn Draft.add_table(edit self, section: Section) {
   }
 }
 
+// The entry's count, if it's a small one that the public doesn't have yet.
+spec fn count_to_hide(entry: Entry, release: Release, rule: HideRule) -> Int? {
+  :published(count) = entry.figure else return none
+  if rule.small.has(count) and not release.has_made_public(entry.place) { count } else { none }
+}
+
 // Reads each small count as the rule's mark, with the count in brackets, unless it's public
 // already. Fails if such a count is kept, since it could neither be hidden nor go out as a number.
 fn Draft.hide_small_counts(edit self, rule: HideRule) {
   proved require @release.marks.has(rule.mark) and rule.small.is_inside(rule.mark.range)
 
   claim fails == any entry in old @release.entries {
-    entry.is_kept
-      and entry.figure is :published(count)
-      and rule.small.has(count)
-      and not (old @release).has_made_public(entry.place)
+    entry.is_kept and count_to_hide(entry, old @release, rule) is not none
   }
 
   // Just those counts are hidden, and each becomes its entry's true count.
   claim @release.entries.size == old @release.entries.size
   claim fails or every index, entry in old @release.entries {
-    if entry.figure is :published(count)
-        and rule.small.has(count)
-        and not (old @release).has_made_public(entry.place) {
+    if count_to_hide(entry, old @release, rule) is some(count) {
       @release.entries[index] == Entry { ..entry, figure: :hidden(rule.mark) }
         and @true_counts.get(index) == count
     } else {
@@ -276,10 +276,7 @@ fn Draft.hide_small_counts(edit self, rule: HideRule) {
   prove every place: Place { public.has(place) == @release.has_made_public(place) }
   for index in 0..@release.entries.size {
     invariant every at, entry in old @release.entries {
-      if at < index
-          and entry.figure is :published(count)
-          and rule.small.has(count)
-          and not public.has(entry.place) {
+      if at < index and count_to_hide(entry, old @release, rule) is some(count) {
         @release.entries[at] == Entry { ..entry, figure: :hidden(rule.mark) }
           and @true_counts.get(at) == count
       } else {

@@ -1,4 +1,5 @@
 // Splits a draft's CSV into rows, tidies away what a spreadsheet adds, and writes rows out again.
+// It also says which cells are numbers, and which are keywords.
 import csv
 import printf
 import unicode
@@ -23,6 +24,17 @@ pub data Row { line: Size, keyword: Keyword?, cells: List<Text>, garbled: Text? 
 pub fn Row.mistake(self, take message: Text) -> Mistake { Mistake { line: @line, message } }
 
 pub fn looks_like_keyword(cell: Str) -> Bool { cell.ends_with(":") }
+
+pub fn is_digits(text: Str) -> Bool {
+  not text.is_empty() and text.bytes.all(byte => byte.is_digit())
+}
+
+// Returns none unless the text is only digits.
+pub fn read_count(text: Str, row: Row) -> Int? {
+  if not is_digits(text) { return none }
+  count = text.to_int() else fail row.mistake("{text} is too large to be a count")
+  count
+}
 
 fn tidy_row(line: Size, raw: [Text]) -> Row {
   var cells = List<Text>(), garbled: Text? = none
