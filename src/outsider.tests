@@ -8,7 +8,7 @@ import ./publish { Refusal, publish_draft }
 import ./samples { narrowed_slowly }
 import ./worlds {
   Printed, Total, World, random_world, random_world_with_keep, random_world_with_rule, sparse_world,
-  words_of,
+  words_of, world_with_or_without_hide, world_with_or_without_hide_and_keep,
 }
 
 // Checks the draft with every combination of categories or with as few as may be, and closes up the
@@ -103,47 +103,12 @@ fn World.expected_ranges(self) -> Map<Text, Range> {
   expected
 }
 
-// Tries a random release both as it is and with a hide: row.
-fn either_world(seed: u64) -> World {
-  if each(false, true) { random_world_with_rule(seed) } else { random_world(seed) }
-}
-
-// The same, and each of those with keep: rows too.
-fn any_world(seed: u64) -> World {
-  if each(false, true) {
-    random_world_with_keep(seed, each(false, true))
-  } else {
-    either_world(seed)
-  }
-}
-
 fn cell_of(cells: Map<Text, Size>, name: Str) -> Size { cells.get(name) else panic("no such cell") }
 
 fn World.has_room(self, range: Range) -> Bool { range.has(range.low + @min_values - 1) }
 
-test "each hidden cell gets a range that holds its true count, and no promise" (seed: u64) {
-  world = random_world(seed)
-  expected = world.expected_ranges()
-  for is_full in [false, true] {
-    report = world.report(is_full)
-    ranges = world.ranges_in(report)
-    expect ranges.size == expected.size
-    if is_full { expect ranges == expected }
-    for name, range in ranges {
-      expect range.has(world.count(name))
-      expect report.contains("EXPOSED: {name} is") == not world.has_room(range)
-    }
-
-    exposed = exposed_in(report).size
-    expect ranges.is_empty()
-      or report.starts_with("{exposed.with_commas()} of {ranges.size.with_commas()} hidden cell")
-    expect ranges.is_empty() or report.contains("fewer than {world.min_values} possible")
-    expect not report.lower_ascii().contains("safe") and report.contains("not a guarantee")
-  }
-}
-
-// Checks what the report on a draft with a hide: row says, and returns its unlisted exposures.
-fn World.check_unlisted(self, is_full: Bool) -> Set<Text> {
+// Checks a report's ranges, exposures and summary, and returns the exposures that no table lists.
+fn World.check_findings(self, is_full: Bool) -> Set<Text> {
   report = @report(is_full)
   ranges = @ranges_in(report)
   if is_full { expect ranges == @expected_ranges() }
@@ -157,24 +122,41 @@ fn World.check_unlisted(self, is_full: Bool) -> Set<Text> {
   unlisted = exposed_in(report, "Listed in no table.")
   expect exposed_in(report).keys() == exposed.keys() + unlisted.keys()
   expect Set.of(ranges.keys()) == hidden.union(unlisted) and Set.of(@unlisted()).has_all(unlisted)
-  expect report.starts_with("{exposed.size} of {hidden.size} hidden cell")
-  expect report.lines()[1] == "Exposed small counts that no table lists: {unlisted.size}"
+  if @small is none {
+    expect unlisted.is_empty()
+  } else {
+    expect report.lines()[1] == "Exposed small counts that no table lists: {unlisted.size}"
+  }
+
+  if @small is not none or not hidden.is_empty() {
+    expect report.starts_with(
+      "{exposed.size.with_commas()} of {hidden.size.with_commas()} hidden cell"
+    )
+    expect report.contains("fewer than {@min_values} possible")
+  }
+
+  expect not report.lower_ascii().contains("safe") and report.contains("not a guarantee")
   unlisted
 }
 
+test "each hidden cell gets a range that holds its true count, and no promise" (seed: u64) {
+  world = random_world(seed)
+  for is_full in [false, true] { _ = world.check_findings(is_full) }
+}
+
 test "with a hide: row, just the right unlisted counts are exposed" (seed: u64, is_full: Bool) {
-  _ = random_world_with_rule(seed).check_unlisted(is_full)
+  _ = random_world_with_rule(seed).check_findings(is_full)
 }
 
 // The seeds are fixed so that these can be counted.
 test "random releases have both new leaks and old ones" {
   var new_leaks = 0, old_leaks = 0
   for seed in 0..200 {
-    var world = random_world_with_rule(u64(seed))
-    reported = world.check_unlisted(is_full: true)
-    world.lines.retain(line => line.cells.first() != "released:")
+    world = random_world_with_rule(u64(seed))
+    reported = world.check_findings(is_full: true)
+    unexcused = world.without_rows("released:").exposed()
     if not reported.is_empty() { new_leaks += 1 }
-    if world.exposed().any(name => world.unlisted().has(name) and not reported.has(name)) {
+    if unexcused.any(name => world.unlisted().has(name) and not reported.has(name)) {
       old_leaks += 1
     }
   }
@@ -346,7 +328,7 @@ fn World.follow_steps(self, report: Str) {
 }
 
 test "the steps can be followed from the published tables alone" (seed: u64, is_full: Bool) {
-  world = either_world(seed)
+  world = world_with_or_without_hide(seed)
   world.follow_steps(world.report(is_full))
 }
 
@@ -408,7 +390,7 @@ fn exposed_in(report: Str, saying: Str = "") -> Set<Text> {
 }
 
 test "following the suggestions closes the exposures that it should" (seed: u64, is_full: Bool) {
-  var world = any_world(seed)
+  var world = world_with_or_without_hide_and_keep(seed)
   before = world.report(is_full)
   expect before.count("EXPOSED") == before.count("Worth hiding") + before.count("No further hiding")
   world.follow(before)
@@ -480,7 +462,7 @@ fn World.exposed(self) -> Set<Text> {
 
 // Suggesting nothing would keep every other promise about suggestions.
 test "an exposure gets no suggestion only if hiding everything would leave it" (seed: u64) {
-  world = any_world(seed)
+  world = world_with_or_without_hide_and_keep(seed)
   report = world.report(is_full: true)
   exposed = exposed_in(report)
 
@@ -530,10 +512,13 @@ fn World.check_length_of_plan(self) {
   expect before - followed.published().size <= 5 * (before - plain.published().size)
 }
 
+// The shapes of the sparse worlds in which a search may run away.
+const shapes: List<List<Int>> = [[9, 6], [8, 6, 3], [3, 3, 3, 3]]
+
 // Hiding everything would keep every other promise about suggestions.
 test "a plan is at most five times as long as a plain one that works" (seed: u64, pick: u8) {
-  shapes: List<List<Int>> = [[9, 6], [8, 6, 3], [3, 3, 3, 3], [5, 4, 3, 2]]
-  world = if shapes.get(pick % 5) is some(shape) {
+  more_shapes = shapes + [[5, 4, 3, 2]]
+  world = if more_shapes.get(pick % 5) is some(shape) {
     sparse_world(seed, shape)
   } else {
     random_world(seed)
@@ -543,7 +528,6 @@ test "a plan is at most five times as long as a plain one that works" (seed: u64
 }
 
 test "that bound holds where the exposures are in no table" (seed: u64, pick: u8) {
-  shapes: List<List<Int>> = [[9, 6], [8, 6, 3], [3, 3, 3, 3]]
   shape = shapes.get(pick % 4) else return random_world_with_rule(seed).check_length_of_plan()
   var world = sparse_world(seed, shape), rng = random.new(seed)
   world.leave_out_small_counts(edit rng)
@@ -552,7 +536,6 @@ test "that bound holds where the exposures are in no table" (seed: u64, pick: u8
 }
 
 test "that bound holds where counts that the plan wanted are kept" (seed: u64, pick: u8) {
-  shapes: List<List<Int>> = [[9, 6], [8, 6, 3], [3, 3, 3, 3]]
   var world = if shapes.get(pick % 5) is some(shape) {
     sparse_world(seed, shape)
   } else {
@@ -567,15 +550,6 @@ test "that bound holds where counts that the plan wanted are kept" (seed: u64, p
   world.check_length_of_plan()
 }
 
-fn World.without_keep_rows(self) -> World {
-  var world = copy self
-  for edit line in world.lines {
-    if line.cells.first() == "keep:" { line.cells = [] }
-  }
-
-  world
-}
-
 // Returns a report's lines, apart from the suggestions and the plan.
 fn findings_in(report: Str) -> List<Text> {
   paragraphs = report.split_text("\n\n").filter(text => not text.starts_with("Suggested:"))
@@ -586,7 +560,7 @@ fn findings_in(report: Str) -> List<Text> {
 test "keep: changes nothing in a report but its suggestions" (seed: u64, is_full: Bool) {
   world = random_world_with_keep(seed, has_rule: each(false, true))
   expect findings_in(world.report(is_full))
-    == findings_in(world.without_keep_rows().report(is_full))
+    == findings_in(world.without_rows("keep:").report(is_full))
 }
 
 // The seeds are fixed so that these can be counted.
@@ -594,7 +568,8 @@ test "random releases keep counts that the plan would have hidden" {
   var planned_around = 0, left_exposed = 0
   for seed in 0..500 {
     world = random_world_with_keep(u64(seed), has_rule: seed % 2 == 0)
-    (report, free) = (world.report(is_full: true), world.without_keep_rows().report(is_full: true))
+    (report, free) =
+      (world.report(is_full: true), world.without_rows("keep:").report(is_full: true))
     if not world.kept().any(name => free.contains("Worth hiding: {name} (")) { continue }
     if report.contains("No further hiding") { left_exposed += 1 } else { planned_around += 1 }
   }
@@ -620,18 +595,13 @@ test "a draft is refused just if it keeps a small count that isn't public" (seed
 
 test "released tables are checked as any others are" (seed: u64, is_full: Bool) {
   world = random_world(seed)
-  var unreleased = copy world
-  for edit line in unreleased.lines {
-    if line.cells.first() == "released:" { line.cells = [] }
-  }
-
-  (report, plain) = (world.report(is_full), unreleased.report(is_full))
+  (report, plain) = (world.report(is_full), world.without_rows("released:").report(is_full))
   expect world.ranges_in(report) == world.ranges_in(plain)
     and exposed_in(report) == exposed_in(plain)
 }
 
 test "the true counts make no difference to the report" (seed: u64, is_full: Bool) {
-  world = either_world(seed)
+  world = world_with_or_without_hide(seed)
   expect world.check(is_full, with_true_counts: true) == world.check(is_full)
 }
 
@@ -661,7 +631,7 @@ test "--publish prints what following the report would give, or says why not" (
   seed: u64,
   with_true_counts: Bool,
 ) {
-  world = any_world(seed)
+  world = world_with_or_without_hide_and_keep(seed)
   is_full = each(true, false)
   draft = world.draft(with_true_counts)
   limit = if is_full { world.counts.size } else { 0 }

@@ -185,15 +185,16 @@ pub fn sparse_world(seed: u64, shape: [Int]) -> World {
   }
 
   names = counts.keys()
-  world.add_small_counts_hidden(names, is_released: false)
+  world.add_list_hiding_small_counts(names, is_released: false)
   if rng.below(3) == 0 {
-    world.add_small_counts_hidden([names[rng.below(names.size)]], is_released: true)
+    world.add_list_hiding_small_counts([names[rng.below(names.size)]], is_released: true)
   }
 
   world
 }
 
-fn World.add_small_counts_hidden(edit self, names: [Text], is_released: Bool) {
+// Adds a table with a row for each of these cells, in which counts from 1 to 4 are <5.
+fn World.add_list_hiding_small_counts(edit self, names: [Text], is_released: Bool) {
   @add_line(["table:", "List"])
   if is_released { @add_line(["released:"]) }
   @add_line(@axes.map(each_axis => each_axis.name) + ["count"])
@@ -290,6 +291,30 @@ pub fn random_world_with_keep(seed: u64, has_rule: Bool) -> World {
   world.add_keep_rows(edit rng)
   for at in world.lines_of_tables_with("keep:") {
     for edit printed in world.lines[at].printed { printed.is_hidden_by_rule = false }
+  }
+
+  world
+}
+
+// The test that calls this runs twice: on a random world, and on that world with a hide: row.
+pub fn world_with_or_without_hide(seed: u64) -> World {
+  if each(false, true) { random_world_with_rule(seed) } else { random_world(seed) }
+}
+
+// The same, and on each of those with keep: rows too.
+pub fn world_with_or_without_hide_and_keep(seed: u64) -> World {
+  if each(false, true) {
+    random_world_with_keep(seed, each(false, true))
+  } else {
+    world_with_or_without_hide(seed)
+  }
+}
+
+// Blanks the rows with this keyword, so that the others keep their line numbers.
+pub fn World.without_rows(self, keyword: Str) -> World {
+  var world = copy self
+  for edit line in world.lines {
+    if line.cells.first() == keyword { line.cells = [] }
   }
 
   world
