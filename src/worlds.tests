@@ -440,6 +440,8 @@ fn World.add_table(edit self, edit rng: random.Rng) {
 
 pub fn World.count(self, name: Str) -> Int { @counts.get(name) else panic("no such cell") }
 
+pub fn World.has_room(self, range: Range) -> Bool { range.has(range.low + @min_values - 1) }
+
 // The count of the cell named `whole` is the total of those named by `parts`.
 pub data Total { whole: Text, parts: List<Text> }
 
