@@ -1,7 +1,5 @@
+import ./fixtures { area_table }
 import ./mistake { Mistake }
-
-// A table's first figure is on line 5.
-const declared = "nest:,area,County,North,South\nmark:,<5,1,4\ntable:,Cases\narea,count\n"
 
 fn last_line_of_contradiction(draft: Str) -> Text {
   checked = check_draft(draft, 3, 1000)
@@ -10,16 +8,16 @@ fn last_line_of_contradiction(draft: Str) -> Text {
 }
 
 test "a published total can be too high or too low" {
-  expect last_line_of_contradiction(declared + "North,10\nSouth,20\nCounty,31")
+  expect last_line_of_contradiction(area_table + "North,10\nSouth,20\nCounty,31")
     == "So it is at least 31 (published on line 7) and at most 30 (step 1)."
-  expect last_line_of_contradiction(declared + "North,10\nSouth,20\nCounty,29")
+  expect last_line_of_contradiction(area_table + "North,10\nSouth,20\nCounty,29")
     == "So it is at least 30 (step 1) and at most 29 (published on line 7)."
 }
 
 test "two entries for one count can disagree" {
-  expect last_line_of_contradiction(declared + "North,10\nNorth,11")
+  expect last_line_of_contradiction(area_table + "North,10\nNorth,11")
     == "So it is at least 11 (published on line 6) and at most 10 (published on line 5)."
-  expect last_line_of_contradiction(declared + "North,<5\nNorth,0")
+  expect last_line_of_contradiction(area_table + "North,<5\nNorth,0")
     == "So it is at least 1 (marked <5 on line 5) and at most 0 (published on line 6)."
   expect last_line_of_contradiction("table:,T\ncount\n1\n2")
     == "So it is at least 2 (published on line 4) and at most 1 (published on line 3)."
@@ -31,23 +29,23 @@ test "two splits that differ by one, around a count that nothing limits" {
 }
 
 test "a draft with nothing hidden says so" {
-  checked = check_draft(declared + "North,10", 3, 1000)
+  checked = check_draft(area_table + "North,10", 3, 1000)
   expect checked.verdict == :none_found and checked.report.starts_with("The draft has no hidden")
 }
 
 test "true counts that add up don't change the report" {
-  expect check_draft(declared + "North,<5 [2]\nSouth,<5 [4]\nCounty,6", 3, 1000)
-    == check_draft(declared + "North,<5\nSouth,<5\nCounty,6", 3, 1000)
+  expect check_draft(area_table + "North,<5 [2]\nSouth,<5 [4]\nCounty,6", 3, 1000)
+    == check_draft(area_table + "North,<5\nSouth,<5\nCounty,6", 3, 1000)
 }
 
 test "true counts that don't add up are a contradiction" {
-  expect last_line_of_contradiction(declared + "North,<5 [2]\nSouth,<5 [3]\nCounty,6")
+  expect last_line_of_contradiction(area_table + "North,<5 [2]\nSouth,<5 [3]\nCounty,6")
     == report.true_counts_used.trim()
 }
 
 test "small counts that a hide: row hides still have to add up" {
   figures = each("North,2\nSouth,3\nCounty,6", "North,2\nNorth,3")
-  expect last_line_of_contradiction("{declared}{figures}\nhide:,<5,1,4")
+  expect last_line_of_contradiction("{area_table}{figures}\nhide:,<5,1,4")
     == report.true_counts_used.trim()
 }
 
@@ -58,8 +56,8 @@ test "an exposure that hiding can't close says so, and has no plan" {
 }
 
 test "a partial check still exits with 1 for an exposure, and with 3 for a contradiction" {
-  expect check_draft(declared + "North,<5\nSouth,20\nCounty,23", 3, 2).verdict.exit_code == 1
-  expect check_draft(declared + "North,<5\nSouth,20\nCounty,30", 3, 2).verdict.exit_code == 3
+  expect check_draft(area_table + "North,<5\nSouth,20\nCounty,23", 3, 2).verdict.exit_code == 1
+  expect check_draft(area_table + "North,<5\nSouth,20\nCounty,30", 3, 2).verdict.exit_code == 3
 }
 
 // Checks a draft with 2 to the power of `dimensions` combinations, and returns the warning's end.
@@ -146,7 +144,7 @@ test "a released count isn't suggested where a new table prints it too" {
 
 test "a count that a released table hid can be exposed by a new one, and hidden there" {
   bulletin = "table:,July bulletin\nreleased:\narea,count\nNorth,<5 [3]"
-  checked = check_draft(declared + "North,3\n" + bulletin, 3, 1000)
+  checked = check_draft(area_table + "North,3\n" + bulletin, 3, 1000)
   expect checked.report.contains(`Hidden as <5 on line 9, in "July bulletin".`)
   expect checked.report.contains("Worth hiding: North (change 3 to <5 on line 5).")
 }
@@ -289,9 +287,7 @@ test "a small count that no table lists is reported after the hidden cells, and 
       The mark * is new, and means at least 5. Declare it with the row  mark:,*,5
       After that, this check finds no exposure.
 
-      This is not a guarantee of privacy. The check adds and subtracts ranges, one total at a time.
-      Stronger methods, other releases or local knowledge may still narrow the hidden counts.
-
+      {report.caution}
       """,
   }
 }
@@ -324,16 +320,14 @@ test "a count that the released tables gave away by themselves isn't reported" {
       Exposed small counts that no table lists: 0
       Cells are named by area / period.
 
-      This is not a guarantee of privacy. The check adds and subtracts ranges, one total at a time.
-      Stronger methods, other releases or local knowledge may still narrow the hidden counts.
-
+      {report.caution}
       """,
   }
 }
 
 // North is in no table. Returns the report's EXPOSED lines.
 fn exposures_of_north(rest: Str) -> List<Text> {
-  checked = check_draft("{declared}County,23\n{rest}", 3, 1000)
+  checked = check_draft("{area_table}County,23\n{rest}", 3, 1000)
   lines = checked.report.lines().filter(line => line.starts_with("EXPOSED: North"))
   lines.map(line => "{line}")
 }
@@ -354,8 +348,8 @@ test "an old leak is exposed if a new table narrows it further, whatever was in 
 }
 
 test "a kept count isn't suggested, in any table that gives it" {
-  draft =
-    "{declared}North,<5 [2]\nSouth,30\nCounty,32\ntable:,The outbreak\nkeep:\narea,count\nSouth,30"
+  draft = "{area_table}North,<5 [2]\nSouth,30\nCounty,32\n"
+    + "table:,The outbreak\nkeep:\narea,count\nSouth,30"
   expect check_draft(draft, 3, 1000) == Checked {
     verdict: :exposed,
     report: """
@@ -410,7 +404,7 @@ test "a mark in a keep: table stays a mark" {
 }
 
 test "a mark in a keep: table keeps nothing" {
-  checked = check_draft("{declared}North,3\ntable:,U\nkeep:\narea,count\nNorth,<5 [3]", 3, 1000)
+  checked = check_draft("{area_table}North,3\ntable:,U\nkeep:\narea,count\nNorth,<5 [3]", 3, 1000)
   expect checked.report.contains("Worth hiding: North (change 3 to <5 on line 5).")
 }
 

@@ -1,8 +1,6 @@
 // These tests run the real main on a simulated machine.
 import server/scenarios { CommandResult, run_command }
-
-// A table's first figure is on line 5.
-const declared = "nest:,area,County,North,South\nmark:,<5,1,4\ntable:,Cases\narea,count\n"
+import ./fixtures { area_table }
 
 fn run(arguments: Str, draft: [u8]) -> CommandResult {
   var outcome = CommandResult {}
@@ -13,8 +11,9 @@ fn run(arguments: Str, draft: [u8]) -> CommandResult {
   outcome
 }
 
+// This one spells out the closing caution, which the others name.
 test "an exposure is reported with its steps, and exits with 1" with scenarios {
-  outcome = run(each("draft.csv", "-"), declared + "North,<5\nSouth,20\nCounty,23")
+  outcome = run(each("draft.csv", "-"), area_table + "North,<5\nSouth,20\nCounty,23")
   expect outcome.exit_code == 1 and outcome.stderr == ""
   expect outcome.stdout == """
     1 of 1 hidden cell was narrowed to fewer than 3 possible values.
@@ -41,7 +40,7 @@ test "an exposure is reported with its steps, and exits with 1" with scenarios {
 }
 
 test "survivors get their ranges and no promise, and exit with 0" with scenarios {
-  expect run("draft.csv", declared + "North,<5\nSouth,<5\nCounty,6") == CommandResult {
+  expect run("draft.csv", area_table + "North,<5\nSouth,<5\nCounty,6") == CommandResult {
     stdout: """
       0 of 2 hidden cells were narrowed to fewer than 3 possible values.
       Cells are named by area.
@@ -50,15 +49,13 @@ test "survivors get their ranges and no promise, and exit with 0" with scenarios
         North  2 to 4
         South  2 to 4
 
-      This is not a guarantee of privacy. The check adds and subtracts ranges, one total at a time.
-      Stronger methods, other releases or local knowledge may still narrow the hidden counts.
-
+      {report.caution}
       """,
   }
 }
 
 test "the options" with scenarios {
-  draft = declared + "North,<5\nSouth,<5\nCounty,6"
+  draft = area_table + "North,<5\nSouth,<5\nCounty,6"
   match each(0..6) {
     0 => expect run("draft.csv --min-values 4", draft).exit_code == 1
     1 => expect run("draft.csv --min-values 1", draft).exit_code == 2
@@ -70,7 +67,7 @@ test "the options" with scenarios {
 }
 
 test "--min-values sets how many values have to remain" with scenarios {
-  expect run("--min-values 4 -", declared + "North,<5\nSouth,<5\nCounty,6\n") == CommandResult {
+  expect run("--min-values 4 -", area_table + "North,<5\nSouth,<5\nCounty,6\n") == CommandResult {
     exit_code: 1,
     stdout: """
       2 of 2 hidden cells were narrowed to fewer than 4 possible values.
@@ -105,7 +102,7 @@ test "--min-values sets how many values have to remain" with scenarios {
 }
 
 test "a partial check that finds nothing exits with 4, and says what would do" with scenarios {
-  draft = declared + "North,<5\nSouth,<5\nCounty,5"
+  draft = area_table + "North,<5\nSouth,<5\nCounty,5"
   findings = """
     0 of 2 hidden cells were narrowed to fewer than 3 possible values.
     Cells are named by area.
@@ -121,21 +118,16 @@ test "a partial check that finds nothing exits with 4, and says what would do" w
     A full check needs --max-combinations 3.
 
     """
-  caution = """
-    This is not a guarantee of privacy. The check adds and subtracts ranges, one total at a time.
-    Stronger methods, other releases or local knowledge may still narrow the hidden counts.
-
-    """
   (limit, expected) = each(
-    (2, CommandResult { exit_code: 4, stdout: "{findings}\n{warning}\n{caution}" }),
-    (3, CommandResult { exit_code: 0, stdout: "{findings}\n{caution}" }),
+    (2, CommandResult { exit_code: 4, stdout: "{findings}\n{warning}\n{report.caution}" }),
+    (3, CommandResult { exit_code: 0, stdout: "{findings}\n{report.caution}" }),
   )
 
   expect run("--max-combinations {limit} draft.csv", draft) == expected
 }
 
 test "a wrong total is shown in place of any ranges, and exits with 3" with scenarios {
-  expect run("draft.csv", declared + "North,<5\nSouth,20\nCounty,30") == CommandResult {
+  expect run("draft.csv", area_table + "North,<5\nSouth,20\nCounty,30") == CommandResult {
     exit_code: 3,
     stdout: """
       The tables contradict each other or their nesting, so no ranges can be given.
@@ -184,10 +176,10 @@ test "a draft that can't be checked exits with 2" with scenarios {
   cases: List<(Text, List<u8>, Text)> = [
     ("gone.csv", [], "no such file or folder"),
     ("draft.csv", [0xff], `it isn't UTF-8. Save it as "CSV UTF-8"`),
-    ("draft.csv", concat([declared, "East,1"]), `line 5: no nest: of area has "East"`),
+    ("draft.csv", concat([area_table, "East,1"]), `line 5: no nest: of area has "East"`),
     (
       "draft.csv",
-      concat([declared, "North,{Int.max_value()}\nSouth,1"]),
+      concat([area_table, "North,{Int.max_value()}\nSouth,1"]),
       "its counts are too large to add up",
     ),
   ]
@@ -198,7 +190,7 @@ test "a draft that can't be checked exits with 2" with scenarios {
 }
 
 test "--publish prints the tables, and the caution on standard error" with scenarios {
-  draft = declared + "North,3\nSouth,20\nCounty,23\nhide:,<5,1,4"
+  draft = area_table + "North,3\nSouth,20\nCounty,23\nhide:,<5,1,4"
   expect run(each("--publish draft.csv", "- --publish"), draft) == CommandResult {
     stdout: """
       nest:,area,County,North,South
@@ -212,11 +204,7 @@ test "--publish prints the tables, and the caution on standard error" with scena
       County,23
 
       """,
-    stderr: """
-      This is not a guarantee of privacy. The check adds and subtracts ranges, one total at a time.
-      Stronger methods, other releases or local knowledge may still narrow the hidden counts.
-
-      """,
+    stderr: report.caution,
   }
 }
 
@@ -252,7 +240,7 @@ test "a draft that --publish refuses gets one line, and no tables" with scenario
   ]
 
   (options, figures, exit_code, message) = cases[each(0..5)]
-  expect run("--publish {options} draft.csv", declared + figures)
+  expect run("--publish {options} draft.csv", area_table + figures)
     == CommandResult { exit_code, stderr: "hidden-counts: draft.csv: {message}\n" }
 }
 
@@ -286,7 +274,7 @@ test "a keep: row that's wrong, or would publish a small count, exits with 2" wi
 }
 
 test "--publish needs a hide: row, and the report doesn't" with scenarios {
-  draft = declared + "North,3\nSouth,20\nCounty,23"
+  draft = area_table + "North,3\nSouth,20\nCounty,23"
   expect run("--publish draft.csv", draft) == CommandResult {
     exit_code: 2,
     stderr: "hidden-counts: draft.csv: hide: is missing, and --publish needs that row to tell "
@@ -307,7 +295,7 @@ test "released:,no is refused, and not taken as released" with scenarios {
 }
 
 test "a released: row among the figures is refused for its place, and not its word" with scenarios {
-  expect run("draft.csv", declared + "North,12\nreleased:,no\nSouth,30\n") == CommandResult {
+  expect run("draft.csv", area_table + "North,12\nreleased:,no\nSouth,30\n") == CommandResult {
     exit_code: 2,
     stderr: "hidden-counts: draft.csv: line 6: released: has to come before the table's headings\n",
   }

@@ -1,9 +1,7 @@
 import csv
 import random
+import ./fixtures { area_table }
 import ./mistake { Mistake }
-
-// A table's first figure is on line 5.
-const declared = "nest:,area,County,North,South\nmark:,<5,1,4\ntable:,Cases\narea,count\n"
 
 const hide = "\nhide:,<5,1,4"
 
@@ -145,18 +143,18 @@ test "a missing hide: row is refused before a contradiction, an exposure or a pa
     "North,<5\nSouth,<5\nCounty,2",
   )
 
-  expect publish_draft(declared + figures, 3, each(0, 1000)) fails Refusal {
+  expect publish_draft(area_table + figures, 3, each(0, 1000)) fails Refusal {
     exit_code: 2,
     reason: "hide: is missing, and --publish needs that row to tell which counts are small",
   }
 }
 
 test "a mistake that has a line comes before a missing hide: row" {
-  expect published(declared + "North,2\nEast,20") fails Mistake { line: 6, .. }
+  expect published(area_table + "North,2\nEast,20") fails Mistake { line: 6, .. }
 }
 
 test "the plan is applied where the small counts are hidden already" {
-  expect published(declared + "North,<5 [2]\nSouth,20\nCounty,22" + hide)
+  expect published(area_table + "North,<5 [2]\nSouth,20\nCounty,22" + hide)
     .ends_with("North,<5\nSouth,*\nCounty,22\n")
 }
 
@@ -182,7 +180,7 @@ test "the first exposure that would remain is named, even if the check was parti
 
 test "a partial check is refused, even if its plan would close all that it found" {
   figures = each("North,2\nSouth,30", "North,2\nSouth,30\nCounty,32")
-  expect publish_draft("{declared}{figures}\nhide:,<5,1,4", 3, 2) fails Refusal {
+  expect publish_draft("{area_table}{figures}\nhide:,<5,1,4", 3, 2) fails Refusal {
     exit_code: 4,
     reason: "the check was partial, so an exposure may have been missed. "
       + "A full check needs --max-combinations 3",
@@ -191,21 +189,21 @@ test "a partial check is refused, even if its plan would close all that it found
 
 test "a contradiction is refused, even if only the true counts show it" {
   figures = each("North,<5\nSouth,20\nCounty,30", "North,2\nSouth,3\nCounty,6")
-  expect publish_draft(declared + figures + hide, 3, each(0, 1000)) fails Refusal {
+  expect publish_draft(area_table + figures + hide, 3, each(0, 1000)) fails Refusal {
     exit_code: 3,
     ..,
   }
 }
 
 test "a mistake gives its line in the draft" {
-  expect published("note:\n\n{declared}North,2\nhide:,<5,1,5") fails Mistake { line: 8, .. }
+  expect published("note:\n\n{area_table}North,2\nhide:,<5,1,5") fails Mistake { line: 8, .. }
 }
 
 test "the last check refuses tables that are untrue, exposed, or give a count away" {
   rule = "\nmark:,*,5\nhide:,<5,1,4"
-  draft = read_draft("{declared}North,2\nSouth,20\nCounty,22{rule}")
-  expect is_fit_to_publish("{declared}North,<5\nSouth,*\nCounty,22{rule}", draft, 3, 3)
-  expect not is_fit_to_publish("{declared}North,<5\nSouth,*\nCounty,22{rule}", draft, 3, 2)
+  draft = read_draft("{area_table}North,2\nSouth,20\nCounty,22{rule}")
+  expect is_fit_to_publish("{area_table}North,<5\nSouth,*\nCounty,22{rule}", draft, 3, 3)
+  expect not is_fit_to_publish("{area_table}North,<5\nSouth,*\nCounty,22{rule}", draft, 3, 2)
   rest = each(
     "North,<5\nSouth,20\nCounty,22{rule}",
     "North,2\nSouth,*\nCounty,22{rule}",
@@ -219,12 +217,12 @@ test "the last check refuses tables that are untrue, exposed, or give a count aw
     "North,<5\nSouth,*\nCounty,22{rule}\nnest:,area,South,Ash,Birch",
   )
 
-  expect not is_fit_to_publish(declared + rest, draft, 3, 1000)
+  expect not is_fit_to_publish(area_table + rest, draft, 3, 1000)
 }
 
 test "a hidden cell that the released tables alone give away is refused" {
   july = "table:,July\nreleased:\narea,count\nSouth,20\nCounty,22"
-  draft = each("{declared}North,<5\n{july}", "{declared}South,20\n{july}\nNorth,<5")
+  draft = each("{area_table}North,<5\n{july}", "{area_table}South,20\n{july}\nNorth,<5")
   expect published(draft + hide) fails Refusal {
     exit_code: 1,
     reason: "North would still be exposed. Leave out --publish to see how",
@@ -241,7 +239,7 @@ test "a band is hidden if it and a released one would give away the ages between
 
 test "a keep: row is left out, and its table stays in its place" {
   outbreak = "table:,Outbreak\nKeep:,,\narea,count\nSouth,030\n"
-  expect published("{outbreak}{declared}North,<5{hide}") == """
+  expect published("{outbreak}{area_table}North,<5{hide}") == """
     table:,Outbreak
     area,count
     South,030
@@ -371,7 +369,7 @@ test "a table may be both kept and released" {
 
 test "an exposure that only hiding a kept count would close is refused" {
   kept = each("South,20\nCounty,22{hide}", "North,2\nhide:,<5,1,1")
-  expect published("{declared}North,<5\ntable:,U\nkeep:\narea,count\n{kept}") fails Refusal {
+  expect published("{area_table}North,<5\ntable:,U\nkeep:\narea,count\n{kept}") fails Refusal {
     exit_code: 1,
     reason: "North would still be exposed. Leave out --publish to see how",
   }
@@ -379,9 +377,9 @@ test "an exposure that only hiding a kept count would close is refused" {
 
 test "the last check refuses tables that hide a kept count anywhere" {
   other = "\nmark:,*,5\ntable:,U\n"
-  draft = read_draft("{declared}South,20\nCounty,32{other}keep:\narea,count\nSouth,20")
+  draft = read_draft("{area_table}South,20\nCounty,32{other}keep:\narea,count\nSouth,20")
   (here, there, county) = (each("20", "*"), each("20", "*"), each("32", "*"))
-  text = "{declared}South,{here}\nCounty,{county}{other}area,count\nSouth,{there}"
+  text = "{area_table}South,{here}\nCounty,{county}{other}area,count\nSouth,{there}"
   expect is_fit_to_publish(text, draft, 3, 3) == (here == "20" and there == "20")
 }
 
@@ -482,6 +480,6 @@ test "that holds for runs of white space and characters that don't show" (seed: 
 }
 
 test "such a character is reported before a missing hide: row, or a contradiction" {
-  draft = "{declared}North,<5\nCounty,0\ntable:,\"A\nB\u{202e}\"\ncount\n0"
+  draft = "{area_table}North,<5\nCounty,0\ntable:,\"A\nB\u{202e}\"\ncount\n0"
   expect published(draft + each("", hide)) fails Mistake { line: 7, .. }
 }
