@@ -11,6 +11,8 @@ fn run(arguments: Str, draft: [u8]) -> CommandResult {
   outcome
 }
 
+// The report and its exit codes.
+
 // This one spells out the closing caution, which the others name.
 test "an exposure is reported with its steps, and exits with 1" with scenarios {
   outcome = run(each("draft.csv", "-"), area_table + "North,<5\nSouth,20\nCounty,23")
@@ -53,6 +55,71 @@ test "survivors get their ranges and no promise, and exit with 0" with scenarios
       """,
   }
 }
+
+test "a wrong total is shown in place of any ranges, and exits with 3" with scenarios {
+  expect run("draft.csv", area_table + "North,<5\nSouth,20\nCounty,30") == CommandResult {
+    exit_code: 3,
+    stdout: """
+      The tables contradict each other or their nesting, so no ranges can be given.
+      Cells are named by area.
+
+      INCONSISTENT: no count fits County
+        Step 1: County is at most 24
+              4  North  at most: marked <5 on line 5
+          +  20  South  published on line 6
+          =  24
+        So it is at least 30 (published on line 7) and at most 24 (step 1).
+
+      """,
+  }
+}
+
+test "a wrong total that only the small counts show exits with 3 too" with scenarios {
+  draft = "nest:,area,County,North,South\nmark:,<5,1,4\nhide:,<5,1,4\ntable:,Cases\n"
+    + "area,count\nNorth,2\nSouth,3\nCounty,6\n"
+  expect run("draft.csv", draft) == CommandResult {
+    exit_code: 3,
+    stdout: """
+      The tables contradict each other or their nesting, so no ranges can be given.
+      Cells are named by area.
+
+      INCONSISTENT: no count fits County
+        Step 1: County is exactly 5
+             2  North  published on line 6
+          +  3  South  published on line 7
+          =  5
+        So it is at least 6 (published on line 8) and at most 5 (step 1).
+
+      This showed only with the true counts in brackets, which are called published above.
+
+      """,
+  }
+
+  expect run("--publish --max-combinations 2 draft.csv", draft) == CommandResult {
+    exit_code: 3,
+    stderr: "hidden-counts: draft.csv: the tables contradict each other or their nesting. "
+      + "Leave out --publish to see how\n",
+  }
+}
+
+test "a draft that can't be checked exits with 2" with scenarios {
+  cases: List<(Text, List<u8>, Text)> = [
+    ("gone.csv", [], "no such file or folder"),
+    ("draft.csv", [0xff], `it isn't UTF-8. Save it as "CSV UTF-8"`),
+    ("draft.csv", concat([area_table, "East,1"]), `line 5: no nest: of area has "East"`),
+    (
+      "draft.csv",
+      concat([area_table, "North,{Int.max_value()}\nSouth,1"]),
+      "its counts are too large to add up",
+    ),
+  ]
+
+  (name, draft, message) = cases[each(0..4)]
+  expect run(name, draft)
+    == CommandResult { exit_code: 2, stderr: "hidden-counts: {name}: {message}\n" }
+}
+
+// Options.
 
 test "the options" with scenarios {
   draft = area_table + "North,<5\nSouth,<5\nCounty,6"
@@ -126,68 +193,7 @@ test "a partial check that finds nothing exits with 4, and says what would do" w
   expect run("--max-combinations {limit} draft.csv", draft) == expected
 }
 
-test "a wrong total is shown in place of any ranges, and exits with 3" with scenarios {
-  expect run("draft.csv", area_table + "North,<5\nSouth,20\nCounty,30") == CommandResult {
-    exit_code: 3,
-    stdout: """
-      The tables contradict each other or their nesting, so no ranges can be given.
-      Cells are named by area.
-
-      INCONSISTENT: no count fits County
-        Step 1: County is at most 24
-              4  North  at most: marked <5 on line 5
-          +  20  South  published on line 6
-          =  24
-        So it is at least 30 (published on line 7) and at most 24 (step 1).
-
-      """,
-  }
-}
-
-test "a wrong total that only the small counts show exits with 3 too" with scenarios {
-  draft = "nest:,area,County,North,South\nmark:,<5,1,4\nhide:,<5,1,4\ntable:,Cases\n"
-    + "area,count\nNorth,2\nSouth,3\nCounty,6\n"
-  expect run("draft.csv", draft) == CommandResult {
-    exit_code: 3,
-    stdout: """
-      The tables contradict each other or their nesting, so no ranges can be given.
-      Cells are named by area.
-
-      INCONSISTENT: no count fits County
-        Step 1: County is exactly 5
-             2  North  published on line 6
-          +  3  South  published on line 7
-          =  5
-        So it is at least 6 (published on line 8) and at most 5 (step 1).
-
-      This showed only with the true counts in brackets, which are called published above.
-
-      """,
-  }
-
-  expect run("--publish --max-combinations 2 draft.csv", draft) == CommandResult {
-    exit_code: 3,
-    stderr: "hidden-counts: draft.csv: the tables contradict each other or their nesting. "
-      + "Leave out --publish to see how\n",
-  }
-}
-
-test "a draft that can't be checked exits with 2" with scenarios {
-  cases: List<(Text, List<u8>, Text)> = [
-    ("gone.csv", [], "no such file or folder"),
-    ("draft.csv", [0xff], `it isn't UTF-8. Save it as "CSV UTF-8"`),
-    ("draft.csv", concat([area_table, "East,1"]), `line 5: no nest: of area has "East"`),
-    (
-      "draft.csv",
-      concat([area_table, "North,{Int.max_value()}\nSouth,1"]),
-      "its counts are too large to add up",
-    ),
-  ]
-
-  (name, draft, message) = cases[each(0..4)]
-  expect run(name, draft)
-    == CommandResult { exit_code: 2, stderr: "hidden-counts: {name}: {message}\n" }
-}
+// Publishing.
 
 test "--publish prints the tables, and the caution on standard error" with scenarios {
   draft = area_table + "North,3\nSouth,20\nCounty,23\nhide:,<5,1,4"
@@ -244,6 +250,38 @@ test "a draft that --publish refuses gets one line, and no tables" with scenario
     == CommandResult { exit_code, stderr: "hidden-counts: draft.csv: {message}\n" }
 }
 
+test "--publish needs a hide: row, and the report doesn't" with scenarios {
+  draft = area_table + "North,3\nSouth,20\nCounty,23"
+  expect run("--publish draft.csv", draft) == CommandResult {
+    exit_code: 2,
+    stderr: "hidden-counts: draft.csv: hide: is missing, and --publish needs that row to tell "
+      + "which counts are small\n",
+  }
+
+  expect run("draft.csv", draft).exit_code == 0
+}
+
+// Tables with a released: row.
+
+test "released:,no is refused, and not taken as released" with scenarios {
+  draft = "nest:,district,County,North,South\nmark:,<5,1,4\nhide:,<5,1,4\ntable:,Cases\n"
+    + "released:,no\ndistrict,count\nNorth,3\nSouth,20\nCounty,23\n"
+  expect run(each("draft.csv", "--publish draft.csv"), draft) == CommandResult {
+    exit_code: 2,
+    stderr: "hidden-counts: draft.csv: line 5: released: has to be alone in its row, or have "
+      + "just a date such as 2026-07-15\n",
+  }
+}
+
+test "a released: row among the figures is refused for its place, and not its word" with scenarios {
+  expect run("draft.csv", area_table + "North,12\nreleased:,no\nSouth,30\n") == CommandResult {
+    exit_code: 2,
+    stderr: "hidden-counts: draft.csv: line 6: released: has to come before the table's headings\n",
+  }
+}
+
+// Tables with a keep: row.
+
 test "a keep: row that's wrong, or would publish a small count, exits with 2" with scenarios {
   start = "nest:,area,County,North,South\nmark:,<5,1,4\n"
   (rest, message) = each(
@@ -273,33 +311,7 @@ test "a keep: row that's wrong, or would publish a small count, exits with 2" wi
     == CommandResult { exit_code: 2, stderr: "hidden-counts: draft.csv: {message}\n" }
 }
 
-test "--publish needs a hide: row, and the report doesn't" with scenarios {
-  draft = area_table + "North,3\nSouth,20\nCounty,23"
-  expect run("--publish draft.csv", draft) == CommandResult {
-    exit_code: 2,
-    stderr: "hidden-counts: draft.csv: hide: is missing, and --publish needs that row to tell "
-      + "which counts are small\n",
-  }
-
-  expect run("draft.csv", draft).exit_code == 0
-}
-
-test "released:,no is refused, and not taken as released" with scenarios {
-  draft = "nest:,district,County,North,South\nmark:,<5,1,4\nhide:,<5,1,4\ntable:,Cases\n"
-    + "released:,no\ndistrict,count\nNorth,3\nSouth,20\nCounty,23\n"
-  expect run(each("draft.csv", "--publish draft.csv"), draft) == CommandResult {
-    exit_code: 2,
-    stderr: "hidden-counts: draft.csv: line 5: released: has to be alone in its row, or have "
-      + "just a date such as 2026-07-15\n",
-  }
-}
-
-test "a released: row among the figures is refused for its place, and not its word" with scenarios {
-  expect run("draft.csv", area_table + "North,12\nreleased:,no\nSouth,30\n") == CommandResult {
-    exit_code: 2,
-    stderr: "hidden-counts: draft.csv: line 6: released: has to come before the table's headings\n",
-  }
-}
+// Names and wording.
 
 test "--publish refuses a direction mark, which the report shows as U+FFFD" with scenarios {
   draft = "nest:,district,County,North,South\nmark:,<5,1,4\nhide:,<5,1,4\n"
