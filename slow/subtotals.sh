@@ -3,23 +3,19 @@
 # in shape, in how rare the cases are, in their mark, and in whether their total may be hidden.
 # This takes several minutes:  PROGRAM=out/hidden-counts slow/subtotals.sh [SEED]
 set -eu
-tests=$(dirname "$0")/../test
+. "$(dirname "$0")/../test/helpers.sh"
+tests=$(realpath "$(dirname "$0")/../test")
 seed=${1:-1}
+PROGRAM=$(realpath "$(command -v "$PROGRAM")")
 work=$(mktemp -d)
 trap 'rm -r "$work"' EXIT
+cd "$work"
 
 # Sets $drawn to one of its arguments.
 draw() {
   seed=$(( seed * 16807 % 2147483647 ))
   shift $(( seed / 7 % $# ))
   drawn=$1
-}
-
-answer() {
-  start=$(date +%s)
-  code=0
-  timeout 25 "$PROGRAM" "$@" "$work/draft.csv" > "$work/out" 2> "$work/err" || code=$?
-  printf ', exit code %s after %s s' "$code" $(( $(date +%s) - start ))
 }
 
 for shape in deaths year_to_date; do for mark in 1,4 1 0; do for total in note: keep: released:; do
@@ -38,13 +34,10 @@ for shape in deaths year_to_date; do for mark in 1,4 1 0; do for total in note: 
     /^mark:/ { $0 = "mark:,<5," mark }
     $NF ~ /^[0-9]+$/ && $NF > most { most = $NF }
     { print }
-    END { print "table:,Total\n" total "\ncount\n" most }' > "$work/draft.csv"
+    END { print "table:,Total\n" total "\ncount\n" most }' > draft.csv
 
-  printf '%s' "$shape $sizes, mark $mark, $total"
-  answer
-  [ "$code" = 1 ]
-  if grep -q 'No further hiding' "$work/out"; then expected=1; else expected=0; fi
-  answer --publish
-  [ "$code" = "$expected" ]
-  echo
+  echo "$shape $sizes, mark $mark, $total"
+  expect_exit 1 timeout 25 "$PROGRAM" draft.csv
+  if grep -q 'No further hiding' out; then after_plan=1; else after_plan=0; fi
+  expect_exit "$after_plan" timeout 25 "$PROGRAM" --publish draft.csv
 done; done; done

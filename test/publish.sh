@@ -2,6 +2,7 @@
 # Publishes the year's table for 3,000 tracts by 18 ages, after July's bulletin. Both have plain
 # counts, and thousands of the second half-year's are small. That's 171,057 combinations.
 set -eu
+. "$(dirname "$0")/helpers.sh"
 
 awk 'BEGIN {
   tracts = 3000; ages = 18; seed = 1
@@ -27,13 +28,10 @@ awk 'BEGIN {
   }
 }' > draft.csv
 
-code=0
-"$PROGRAM" draft.csv > report || code=$?
-[ "$code" = 1 ]
-grep -E '^Exposed small counts that no table lists: 3,[0-9]{3}$' report
+expect_exit 1 "$PROGRAM" draft.csv
+grep -E '^Exposed small counts that no table lists: 3,[0-9]{3}$' out
 
-start=$(date +%s)
-"$PROGRAM" --publish draft.csv > tables.csv
-echo "publishing took $(( $(date +%s) - start )) s"
-{ cat tables.csv; echo 'hide:,*,1,4'; } | "$PROGRAM" - > report
-grep -qxF 'Exposed small counts that no table lists: 0' report
+expect_exit 0 "$PROGRAM" --publish draft.csv
+{ cat out; echo 'hide:,*,1,4'; } > next.csv
+cat next.csv | expect_exit 0 "$PROGRAM" -
+grep -qxF 'Exposed small counts that no table lists: 0' out

@@ -1,18 +1,7 @@
 #!/bin/sh
 # Runs the built program, $PROGRAM, through the loop that a user would: check, hide more, check again.
 set -eu
-
-expect_exit() {
-  expected=$1
-  shift
-  code=0
-  "$@" > out 2> err || code=$?
-  [ "$code" = "$expected" ] || { echo "$*: expected $expected, got $code: $(cat out err)"; exit 1; }
-}
-
-expect_text() {
-  grep -qF -- "$2" "$1" || { echo "expected '$2' in: $(cat "$1")"; exit 1; }
-}
+. "$(dirname "$0")/helpers.sh"
 
 cat > draft.csv <<'END'
 nest:,district,County,North,South

@@ -1,6 +1,7 @@
 #!/bin/sh
 # Checks a table of 300 districts by 18 ages by 36 months, with all of its totals: 211,603 figures.
 set -eu
+. "$(dirname "$0")/helpers.sh"
 
 awk 'BEGIN {
   districts = 300; ages = 18; months = 36; seed = 1
@@ -23,12 +24,8 @@ awk 'BEGIN {
   }
 }' > draft.csv
 
-start=$(date +%s)
-code=0
-"$PROGRAM" draft.csv > out || code=$?
-echo "211,603 figures took $(( $(date +%s) - start )) s"
-[ "$code" = 1 ]
-grep -qF 'After that, this check finds no exposure.' out
+expect_exit 1 "$PROGRAM" draft.csv
+expect_text out 'After that, this check finds no exposure.'
 
 # Keeps every count that the plan wanted, about 6,000 of them. Each has to go out in both tables.
 awk '$6 == "change" { print $1 "," $3 "," $5 "," $7 }' out > kept

@@ -2,6 +2,7 @@
 # Checks a table of 20 by 8 by 6 by 2 by 12, with all of its totals. One count is 2, 30% are from 5
 # to 15, and the rest are 0. Hiding the 30 printed totals above the 2 closes both of its exposures.
 set -eu
+. "$(dirname "$0")/helpers.sh"
 
 awk 'BEGIN {
   split("20 8 6 2 12", sizes); seed = 1
@@ -26,10 +27,8 @@ awk 'BEGIN {
   }
 }' > draft.csv
 
-code=0
-"$PROGRAM" draft.csv > out || code=$?
-[ "$code" = 1 ]
+expect_exit 1 "$PROGRAM" draft.csv
 grep '^2 of 2 hidden cells' out
 grep '^Suggested' out
 [ "$(grep -c '  change ' out)" -le 150 ]
-grep -qF 'After that, this check finds no exposure.' out
+expect_text out 'After that, this check finds no exposure.'

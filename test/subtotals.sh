@@ -2,24 +2,17 @@
 # Two large drafts with subtotals have to be answered in about 20 seconds, with or without
 # --publish. The limit here is looser, since other scripts run alongside.
 set -eu
+. "$(dirname "$0")/helpers.sh"
 here=$(dirname "$0")
-
-answer() {
-  start=$(date +%s)
-  code=0
-  timeout 60 "$PROGRAM" "$@" > out 2> err || code=$?
-  echo "$*: exit code $code after $(( $(date +%s) - start )) s"
-  [ "$code" = 1 ]
-}
 
 # Takes a draft, its number of exposures, and how many of those no hiding can close.
 check() {
-  answer "$1"
+  expect_exit 1 timeout 60 "$PROGRAM" "$1"
   grep -q "^$2 of $2 hidden cells" out
   grep -qxF "After that, this check finds $3 exposures." out
-  answer --publish "$1"
+  expect_exit 1 timeout 60 "$PROGRAM" --publish "$1"
   [ ! -s out ]
-  grep -qF 'would still be exposed' err
+  expect_text err 'would still be exposed'
 }
 
 awk -v N=100000 -f "$here/deaths.awk" > deaths.csv

@@ -1,6 +1,7 @@
 #!/bin/sh
 # Checks 8,000 tracts by 18 ages, with counts from 5 to 15 and just one that's hidden.
 set -eu
+. "$(dirname "$0")/helpers.sh"
 
 awk 'BEGIN {
   tracts = 8000; ages = 18; seed = 1
@@ -19,8 +20,6 @@ awk 'BEGIN {
   }
 }' > draft.csv
 
-code=0
-"$PROGRAM" draft.csv > out || code=$?
-[ "$code" = 1 ]
+expect_exit 1 "$PROGRAM" draft.csv
 grep '^Suggested' out
-grep -qF 'Suggested: hide 3 more cells' out
+expect_text out 'Suggested: hide 3 more cells'

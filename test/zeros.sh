@@ -1,6 +1,7 @@
 #!/bin/sh
 # Checks 1,500 cases in 8,000 tracts by 52 weeks, with all of the totals. Nearly every count is 0.
 set -eu
+. "$(dirname "$0")/helpers.sh"
 
 awk 'BEGIN {
   tracts = 8000; weeks = 52; seed = 1
@@ -22,9 +23,7 @@ awk 'BEGIN {
   }
 }' > draft.csv
 
-code=0
-"$PROGRAM" draft.csv > out || code=$?
-[ "$code" = 1 ]
+expect_exit 1 "$PROGRAM" draft.csv
 echo "the report has $(wc -c < out) bytes"
 [ "$(wc -c < out)" -le 10000000 ]
 grep -qE ' 7,9[0-9][0-9] parts +each published as 0$' out
