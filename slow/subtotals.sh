@@ -4,7 +4,6 @@
 # This takes several minutes:  PROGRAM=out/hidden-counts slow/subtotals.sh [SEED]
 set -eu
 . "$(dirname "$0")/../test/helpers.sh"
-tests=$(realpath "$(dirname "$0")/../test")
 seed=${1:-1}
 PROGRAM=$(realpath "$(command -v "$PROGRAM")")
 work=$(mktemp -d)
@@ -30,7 +29,7 @@ for shape in deaths year_to_date; do for mark in 1,4 1 0; do for total in note: 
   fi
 
   # The overall total is the largest count, and is repeated in a table of its own.
-  awk $sizes -f "$tests/$shape.awk" | awk -F, -v mark="$mark" -v total="$total" '
+  generate "$shape" $sizes | awk -F, -v mark="$mark" -v total="$total" '
     /^mark:/ { $0 = "mark:,<5," mark }
     $NF ~ /^[0-9]+$/ && $NF > most { most = $NF }
     { print }

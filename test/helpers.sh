@@ -1,5 +1,13 @@
 # What the scripts in test/ and slow/ share. Each one sources this, and runs the built program as
 # $PROGRAM in a folder of its own.
+drafts=$(realpath "$(dirname "$0")/../test/drafts")
+
+# Prints a draft from one of the generators in drafts/, as in:  generate deaths -v N=5000
+generate() {
+  generator=$1
+  shift
+  awk "$@" -f "$drafts/common.awk" -f "$drafts/$generator.awk"
+}
 
 # Runs a command with its output in the files out and err, and stops the script unless it exits
 # with this code.

@@ -3,7 +3,6 @@
 # --publish. The limit here is looser, since other scripts run alongside.
 set -eu
 . "$(dirname "$0")/helpers.sh"
-here=$(dirname "$0")
 
 # Takes a draft, its number of exposures, and how many of those no hiding can close.
 check() {
@@ -15,8 +14,8 @@ check() {
   expect_text err 'would still be exposed'
 }
 
-awk -v N=100000 -f "$here/deaths.awk" > deaths.csv
+generate deaths -v N=100000 > deaths.csv
 check deaths.csv 68,929 50,388
 
-awk -v AREAS=100 -v DAYS=365 -v PERCENT=5 -f "$here/year_to_date.awk" > year_to_date.csv
+generate year_to_date -v AREAS=100 -v DAYS=365 -v PERCENT=5 > year_to_date.csv
 check year_to_date.csv 9,387 8,260

@@ -1,9 +1,6 @@
 # Prints a draft of N deaths by 30 areas, 16 causes, 12 months and 12 ages. Each dimension has
 # groups, and every total is printed. That's 205,632 figures.
-function pick(n) {
-  seed = seed * 16807 % 2147483647
-  return int(n * (seed / 2147483647) ^ 2)
-}
+function pick(n) { return int(n * (random() / 2147483647) ^ 2) }
 
 function nest(d, whole, parts,  i) {
   printf "nest:,%s,%s", name[d], whole
@@ -12,7 +9,6 @@ function nest(d, whole, parts,  i) {
 }
 
 BEGIN {
-  seed = 1
   split("area cause month age", name); split("5 4 4 3", groups); split("6 4 3 4", in_group)
   for (d = 1; d <= 4; d++) {
     nest(d, label[d, 0] = "x", groups[d])
