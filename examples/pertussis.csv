@@ -3,6 +3,7 @@ nest:,district,County,North,South,West
 nest:,age,All ages,0-17,18-64,65+
 nest:,period,2026,Jan-Jun,Jul-Dec
 mark:,<5,1,4
+hide:,<5,1,4
 
 table:,Cases by district and age
 columns:,age
